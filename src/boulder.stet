@@ -18,6 +18,9 @@ pub type Offset = Int where 0 <= it < side
 // Rows and columns count from the top left of the face, as it lies on the unfolded map.
 pub data Cell { face: Face, row: Offset, column: Offset }
 
+// The cell's place in `cells`, which is the order that settles ties between cells.
+pub fn Cell.index(self) -> Int { (Int(@face) * side + @row) * side + @column }
+
 pub const cells: List<Cell> = list_cells()
 
 fn list_cells() -> List<Cell> {
