@@ -58,6 +58,12 @@ pub fn distance(a: Cell, b: Cell) -> Int {
   ((p.east - q.east).abs() + (p.north - q.north).abs() + (p.up - q.up).abs()) / 2
 }
 
+// Whether two cells have at least a corner in common.
+pub fn meet(a: Cell, b: Cell) -> Bool {
+  (p, q) = (middle(a), middle(b))
+  [p.east - q.east, p.north - q.north, p.up - q.up].all(gap => gap.abs() <= 2)
+}
+
 // ## Neighbors
 
 const last = side - 1
