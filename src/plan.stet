@@ -1,0 +1,73 @@
+// How one colony's growth is divided among its stretches of rim in one decade.
+import ./boulder { Cell }
+import ./colony { Colony }
+import ./rim
+
+// The least growth that can colonize a cell.
+pub const cell_cost = 6
+
+pub data Stretch { cells: List<Cell>, growth: Size = 0 }
+
+// The growth that reaches every cell of the stretch.
+pub fn Stretch.full_cost(self) -> Size { @cells.size * cell_cost }
+
+pub data Push { cell: Cell, force: Size }
+
+// Growth reaches as many of the stretch's cells as it can pay for, from the first on, and is spread
+// evenly over those. The first ones get what doesn't divide.
+pub fn Stretch.pushes(self) -> List<Push> {
+  claim every push in result { push.force >= cell_cost and @cells.has(push.cell) }
+  claim result.sum(push => push.force) <= @growth
+
+  reached = min(@cells.size, @growth / cell_cost)
+  var pushes = List<Push>(), left = @growth
+  for index in 0..reached {
+    invariant left >= (reached - index) * cell_cost
+
+    force = left.ceil_div(reached - index)
+    pushes.push(Push { cell: @cells[index], force })
+    left -= force
+  }
+
+  pushes
+}
+
+pub type Plan {
+  pub readonly colony: Colony,
+  pub readonly allowance: Size,
+  pub readonly stretches: List<Stretch>,
+}
+  // No colony spends more than it has.
+  claim @stretches.sum(stretch => stretch.growth) <= @colony.saved + @allowance
+
+pub fn Plan.new(colony: Colony, covered: Set<Cell>) -> Plan {
+  claim identical(result.colony, colony) and result.allowance == colony.allowance(covered)
+
+  Plan {
+    colony,
+    allowance: colony.allowance(covered),
+    stretches: rim.stretches(colony, covered).map(cells => Stretch { cells }),
+  }
+}
+
+pub fn Plan.spent(self) -> Size { @stretches.sum(stretch => stretch.growth) }
+
+pub fn Plan.unspent(self) -> Size { @colony.saved + @allowance - @spent() }
+
+pub type BadAmount = too_little | too_much(available: Size)
+
+// Sets the growth for one stretch, in place of what it had.
+pub fn Plan.assign(edit self, index: Size, growth: Size) {
+  require index < @stretches.size
+
+  // It takes any amount that the colony can afford, unless that's too little for one cell.
+  claim succeeds
+    == ((growth == 0 or growth >= cell_cost)
+      and growth <= old @unspent() + old @stretches[index].growth)
+  claim if succeeds { @stretches[index].growth == growth } else { identical(self, old self) }
+
+  available = @unspent() + @stretches[index].growth
+  if 0 < growth < cell_cost { fail BadAmount.too_little }
+  if growth > available { fail BadAmount.too_much(available) }
+  @stretches[index].growth = growth
+}
