@@ -1,0 +1,91 @@
+// One century on one boulder: its colonies, and their plans for the decade in play.
+import ./boulder { Cell }
+import ./colony { Colony, Player, covered_by }
+import ./decade { Forces }
+import ./plan { BadAmount, Plan, Stretch }
+
+pub const decades = 10
+
+pub type Game { pub readonly decade: Int = 1, pub readonly plans: List<Plan> }
+
+pub fn Game.new(colonies: [Colony]) -> Game { Game { plans: empty_plans(colonies) } }
+
+// The largest colonies come first, so their stretches get the lowest numbers.
+fn empty_plans(colonies: [Colony]) -> List<Plan> {
+  covered = covered_by(colonies)
+  colonies.sorted_by(colony => -colony.crust.size).map(colony => Plan(colony, covered))
+}
+
+pub fn Game.is_over(self) -> Bool { @decade > decades }
+
+pub fn Game.colonies(self) -> List<Colony> { @plans.map(plan => plan.colony) }
+
+pub fn Game.plans_of(self, player: Player) -> List<Plan> {
+  claim every plan in result { plan.colony.owner == player }
+
+  @plans.filter(plan => plan.colony.owner == player)
+}
+
+pub fn Game.area(self, player: Player) -> Size {
+  @plans_of(player).sum(plan => plan.colony.crust.size)
+}
+
+// Carries out every plan and begins the next decade. Returns how hard each cell was pushed.
+pub fn Game.advance(edit self) -> Map<Cell, Forces> {
+  require not @is_over()
+
+  outcome = decade.resolve(@plans)
+  @plans = empty_plans(outcome.colonies)
+  @decade += 1
+  outcome.pushed
+}
+
+// ## Orders
+
+// A player's stretches are numbered from 1, in the order of their plans. An order without an amount
+// of growth asks for just enough to cover its stretch.
+pub data Order { stretch: Int, growth: Size? = none }
+
+pub type BadOrder = no_such_stretch(Int) | bad_amount(stretch: Int, reason: BadAmount)
+
+// Takes all of the orders, or none of them.
+pub fn Game.assign(edit self, player: Player, orders: [Order]) {
+  claim if fails { identical(self, old self) }
+  claim only_changes_plans_of(player, old @plans, @plans)
+
+  // The stretches are emptied first, so that one command can move growth from any to any other.
+  var plans = @plans
+  for order in orders.map(each => Order { ..each, growth: 0 }) + orders {
+    assign_one(edit plans, player, order)
+  }
+
+  @plans = plans
+}
+
+spec fn only_changes_plans_of(player: Player, before: [Plan], after: [Plan]) -> Bool {
+  after.size == before.size
+    and every index, plan in before { plan.colony.owner == player or identical(after[index], plan) }
+}
+
+fn assign_one(edit plans: List<Plan>, player: Player, order: Order) {
+  claim only_changes_plans_of(player, old plans, plans)
+
+  (plan, stretch) =
+    locate(plans, player, order.stretch) else fail BadOrder.no_such_stretch(order.stretch)
+  growth = order.growth else plans[plan].stretches[stretch].full_cost()
+  plans[plan].assign(stretch, growth) catch reason {
+    fail BadOrder.bad_amount(order.stretch, reason)
+  }
+}
+
+// Finds the plan that has the player's stretch with this number, and the stretch's index in it.
+fn locate(plans: [Plan], player: Player, number: Int) -> (Size, Size)? {
+  var first = 1
+  for index, plan in plans {
+    if plan.colony.owner != player { continue }
+    if first <= number < first + plan.stretches.size { return (index, number - first) }
+    first += plan.stretches.size
+  }
+
+  none
+}
