@@ -1,0 +1,51 @@
+// How lichen grows when nobody tends it. This plays the bots, and the `auto` command.
+import random { Rng }
+import ./boulder { Cell, neighbors }
+import ./colony { covered_by, open_edges, pay, Colony }
+import ./game { Order }
+import ./plan { Plan, Stretch, cell_cost }
+
+// Spends what a player's plans leave over, on the stretches that have nothing yet. It's given only
+// that player's plans, so it knows no more than they do.
+pub fn orders(own: [Plan], colonies: [Colony], edit rng: Rng) -> List<Order> {
+  covered = covered_by(colonies)
+  var chosen = List<Order>(), first = 1
+  for plan in own {
+    rivals = covered_by(colonies.filter(colony => colony.owner != plan.colony.owner))
+    for (index, growth) in spend(plan, covered, rivals, edit rng) {
+      chosen.push(Order { stretch: first + index, growth })
+    }
+
+    first += plan.stretches.size
+  }
+
+  chosen
+}
+
+fn spend(plan: Plan, covered: Set<Cell>, rivals: Set<Cell>, edit rng: Rng) -> List<(Size, Size)> {
+  var ranked = List.filled_by(plan.stretches.size, index => index)
+  rng.shuffle(edit ranked)
+  ranked.sort_by(index => -promise(plan.stretches[index], covered))
+
+  var amounts = List<(Size, Size)>(), left = plan.unspent()
+  for index in ranked {
+    stretch = plan.stretches[index]
+    if stretch.growth > 0 or left < cell_cost { continue }
+
+    // A margin that varies keeps two wild colonies from tying forever.
+    is_contested = stretch.cells.any(cell => neighbors(cell).any(next => rivals.has(next)))
+    force = cell_cost + if is_contested { rng.below(4) } else { 0 }
+    reached = min(stretch.cells.size, left / cell_cost)
+    growth = min(reached * force, left)
+    amounts.push((index, growth))
+    left -= growth
+  }
+
+  amounts
+}
+
+// Roughly what each of the stretch's cells would earn.
+fn promise(stretch: Stretch, covered: Set<Cell>) -> F64 {
+  earnings = stretch.cells.sum(cell => pay(cell.face.climate) * open_edges(cell, covered))
+  F64(earnings) / F64(stretch.cells.size)
+}
