@@ -33,7 +33,7 @@ test "a player's colonies push together, and fuse through the cell that they win
 }
 
 test "a rival may colonize a crumbled center" {
-  crumbled = after([patch("h9 i9 j9 i10", age: 2), patch("i8", owner: 1)], [])
+  crumbled = after([patch("h9 i9 j9 i10", age: 3), patch("i8", owner: 1)], [])
   expect owner_of("i9", crumbled) is none
   expect owner_of("i9", after(crumbled, [(3, "i9", 6)])) == 1
 }

@@ -4,8 +4,8 @@ import ./colony { Colony, open_edges }
 
 // Sunny lichen earns more, but damp lichen lasts longer.
 pub table old_age(climate: Climate) -> Size {
-  :sunny => 2
-  :damp  => 4
+  :sunny => 3
+  :damp  => 5
 }
 
 pub fn is_old(cell: Cell, age: Size) -> Bool { age >= old_age(cell.face.climate) }
