@@ -21,6 +21,17 @@ pub fn covered_by(colonies: [Colony]) -> Set<Cell> {
   covered
 }
 
+pub fn rival_cover(colonies: [Colony], player: Player) -> Set<Cell> {
+  covered_by(colonies.filter(colony => colony.owner != player))
+}
+
+// Whether the lichen could grow into any of these bare cells in one decade.
+pub fn is_within_reach(bare: [Cell], lichen: Set<Cell>) -> Bool {
+  bare.any(cell => neighbors(cell).any(next => lichen.has(next)))
+}
+
+// ## Earning
+
 // The growth that one open edge earns in a decade.
 pub table pay(climate: Climate) -> Size {
   :sunny => 3

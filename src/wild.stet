@@ -1,7 +1,7 @@
 // How lichen grows when nobody tends it. This plays the bots, and the `auto` command.
 import random { Rng }
-import ./boulder { Cell, neighbors }
-import ./colony { covered_by, open_edges, pay, Colony }
+import ./boulder { Cell }
+import ./colony { Colony, covered_by, is_within_reach, open_edges, pay, rival_cover }
 import ./game { Order }
 import ./plan { Plan, Stretch, cell_cost }
 
@@ -11,7 +11,7 @@ pub fn orders(own: [Plan], colonies: [Colony], edit rng: Rng) -> List<Order> {
   covered = covered_by(colonies)
   var chosen = List<Order>(), first = 1
   for plan in own {
-    rivals = covered_by(colonies.filter(colony => colony.owner != plan.colony.owner))
+    rivals = rival_cover(colonies, plan.colony.owner)
     for (index, growth) in spend(plan, covered, rivals, edit rng) {
       chosen.push(Order { stretch: first + index, growth })
     }
@@ -33,8 +33,7 @@ fn spend(plan: Plan, covered: Set<Cell>, rivals: Set<Cell>, edit rng: Rng) -> Li
     if stretch.growth > 0 or left < cell_cost { continue }
 
     // A margin that varies keeps two wild colonies from tying forever.
-    is_contested = stretch.cells.any(cell => neighbors(cell).any(next => rivals.has(next)))
-    force = cell_cost + if is_contested { rng.below(4) } else { 0 }
+    force = cell_cost + if is_within_reach(stretch.cells, rivals) { rng.below(4) } else { 0 }
     reached = min(stretch.cells.size, left / cell_cost)
     growth = min(reached * force, left)
     amounts.push((index, growth))
