@@ -1,5 +1,6 @@
 // These tests run the real main on a simulated network and clock.
-import server/scenarios { checkpoint, send_sigterm, write_bytes }
+import tasks
+import server/scenarios { checkpoint, close, send_sigterm, write_bytes }
 
 fn with_server(scenario: fn()) {
   scenarios.run(main, settings: ["--listen", "127.0.0.1:8090"], scenario)
@@ -32,5 +33,52 @@ test "a shutdown tells an idle client, and doesn't wait for it" with scenarios {
     expect since.exit_codes() == [0]
     expect checkpoint().at - since.at < 1000
     expect receive("ann") == "The server is shutting down.\n"
+  })
+}
+
+// ## Gathering
+
+test "players and bots gather in a game until it's full" with scenarios {
+  with_server(() => {
+    expect send("ann", "join tor ann").contains("ann joins. Players: ann.\n")
+    expect send("bob", "games").ends_with("\ntor: ann\n")
+    expect send("bob", "join tor ann") == "Sorry, someone in that game has that name.\n"
+    expect send("bob", "bot") == "Sorry, you aren't in a game. Try `join GAME NAME`.\n"
+    _ = send("bob", "join tor bob")
+    expect receive("ann") == "bob joins. Players: ann, bob.\n"
+    expect send("ann", "join crag ann") == "Sorry, you're in a game already. `leave` it first.\n"
+    expect send("ann", "bot\nbot").ends_with("Players: ann, bob, wild-1, wild-2.\n")
+    expect send("ann", "bot") == "Sorry, that game is full.\n"
+    expect send("ann", "games").starts_with("No game is waiting")
+  })
+}
+
+test "a game that everyone has left is gone" with scenarios {
+  with_server(() => {
+    _ = send("ann", "join tor ann\nbot")
+    _ = send("bob", "join tor bob")
+    close("ann")
+    expect receive("bob") == "ann leaves.\n"
+    expect send("bob", "leave\ngames").starts_with("bob leaves.\nNo game is waiting")
+  })
+}
+
+test "a typo or a blank line keeps the connection, and quit closes it" with scenarios {
+  with_server(() => {
+    _ = receive("ann")
+    reply = write_bytes("ann", "mpa\r\n\r\nquit\r\nmap\r\n", 1s)
+    expect reply.bytes() == "Sorry, that isn't a command. Try `help`.\nGoodbye.\n"
+    expect reply.is_closed()
+  })
+}
+
+test "when five people join at once, four get seats" with scenarios {
+  with_server(() => {
+    replies = simulate(
+      only: [],
+      () => tasks.map_index(5, i => send("p{i}", "join tor p{i}") + receive("p{i}")),
+    )
+    expect replies.count(reply => reply.contains(" joins.")) == 4
+    expect replies.count(reply => reply.contains("that game is full")) == 1
   })
 }

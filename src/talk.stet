@@ -1,8 +1,11 @@
 // Handles one connection: it reads each line, and sends whatever the client has to be told.
 import net
+import shared_state
 import tasks
 import server/listener
-import ./unfolded
+import ./command
+import ./hall { Shared, doorbell }
+import ./room { ClientId }
 
 const max_line_size = 1024
 
@@ -10,14 +13,44 @@ pub const options: listener.Options = listener.Options {
   idle_timeout: 1h,
   shutdown_timeout: 4s,
   files_per_connection: 0,
+  memory_per_connection: 192 << 10,  // an outbox, and a game of its own
   limits: tasks.Limits { cpu: :per_slice(10s), memory: 8 << 20 },
 }
 
+// However a connection ends, even in a panic, its Visit is dropped, which tells the hall.
+unique type Visit { client: ClientId } cleanup disconnect(client)
+
+fn disconnect(client: ClientId) {
+  shared_state.change(Shared, (hall, tx) => hall.disconnect(edit tx, client))
+}
+
 pub fn handle_connection(edit connection: listener.Connection) {
+  visit = Visit { client: shared_state.change(Shared, (hall, _) => hall.connect()) }
+  connection.send("Welcome to A Century of Lichen.\n")
   loop {
+    outbox = shared_state.change(Shared, (hall, _) => hall.take_outbox(visit.client))
+    connection.send(outbox.text)
+    if outbox.is_last { return }
+
     connection.mark_idle()
-    if connection.read_line(max_line_size) != "map" { return }
-    connection.send(unfolded.draw(unfolded.bare_mark) + "\n")
+    line = connection.read_line_or(
+      max_line_size,
+      doorbell(visit.client),
+      () => shared_state.read(Shared, hall => hall.has_output(visit.client)),
+    ) else continue
+    if not line.trim().is_empty() { obey(visit.client, line) }
+  }
+}
+
+fn obey(client: ClientId, line: [u8]) {
+  shared_state.change(
+    Shared,
+    (hall, tx) => hall.run(edit tx, client, command.parse(line)),
+  ) catch refusal {
+    shared_state.change(
+      Shared,
+      (hall, tx) => hall.tell(edit tx, client, "Sorry, {refusal.explanation()}"),
+    )
   }
 }
 

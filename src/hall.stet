@@ -1,0 +1,118 @@
+// All that the connections share: the rooms, and an outbox for each client. A change runs on a
+// draft, so a command that's refused partway leaves nothing behind.
+import shared_state { SharedState, Table, Tx, Visitor }
+import tasks
+import ./command { Command, Name, Refusal }
+import ./room { ClientId, Room }
+import ./unfolded
+
+const max_outbox_size = 64 << 10
+const max_games_listed = 50
+const output_added = tasks.Notify.new()
+
+// What a client has yet to be sent. If `is_last` is set, its connection ends after that.
+pub data Outbox { text: Text = "", is_last: Bool = false }
+
+pub shared port Shared = SharedState<Hall>
+
+pub type Hall {
+  outboxes: Table<ClientId, Outbox> = Table(),
+  rooms: Table<Name, Room> = Table(),
+  seating: Table<ClientId, Name> = Table(),  // `in_room` keeps this in step with the rooms' seats.
+  connections_seen: Int = 0,
+}
+
+fn Hall.visit_tables(edit self, edit visitor: Visitor) {
+  @outboxes.visit(edit visitor)
+  @rooms.visit(edit visitor)
+  @seating.visit(edit visitor)
+}
+
+pub fn new() -> SharedState<Hall> { shared_state.new(Hall {}, Hall.visit_tables) }
+
+// ## Connections
+
+pub fn Hall.connect(edit self) -> ClientId {
+  @connections_seen += 1
+  client = ClientId(@connections_seen)
+  @outboxes.put(client, Outbox {})
+  client
+}
+
+pub fn Hall.disconnect(edit self, edit tx: Tx, client: ClientId) {
+  if @seating.get(client) is some(game) { @in_room(edit tx, game, room => room.disconnect(client)) }
+  @outboxes.remove(client)
+}
+
+// This is woken when the client's outbox gets something.
+pub fn doorbell(client: ClientId) -> tasks.Notify { output_added.derive(Int(client)) }
+
+pub fn Hall.has_output(self, client: ClientId) -> Bool { @outboxes.at(client).text != "" }
+
+pub fn Hall.take_outbox(edit self, client: ClientId) -> Outbox {
+  replace(edit @outboxes.at_to_edit(client), Outbox {})
+}
+
+pub fn Hall.tell(edit self, edit tx: Tx, client: ClientId, text: Str) {
+  edit outbox = @outboxes.at_to_edit(client)
+  if outbox.is_last { return }
+  outbox.is_last = outbox.text.size + text.size > max_outbox_size
+  outbox.text.add(
+    if outbox.is_last { "You have fallen too far behind. Goodbye.\n" } else { "{text}\n" }
+  )
+  tx.wake_all(doorbell(client))
+}
+
+fn Hall.dismiss(edit self, edit tx: Tx, client: ClientId, text: Str) {
+  @tell(edit tx, client, text)
+  @outboxes.at_to_edit(client).is_last = true
+}
+
+// ## Commands
+
+pub fn Hall.run(edit self, edit tx: Tx, client: ClientId, command: Command) {
+  match command {
+    :games => @tell(edit tx, client, @open_games())
+    :map => @tell(edit tx, client, unfolded.draw(unfolded.bare_mark))
+    :quit => @dismiss(edit tx, client, "Goodbye.")
+    :join(game, name) => @join(edit tx, client, game, name)
+    :move(move) => {
+      game = @seating.get(client) else fail Refusal.not_seated
+      @in_room(edit tx, game, room => room.play(client, move))
+    }
+  }
+}
+
+fn Hall.open_games(self) -> Text {
+  open = @rooms.keys_where((_, room) => room.is_open()).sorted()
+  if open.is_empty() {
+    return "No game is waiting for players. `join GAME NAME` makes one."
+  }
+
+  var lines = open.first_items(max_games_listed).map(game => "{game}: {@rooms.at(game).roster()}")
+  if open.size > lines.size { lines.push("and {open.size - lines.size} more") }
+  lines.join("\n")
+}
+
+fn Hall.join(edit self, edit tx: Tx, client: ClientId, game: Name, name: Name) {
+  if @seating.has(client) { fail Refusal.already_seated }
+  if not @rooms.has(game) { @rooms.put(game, Room()) }
+  @in_room(edit tx, game, room => room.join(client, name))
+}
+
+// Every change to a room goes through here, which then sends its mail, records who sits there, and
+// removes it if it's finished.
+fn Hall.in_room<E>(edit self, edit tx: Tx, game: Name, change: fn(edit Room) fails E) fails E {
+  edit room = @rooms.at_to_edit(game)
+  for client in room.clients() { @seating.remove(client) }
+  change(edit room)
+
+  mail = room.take_mail()
+  if room.is_finished() {
+    @rooms.remove(game)
+  } else {
+    for client in room.clients() { @seating.put(client, game) }
+  }
+
+  for letter in mail { @tell(edit tx, letter.to, letter.text) }
+}
