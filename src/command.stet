@@ -1,4 +1,6 @@
 // What a player can type, and why the server may refuse it.
+import ./game { BadOrder, Order }
+import ./plan { cell_cost }
 
 const max_name_size = 16
 
@@ -9,9 +11,21 @@ pub type Name = Text
 pub type Command = games | join(game: Name, name: Name) | map | quit | move(Move)
 
 // The commands that need a seat in a game.
-pub type Move = bot | leave
+pub type Move = bot | start | plan | grow(List<Order>) | auto | clear | done | rest | leave
 
-pub type Refusal = unknown_command | bad_name | not_seated | already_seated | name_taken | game_full
+pub type Refusal =
+  | unknown_command
+  | bad_name
+  | not_seated
+  | already_seated
+  | name_taken
+  | game_full
+  | too_few_players
+  | not_started
+  | already_started
+  | nothing_planned
+  | unreadable_order
+  | bad_order(BadOrder)
 
 pub fn Refusal.explanation(self) -> Text {
   match self {
@@ -21,20 +35,50 @@ pub fn Refusal.explanation(self) -> Text {
     :already_seated => "you're in a game already. `leave` it first."
     :name_taken => "someone in that game has that name."
     :game_full => "that game is full."
+    :too_few_players => "a game takes two. Wait for someone, or add a `bot`."
+    :not_started => "the game hasn't begun. `start` begins it."
+    :already_started => "that game has begun."
+    :nothing_planned => "you have planned nothing this decade. To save it all, `rest`."
+    :unreadable_order => "give stretches by number, with or without amounts: `grow 1 3=14`."
+    :bad_order(:no_such_stretch(number)) => "you have no stretch {number}."
+    :bad_order(:bad_amount(number, :too_little)) =>
+      "stretch {number} needs at least {cell_cost} to grow."
+    :bad_order(:bad_amount(number, :too_much(left))) =>
+      "stretch {number}'s colony has only {left} for it."
   }
 }
 
 pub fn parse(line: [u8]) -> Command {
   text = line.utf8_lossy().lower_ascii()
-  match text.words().list() {
+  words = text.words().list()
+  match words {
     ["games"] => :games
     ["join", game, name] => :join(parse_name(game), parse_name(name))
     ["map"] => :map
     ["quit"] => :quit
     ["bot"] => :move(:bot)
+    ["start"] => :move(:start)
+    ["plan"] => :move(:plan)
+    ["grow", ..] => :move(:grow(parse_orders(words[1..])))
+    ["auto"] => :move(:auto)
+    ["clear"] => :move(:clear)
+    ["done"] => :move(:done)
+    ["rest"] => :move(:rest)
     ["leave"] => :move(:leave)
     else => fail Refusal.unknown_command
   }
 }
 
 fn parse_name(word: Str) -> Name { Name.of(word) else fail Refusal.bad_name }
+
+fn parse_orders(words: [Str]) -> List<Order> {
+  if words.is_empty() { fail Refusal.unreadable_order }
+  words.map(word => parse_order(word) else fail Refusal.unreadable_order)
+}
+
+fn parse_order(word: Str) -> Order? {
+  (number, amount) = word.cut('=')
+  stretch = try number.to_int()
+  digits = amount else return Order { stretch }
+  Order { stretch, growth: try Size.of(try digits.to_int()) }
+}

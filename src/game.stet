@@ -62,6 +62,14 @@ pub fn Game.assign(edit self, player: Player, orders: [Order]) {
   @plans = plans
 }
 
+pub fn Game.clear(edit self, player: Player) {
+  claim only_changes_plans_of(player, old @plans, @plans)
+
+  for edit plan in @plans {
+    if plan.colony.owner == player { plan.clear() }
+  }
+}
+
 spec fn only_changes_plans_of(player: Player, before: [Plan], after: [Plan]) -> Bool {
   after.size == before.size
     and every index, plan in before { plan.colony.owner == player or identical(after[index], plan) }

@@ -73,7 +73,7 @@ fn Hall.dismiss(edit self, edit tx: Tx, client: ClientId, text: Str) {
 pub fn Hall.run(edit self, edit tx: Tx, client: ClientId, command: Command) {
   match command {
     :games => @tell(edit tx, client, @open_games())
-    :map => @tell(edit tx, client, unfolded.draw(unfolded.bare_mark))
+    :map => @tell(edit tx, client, @map(client) else unfolded.draw(unfolded.bare_mark))
     :quit => @dismiss(edit tx, client, "Goodbye.")
     :join(game, name) => @join(edit tx, client, game, name)
     :move(move) => {
@@ -82,6 +82,8 @@ pub fn Hall.run(edit self, edit tx: Tx, client: ClientId, command: Command) {
     }
   }
 }
+
+fn Hall.map(self, client: ClientId) -> Text? { @rooms.at(try @seating.get(client)).map() }
 
 fn Hall.open_games(self) -> Text {
   open = @rooms.keys_where((_, room) => room.is_open()).sorted()
@@ -96,7 +98,7 @@ fn Hall.open_games(self) -> Text {
 
 fn Hall.join(edit self, edit tx: Tx, client: ClientId, game: Name, name: Name) {
   if @seating.has(client) { fail Refusal.already_seated }
-  if not @rooms.has(game) { @rooms.put(game, Room()) }
+  if not @rooms.has(game) { @rooms.put(game, Room(Random.bytes(8).load_le64(0))) }
   @in_room(edit tx, game, room => room.join(client, name))
 }
 

@@ -82,3 +82,82 @@ test "when five people join at once, four get seats" with scenarios {
     expect replies.count(reply => reply.contains("that game is full")) == 1
   })
 }
+
+// ## Playing
+
+// Starts a game between ann and bob, and returns all that ann was told.
+fn start_game() -> Text {
+  joined = send("ann", "join tor ann")
+  _ = send("bob", "join tor bob\nstart")
+  joined + receive("ann")
+}
+
+test "a game needs two players, and takes no more once it has begun" with scenarios {
+  with_server(() => {
+    _ = send("ann", "join tor ann")
+    expect send("ann", "start").starts_with("Sorry, a game takes two.")
+    for move in ["plan", "grow 1", "auto", "clear", "done", "rest"] {
+      expect send("ann", move).starts_with("Sorry, the game hasn't begun.")
+    }
+
+    expect send("ann", "bot\nstart").contains("Area: ann (A) 3, wild-1 (B) 3\n")
+    expect send("ann", "start\nbot") == "Sorry, that game has begun.\n".repeat(2)
+    expect send("bob", "join tor bob").ends_with("Sorry, that game has begun.\n")
+  })
+}
+
+test "a decade passes when everyone is done" with scenarios {
+  with_server(() => {
+    _ = start_game()
+    expect send("ann", "grow 1 2 5=7").contains("0 saved + 8 earned - 7 planned = 1 left")
+    expect send("ann", "grow 3") == "Sorry, stretch 3's colony has only 0 for it.\n"
+    expect send("ann", "grow 9=5") == "Sorry, stretch 9 needs at least 6 to grow.\n"
+    expect send("ann", "grow 9 13") == "Sorry, you have no stretch 13.\n"
+    expect send("ann", "done\ndone") == "ann is done.\nYou're done already.\n"
+    expect send("bob", "auto\nrest").contains("Area: ann (A) 6, bob (B) 3\n")
+    expect receive("ann").contains("Decade 2 of 10. You are A.")
+    expect send("ann", "done").starts_with("Sorry, you have planned nothing")
+  })
+}
+
+test "nobody else can see or change a plan" with scenarios {
+  with_server(() => {
+    _ = start_game()
+    _ = send("bob", "grow 2")
+    view = send("bob", "map\nplan\ngames")
+    for move in ["grow 1=9 2=0", "auto", "clear"] {
+      expect send("ann", move).starts_with("Colony at ")
+      expect send("bob", "map\nplan\ngames") == view
+    }
+  })
+}
+
+test "players who finish at once end just one decade" with scenarios {
+  with_server(() => {
+    _ = start_game()
+    replies = simulate(
+      only: [],
+      () => tasks.map(["ann", "bob"], name => send(name, "grow 1\ndone") + receive(name)),
+    )
+    for reply in replies {
+      expect reply.count("Ten years pass.") == 1
+      expect reply.contains("Area: ann (A) 4, bob (B) 4\n")
+    }
+  })
+}
+
+test "abandoned lichen grows wild to the century's end, which frees the game's name"
+    with scenarios {
+  with_server(() => {
+    _ = start_game()
+    _ = send("ann", "rest")
+    _ = send("bob", "leave")
+    expect receive("ann").contains("Decade 2 of 10.")
+    for decade in 3..=10 {
+      expect send("ann", "rest").contains("Decade {decade} of 10.")
+    }
+
+    expect send("ann", "rest").contains("The century is over. bob wins with ")
+    expect send("ann", "join tor ann").starts_with("ann joins. Players: ann.\n")
+  })
+}

@@ -143,9 +143,7 @@ test "whole games agree with the model" (players: PlayerCount, seed: u32) {
         game.assign(player, [Order { stretch: rng.below(20), growth: rng.below(40) }]) catch _ {}
       }
 
-      if rng.chance(0.75) {
-        game.assign(player, wild.orders(game.plans_of(player), game.colonies(), edit rng))
-      }
+      if rng.chance(0.75) { wild.tend(edit game, player, edit rng) }
     }
 
     expected = predicted(game)

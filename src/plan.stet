@@ -54,6 +54,12 @@ pub fn Plan.spent(self) -> Size { @stretches.sum(stretch => stretch.growth) }
 
 pub fn Plan.unspent(self) -> Size { @colony.saved + @allowance - @spent() }
 
+pub fn Plan.can_grow(self) -> Bool { not @stretches.is_empty() and @unspent() >= cell_cost }
+
+pub fn Plan.clear(edit self) {
+  @stretches = @stretches.map(stretch => Stretch { cells: stretch.cells })
+}
+
 pub type BadAmount = too_little | too_much(available: Size)
 
 // Sets the growth for one stretch, in place of what it had.

@@ -76,8 +76,12 @@ pub fn verdict(game: Game, names: [Text]) -> Text {
 
 // ## What only one player may see
 
+pub fn briefing(game: Game, player: Player, names: [Text]) -> Text {
+  rim_map(game, player, names) + "\n" + plans(game, player)
+}
+
 // The map, with the player's stretches on it. A cell that's in several shows the lowest number.
-pub fn rim_map(game: Game, player: Player, names: [Text]) -> Text {
+fn rim_map(game: Game, player: Player, names: [Text]) -> Text {
   stretches = game.plans_of(player).flat_map(plan => plan.stretches)
   picture = unfolded.draw(cell => {
     index = stretches.find_where(stretch => stretch.cells.has(cell)) else return mark(game, cell)

@@ -1,7 +1,12 @@
 // One game and the people around it. Nothing here waits or writes: what a room has to say collects
 // in its mail.
+import random { Rng }
 import ./colony { Player, max_players }
 import ./command { Move, Name, Refusal }
+import ./game { Game, decades }
+import ./report
+import ./spores { PlayerCount }
+import ./wild
 
 pub type ClientId = distinct Int
 
@@ -10,11 +15,18 @@ pub data Letter { to: ClientId, text: Text }
 // Who looks after a seat's lichen.
 type Tender = present(ClientId) | wild
 
-data Seat { name: Text, tender: Tender }
+data Seat { name: Text, tender: Tender, is_done: Bool = false }
 
-pub type Room { seats: List<Seat> = [], mail: List<Letter> = [] }
+pub type Room {
+  seats: List<Seat> = [],
+  game: Game? = none,  // This is none while the players gather.
+  rng: Rng,
+  mail: List<Letter> = [],
+}
 
-pub fn Room.new() -> Room { Room {} }
+pub fn Room.new(seed: u64) -> Room { Room { rng: random.new(seed) } }
+
+fn Room.started_game(self) -> edit Game fails Refusal { @game else fail Refusal.not_started }
 
 fn Room.names(self) -> List<Text> { @seats.map(seat => seat.name) }
 
@@ -28,9 +40,13 @@ pub fn Room.clients(self) -> List<ClientId> {
   @seats.filter_map(seat => if seat.tender is :present(client) { client } else { none })
 }
 
-pub fn Room.is_finished(self) -> Bool { @seats.all(seat => seat.tender is :wild) }
+pub fn Room.is_finished(self) -> Bool {
+  (@game is some(game) and game.is_over()) or @seats.all(seat => seat.tender is :wild)
+}
 
-pub fn Room.is_open(self) -> Bool { @seats.size < max_players }
+pub fn Room.is_open(self) -> Bool { @game is none and @seats.size < max_players }
+
+pub fn Room.map(self) -> Text? { @game.map(game => report.map(game, @names())) }
 
 pub fn Room.roster(self) -> Text { @names().join(", ") }
 
@@ -59,6 +75,7 @@ fn Room.add_bot(edit self) {
 }
 
 fn Room.add_seat(edit self, seat: Seat) {
+  if @game is not none { fail Refusal.already_started }
   if @seats.size == max_players { fail Refusal.game_full }
   if @names().has(seat.name) { fail Refusal.name_taken }
   @seats.push(seat)
@@ -67,10 +84,18 @@ fn Room.add_seat(edit self, seat: Seat) {
 
 fn Room.leave(edit self, player: Player) {
   @tell_everyone("{@seats[player].name} leaves.")
-  _ = @seats.remove(player)
+  if @game is none {
+    _ = @seats.remove(player)
+  } else {
+    @seats[player].tender = :wild
+    @tell_everyone("Their lichen grows wild from now on.")
+  }
 }
 
-pub fn Room.disconnect(edit self, client: ClientId) { @leave(@player(client)) }
+pub fn Room.disconnect(edit self, client: ClientId) {
+  @leave(@player(client))
+  @advance_if_due()
+}
 
 // ## Playing
 
@@ -78,6 +103,79 @@ pub fn Room.play(edit self, client: ClientId, move: Move) {
   player = @player(client)
   match move {
     :bot => @add_bot()
+    :start => @start()
+    :plan => @tell(player, report.briefing(@started_game(), player, @names()))
+    :grow(orders) => {
+      edit game = @started_game()
+      game.assign(player, orders) catch reason { fail Refusal.bad_order(reason) }
+    }
+    :auto => {
+      edit game = @game else fail Refusal.not_started
+      wild.tend(edit game, player, edit @rng)
+    }
+    :clear => @started_game().clear(player)
+    :done => {
+      if has_yet_to_plan(@started_game(), player) { fail Refusal.nothing_planned }
+      @finish_turn(player)
+    }
+    :rest => {
+      @started_game().clear(player)
+      @finish_turn(player)
+    }
     :leave => @leave(player)
   }
+
+  if move is :grow(_) | :auto | :clear { @tell(player, report.plans(@started_game(), player)) }
+  @advance_if_due()
+}
+
+// A `done` that comes twice, or just after its decade has ended, mustn't throw away the next one.
+fn has_yet_to_plan(game: Game, player: Player) -> Bool {
+  plans = game.plans_of(player)
+  plans.all(plan => plan.spent() == 0) and plans.any(plan => plan.can_grow())
+}
+
+fn Room.start(edit self) {
+  if @game is not none { fail Refusal.already_started }
+  players = PlayerCount.of(@seats.size) else fail Refusal.too_few_players
+  @begin_decade(Game(spores.scatter(players, edit @rng)))
+}
+
+fn Room.finish_turn(edit self, player: Player) {
+  if @seats[player].is_done { return @tell(player, "You're done already.") }
+  @seats[player].is_done = true
+  @tell_everyone("{@seats[player].name} is done.")
+}
+
+// ## The passing of decades
+
+fn Room.begin_decade(edit self, take game: Game) {
+  for player in 0..@seats.size {
+    @seats[player].is_done = false
+    @tell(player, report.briefing(game, player, @names()))
+    @tell(
+      player,
+      "Decade {game.decade} of {decades}. You are {report.letter(player)}. Plan with `grow` or `auto`, then say `done`.",
+    )
+  }
+
+  @game = game
+}
+
+fn Room.is_due(self) -> Bool { @seats.all(seat => seat.is_done or seat.tender is :wild) }
+
+fn Room.advance_if_due(edit self) {
+  if not @is_due() { return }
+  before = @game else return
+  var game = before
+  for player, seat in @seats {
+    if seat.tender is :wild { wild.tend(edit game, player, edit @rng) }
+  }
+
+  pushed = game.advance()
+  @tell_everyone("\n" + report.summary(before, game, pushed, @names()))
+  if not game.is_over() { return @begin_decade(game) }
+
+  @tell_everyone(report.map(game, @names()) + "\n" + report.verdict(game, @names()))
+  @game = game
 }
