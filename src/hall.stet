@@ -3,7 +3,7 @@
 import shared_state { SharedState, Table, Tx, Visitor }
 import tasks
 import ./command { Command, Name, Refusal }
-import ./room { ClientId, Room }
+import ./room { ClientId, Room, TurnTime }
 import ./unfolded
 
 const max_outbox_size = 64 << 10
@@ -16,6 +16,7 @@ pub data Outbox { text: Text = "", is_last: Bool = false }
 pub shared port Shared = SharedState<Hall>
 
 pub type Hall {
+  turn_time: TurnTime,
   outboxes: Table<ClientId, Outbox> = Table(),
   rooms: Table<Name, Room> = Table(),
   seating: Table<ClientId, Name> = Table(),  // `in_room` keeps this in step with the rooms' seats.
@@ -28,7 +29,9 @@ fn Hall.visit_tables(edit self, edit visitor: Visitor) {
   @seating.visit(edit visitor)
 }
 
-pub fn new() -> SharedState<Hall> { shared_state.new(Hall {}, Hall.visit_tables) }
+pub fn new(turn_time: TurnTime) -> SharedState<Hall> {
+  shared_state.new(Hall { turn_time }, Hall.visit_tables)
+}
 
 // ## Connections
 
@@ -40,7 +43,10 @@ pub fn Hall.connect(edit self) -> ClientId {
 }
 
 pub fn Hall.disconnect(edit self, edit tx: Tx, client: ClientId) {
-  if @seating.get(client) is some(game) { @in_room(edit tx, game, room => room.disconnect(client)) }
+  if @seating.get(client) is some(game) {
+    @in_room(edit tx, game, room => room.disconnect(client, Clock.monotonic()))
+  }
+
   @outboxes.remove(client)
 }
 
@@ -78,7 +84,7 @@ pub fn Hall.run(edit self, edit tx: Tx, client: ClientId, command: Command) {
     :join(game, name) => @join(edit tx, client, game, name)
     :move(move) => {
       game = @seating.get(client) else fail Refusal.not_seated
-      @in_room(edit tx, game, room => room.play(client, move))
+      @in_room(edit tx, game, room => room.play(client, move, Clock.monotonic()))
     }
   }
 }
@@ -98,7 +104,10 @@ fn Hall.open_games(self) -> Text {
 
 fn Hall.join(edit self, edit tx: Tx, client: ClientId, game: Name, name: Name) {
   if @seating.has(client) { fail Refusal.already_seated }
-  if not @rooms.has(game) { @rooms.put(game, Room(Random.bytes(8).load_le64(0))) }
+  if not @rooms.has(game) {
+    @rooms.put(game, Room(@turn_time, Random.bytes(8).load_le64(0)))
+  }
+
   @in_room(edit tx, game, room => room.join(client, name))
 }
 
@@ -117,4 +126,35 @@ fn Hall.in_room<E>(edit self, edit tx: Tx, game: Name, change: fn(edit Room) fai
   }
 
   for letter in mail { @tell(edit tx, letter.to, letter.text) }
+}
+
+// ## The clock
+
+// Ends each decade whose time has run out. A panic in one game ends only that game.
+pub fn keep_time() {
+  while tasks.sleep(1s) is :woke {
+    now = Clock.monotonic()
+    for game in shared_state.read(
+      Shared,
+      hall => hall.rooms.keys_where((_, room) => room.is_due(now)),
+    ) {
+      tasks.isolated(
+        () => shared_state.change(Shared, (hall, tx) => hall.time_out(edit tx, game))
+      ) catch why {
+        Log.line("ending the game {game}: {why}")
+        shared_state.change(Shared, (hall, tx) => hall.cancel(edit tx, game))
+      }
+    }
+  }
+}
+
+// The players may have finished the game since the clock found it due.
+fn Hall.time_out(edit self, edit tx: Tx, game: Name) {
+  if @rooms.has(game) {
+    @in_room(edit tx, game, room => room.advance_if_due(Clock.monotonic()))
+  }
+}
+
+fn Hall.cancel(edit self, edit tx: Tx, game: Name) {
+  if @rooms.has(game) { @in_room(edit tx, game, room => room.cancel()) }
 }

@@ -1,4 +1,4 @@
-// lichen --listen HOST:PORT
+// lichen --listen HOST:PORT [--turn DURATION]
 //
 // Serves A Century of Lichen to players who connect with a plain line-by-line client.
 
@@ -7,16 +7,18 @@ import net
 import tasks
 import server/listener
 import ./hall { Shared }
+import ./room { TurnTime }
 import ./talk
 
 data Options is cli.Cli {
   listen: net.Address,  // where players connect
+  turn: TurnTime = 5m,  // how long they have to plan each decade
 }
 
 // The exit code is 2 for a bad option, and 1 for any other failure.
 fn main() {
-  Options { listen: address } = cli.read<Options>("lichen")
-  with Shared = hall.new() {
+  Options { listen: address, turn } = cli.read<Options>("lichen")
+  with Shared = hall.new(turn) {
     has_listened = listener.serve(
       address.host,
       address.port,
@@ -24,6 +26,7 @@ fn main() {
       port => Console.line("listening on {address.line_with_port(port)}"),
       connection => talk.handle_connection(edit connection),
       talk.send_goodbye,
+      background: hall.keep_time,
     )
     if not has_listened { tasks.quit(1) }
   }

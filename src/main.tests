@@ -1,9 +1,9 @@
 // These tests run the real main on a simulated network and clock.
 import tasks
-import server/scenarios { checkpoint, close, send_sigterm, write_bytes }
+import server/scenarios { checkpoint, close, send_sigterm, wait, write_bytes }
 
 fn with_server(scenario: fn()) {
-  scenarios.run(main, settings: ["--listen", "127.0.0.1:8090"], scenario)
+  scenarios.run(main, settings: ["--listen", "127.0.0.1:8090", "--turn", "60s"], scenario)
 }
 
 // Sends a line on the named connection, which stays open, and returns what arrives.
@@ -159,5 +159,21 @@ test "abandoned lichen grows wild to the century's end, which frees the game's n
 
     expect send("ann", "rest").contains("The century is over. bob wins with ")
     expect send("ann", "join tor ann").starts_with("ann joins. Players: ann.\n")
+  })
+}
+
+// ## Time
+
+test "when time runs out, plans are carried out as they stand" with scenarios {
+  with_server(() => {
+    expect start_game().contains("You have 60s")
+    _ = send("ann", "grow 1")
+    wait(55s)
+    expect receive("ann") == ""
+    wait(5s)
+    news = receive("ann")
+    expect news.contains("Area: ann (A) 4, bob (B) 3\n")
+    expect news.contains("Decade 2 of 10. You are A. You have 60s")
+    expect receive("ann") == ""
   })
 }

@@ -10,6 +10,9 @@ import ./wild
 
 pub type ClientId = distinct Int
 
+// How long the players have to plan each decade.
+pub type TurnTime = Duration where it >= 1s, "has to be at least 1s"
+
 pub data Letter { to: ClientId, text: Text }
 
 // Who looks after a seat's lichen.
@@ -20,11 +23,15 @@ data Seat { name: Text, tender: Tender, is_done: Bool = false }
 pub type Room {
   seats: List<Seat> = [],
   game: Game? = none,  // This is none while the players gather.
+  turn_time: TurnTime,
+  deadline: MonotonicTime = MonotonicTime.distant_future(),
   rng: Rng,
   mail: List<Letter> = [],
 }
 
-pub fn Room.new(seed: u64) -> Room { Room { rng: random.new(seed) } }
+pub fn Room.new(turn_time: TurnTime, seed: u64) -> Room {
+  Room { turn_time, rng: random.new(seed) }
+}
 
 fn Room.started_game(self) -> edit Game fails Refusal { @game else fail Refusal.not_started }
 
@@ -92,18 +99,23 @@ fn Room.leave(edit self, player: Player) {
   }
 }
 
-pub fn Room.disconnect(edit self, client: ClientId) {
+pub fn Room.disconnect(edit self, client: ClientId, now: MonotonicTime) {
   @leave(@player(client))
-  @advance_if_due()
+  @advance_if_due(now)
+}
+
+pub fn Room.cancel(edit self) {
+  @tell_everyone("A fault in the server has ended this game.")
+  @seats.clear()
 }
 
 // ## Playing
 
-pub fn Room.play(edit self, client: ClientId, move: Move) {
+pub fn Room.play(edit self, client: ClientId, move: Move, now: MonotonicTime) {
   player = @player(client)
   match move {
     :bot => @add_bot()
-    :start => @start()
+    :start => @start(now)
     :plan => @tell(player, report.briefing(@started_game(), player, @names()))
     :grow(orders) => {
       edit game = @started_game()
@@ -126,7 +138,7 @@ pub fn Room.play(edit self, client: ClientId, move: Move) {
   }
 
   if move is :grow(_) | :auto | :clear { @tell(player, report.plans(@started_game(), player)) }
-  @advance_if_due()
+  @advance_if_due(now)
 }
 
 // A `done` that comes twice, or just after its decade has ended, mustn't throw away the next one.
@@ -135,10 +147,10 @@ fn has_yet_to_plan(game: Game, player: Player) -> Bool {
   plans.all(plan => plan.spent() == 0) and plans.any(plan => plan.can_grow())
 }
 
-fn Room.start(edit self) {
+fn Room.start(edit self, now: MonotonicTime) {
   if @game is not none { fail Refusal.already_started }
   players = PlayerCount.of(@seats.size) else fail Refusal.too_few_players
-  @begin_decade(Game(spores.scatter(players, edit @rng)))
+  @begin_decade(Game(spores.scatter(players, edit @rng)), now)
 }
 
 fn Room.finish_turn(edit self, player: Player) {
@@ -149,23 +161,31 @@ fn Room.finish_turn(edit self, player: Player) {
 
 // ## The passing of decades
 
-fn Room.begin_decade(edit self, take game: Game) {
+fn Room.begin_decade(edit self, take game: Game, now: MonotonicTime) {
+  @deadline = now + @turn_time
   for player in 0..@seats.size {
     @seats[player].is_done = false
-    @tell(player, report.briefing(game, player, @names()))
-    @tell(
-      player,
-      "Decade {game.decade} of {decades}. You are {report.letter(player)}. Plan with `grow` or `auto`, then say `done`.",
-    )
+    @brief(player, game, now)
   }
 
   @game = game
 }
 
-fn Room.is_due(self) -> Bool { @seats.all(seat => seat.is_done or seat.tender is :wild) }
+fn Room.brief(edit self, player: Player, game: Game, now: MonotonicTime) {
+  heading = "Decade {game.decade} of {decades}. You are {report.letter(player)}."
+  @tell(player, report.briefing(game, player, @names()))
+  @tell(
+    player,
+    "{heading} You have {(@deadline - now).seconds()}s to `grow` or `auto`, then be `done`.",
+  )
+}
 
-fn Room.advance_if_due(edit self) {
-  if not @is_due() { return }
+pub fn Room.is_due(self, now: MonotonicTime) -> Bool {
+  now >= @deadline or @seats.all(seat => seat.is_done or seat.tender is :wild)
+}
+
+pub fn Room.advance_if_due(edit self, now: MonotonicTime) {
+  if not @is_due(now) { return }
   before = @game else return
   var game = before
   for player, seat in @seats {
@@ -174,7 +194,7 @@ fn Room.advance_if_due(edit self) {
 
   pushed = game.advance()
   @tell_everyone("\n" + report.summary(before, game, pushed, @names()))
-  if not game.is_over() { return @begin_decade(game) }
+  if not game.is_over() { return @begin_decade(game, now) }
 
   @tell_everyone(report.map(game, @names()) + "\n" + report.verdict(game, @names()))
   @game = game
