@@ -8,7 +8,13 @@ const max_name_size = 16
 pub type Name = Text
   where 1 <= it.size <= max_name_size and it.bytes.all(byte => byte is 'a'..='z' | '0'..='9')
 
-pub type Command = games | join(game: Name, name: Name) | map | quit | move(Move)
+pub type Command =
+  | games
+  | join(game: Name, name: Name)
+  | resume(game: Name, key: Text)
+  | map
+  | quit
+  | move(Move)
 
 // The commands that need a seat in a game.
 pub type Move = bot | start | plan | grow(List<Order>) | auto | clear | done | rest | leave
@@ -20,6 +26,7 @@ pub type Refusal =
   | already_seated
   | name_taken
   | game_full
+  | no_such_seat
   | too_few_players
   | not_started
   | already_started
@@ -35,6 +42,7 @@ pub fn Refusal.explanation(self) -> Text {
     :already_seated => "you're in a game already. `leave` it first."
     :name_taken => "someone in that game has that name."
     :game_full => "that game is full."
+    :no_such_seat => "that key fits no seat. The game may be over."
     :too_few_players => "a game takes two. Wait for someone, or add a `bot`."
     :not_started => "the game hasn't begun. `start` begins it."
     :already_started => "that game has begun."
@@ -54,6 +62,7 @@ pub fn parse(line: [u8]) -> Command {
   match words {
     ["games"] => :games
     ["join", game, name] => :join(parse_name(game), parse_name(name))
+    ["resume", game, key] => :resume(parse_name(game), key)
     ["map"] => :map
     ["quit"] => :quit
     ["bot"] => :move(:bot)

@@ -1,5 +1,6 @@
 // All that the connections share: the rooms, and an outbox for each client. A change runs on a
 // draft, so a command that's refused partway leaves nothing behind.
+import codec
 import shared_state { SharedState, Table, Tx, Visitor }
 import tasks
 import ./command { Command, Name, Refusal }
@@ -8,6 +9,7 @@ import ./unfolded
 
 const max_outbox_size = 64 << 10
 const max_games_listed = 50
+const crowded_games = 1000
 const output_added = tasks.Notify.new()
 
 // What a client has yet to be sent. If `is_last` is set, its connection ends after that.
@@ -82,6 +84,7 @@ pub fn Hall.run(edit self, edit tx: Tx, client: ClientId, command: Command) {
     :map => @tell(edit tx, client, @map(client) else unfolded.draw(unfolded.bare_mark))
     :quit => @dismiss(edit tx, client, "Goodbye.")
     :join(game, name) => @join(edit tx, client, game, name)
+    :resume(game, key) => @resume(edit tx, client, game, key)
     :move(move) => {
       game = @seating.get(client) else fail Refusal.not_seated
       @in_room(edit tx, game, room => room.play(client, move, Clock.monotonic()))
@@ -104,11 +107,34 @@ fn Hall.open_games(self) -> Text {
 
 fn Hall.join(edit self, edit tx: Tx, client: ClientId, game: Name, name: Name) {
   if @seating.has(client) { fail Refusal.already_seated }
-  if not @rooms.has(game) {
-    @rooms.put(game, Room(@turn_time, Random.bytes(8).load_le64(0)))
+  if not @rooms.has(game) { @add_room(game) }
+  key = codec.hex(Random.bytes(16))
+  @in_room(edit tx, game, room => room.join(client, name, key))
+  @tell(
+    edit tx,
+    client,
+    "Wait for others or add a `bot`, and then `start`. If you're cut off after that:",
+  )
+  @tell(edit tx, client, "  resume {game} {key}")
+}
+
+// The listener's limit on connections bounds the games that have someone in them. A deserted one
+// holds no connection, so in a crowded hall it gives way to a new one.
+fn Hall.add_room(edit self, game: Name) {
+  if @rooms.size() >= crowded_games {
+    deserted = @rooms.keys_where((_, room) => room.is_deserted())
+    if deserted.min_by(each => @rooms.at(each).last_attended()) is some(stalest) {
+      @rooms.remove(stalest)
+    }
   }
 
-  @in_room(edit tx, game, room => room.join(client, name))
+  @rooms.put(game, Room(@turn_time, Random.bytes(8).load_le64(0)))
+}
+
+fn Hall.resume(edit self, edit tx: Tx, client: ClientId, game: Name, key: Str) {
+  if @seating.has(client) { fail Refusal.already_seated }
+  if not @rooms.has(game) { fail Refusal.no_such_seat }
+  @in_room(edit tx, game, room => room.resume(client, key, Clock.monotonic()))
 }
 
 // Every change to a room goes through here, which then sends its mail, records who sits there, and

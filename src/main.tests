@@ -177,3 +177,69 @@ test "when time runs out, plans are carried out as they stand" with scenarios {
     expect receive("ann") == ""
   })
 }
+
+// ## Coming back
+
+fn resume_line(told: Str) -> Text {
+  told.lines().first_where(line => line.starts_with("  resume ")) else panic("no key was given")
+}
+
+test "a player who is cut off gets their seat and plan back, with their key alone" with scenarios {
+  with_server(() => {
+    resume = resume_line(start_game())
+    plan = send("ann", "grow 1=9")
+    close("ann")
+    expect receive("bob") == "ann is away.\n"
+    for guess in [
+      "resume tor " + "0".repeat(32),
+      resume[..resume.size - 1],
+      resume.replace("tor", "crag"),
+    ] {
+      expect send("eve", guess).ends_with("Sorry, that key fits no seat. The game may be over.\n")
+    }
+
+    expect send("eve", "join tor ann") == "Sorry, that game has begun.\n"
+    expect send("bob", resume).starts_with("Sorry, you're in a game already.")
+    expect send("ann", resume).contains(plan)
+    expect receive("bob") == "ann is back.\n"
+  })
+}
+
+test "a key unseats a stale connection, and stops working once its player leaves" with scenarios {
+  with_server(() => {
+    resume = resume_line(start_game())
+    _ = send("phone", resume)
+    expect receive("ann") == "Another connection has taken over your seat.\n"
+    expect send("ann", "grow 1").starts_with("Sorry, you aren't in a game.")
+    close("ann")
+    expect send("phone", "grow 1").starts_with("Colony at ")
+    _ = send("phone", "leave")
+    expect send("phone", resume).starts_with("Sorry, that key fits no seat.")
+  })
+}
+
+test "someone who is away is waited for one turn's time, even across decades" with scenarios {
+  with_server(() => {
+    _ = start_game()
+    wait(50s)
+    close("ann")
+    wait(15s)
+    expect receive("bob").contains("Decade 2 of 10.")
+    expect send("bob", "rest") == "bob is done.\n"
+    wait(46s)
+    expect receive("bob").contains("Decade 3 of 10.")
+    expect send("bob", "rest").contains("Decade 4 of 10.")
+  })
+}
+
+test "a deserted game goes by the clock, and ends by itself" with scenarios {
+  with_server(() => {
+    resume = resume_line(send("ann", "join tor ann\nbot\nstart"))
+    close("ann")
+    wait(150s)
+    expect send("ann", resume).contains("Decade 3 of 10.")
+    close("ann")
+    wait(8m)
+    expect send("ann", resume).contains("Sorry, that key fits no seat.")
+  })
+}

@@ -1,6 +1,7 @@
 // One game and the people around it. Nothing here waits or writes: what a room has to say collects
 // in its mail.
 import random { Rng }
+import sha256
 import ./colony { Player, max_players }
 import ./command { Move, Name, Refusal }
 import ./game { Game, decades }
@@ -16,9 +17,10 @@ pub type TurnTime = Duration where it >= 1s, "has to be at least 1s"
 pub data Letter { to: ClientId, text: Text }
 
 // Who looks after a seat's lichen.
-type Tender = present(ClientId) | wild
+type Tender = present(ClientId) | away(since: MonotonicTime) | wild
 
-data Seat { name: Text, tender: Tender, is_done: Bool = false }
+// Whoever has the `key` may take the seat over. A wild seat has none.
+data Seat { name: Text, tender: Tender, key: Text? = none, is_done: Bool = false }
 
 pub type Room {
   seats: List<Seat> = [],
@@ -47,6 +49,15 @@ pub fn Room.clients(self) -> List<ClientId> {
   @seats.filter_map(seat => if seat.tender is :present(client) { client } else { none })
 }
 
+pub fn Room.is_deserted(self) -> Bool { @clients().is_empty() }
+
+pub fn Room.last_attended(self) -> MonotonicTime {
+  require @is_deserted()
+
+  @seats.filter_map(seat => if seat.tender is :away(since) { since } else { none }).max()
+    else panic("a game with only wild seats is finished")
+}
+
 pub fn Room.is_finished(self) -> Bool {
   (@game is some(game) and game.is_over()) or @seats.all(seat => seat.tender is :wild)
 }
@@ -71,8 +82,21 @@ fn Room.tell_everyone(edit self, text: Str) {
 
 // ## Coming and going
 
-pub fn Room.join(edit self, client: ClientId, name: Name) {
-  @add_seat(Seat { name, tender: :present(client) })
+pub fn Room.join(edit self, client: ClientId, name: Name, key: Str) {
+  @add_seat(Seat { name, tender: :present(client), key })
+}
+
+pub fn Room.resume(edit self, client: ClientId, key: Str, now: MonotonicTime) {
+  claim succeeds == (old @seats).any(seat => seat.key is some(own) and own == key)
+
+  player = @seats.find_where(seat => seat.key is some(own) and sha256.constant_time_eq(own, key))
+    else fail Refusal.no_such_seat
+
+  // The server may not have noticed yet that the old connection is dead.
+  @tell(player, "Another connection has taken over your seat.")
+  @seats[player].tender = :present(client)
+  @tell_everyone("{@seats[player].name} is back.")
+  if @game is some(game) { @brief(player, game, now) }
 }
 
 // A person's name can't have a hyphen, so it never clashes with a bot's.
@@ -94,14 +118,16 @@ fn Room.leave(edit self, player: Player) {
   if @game is none {
     _ = @seats.remove(player)
   } else {
-    @seats[player].tender = :wild
+    @seats[player] = Seat { name: @seats[player].name, tender: :wild }
     @tell_everyone("Their lichen grows wild from now on.")
   }
 }
 
 pub fn Room.disconnect(edit self, client: ClientId, now: MonotonicTime) {
-  @leave(@player(client))
-  @advance_if_due(now)
+  player = @player(client)
+  if @game is none { return @leave(player) }
+  @seats[player].tender = :away(now)
+  @tell_everyone("{@seats[player].name} is away.")
 }
 
 pub fn Room.cancel(edit self) {
@@ -173,15 +199,26 @@ fn Room.begin_decade(edit self, take game: Game, now: MonotonicTime) {
 
 fn Room.brief(edit self, player: Player, game: Game, now: MonotonicTime) {
   heading = "Decade {game.decade} of {decades}. You are {report.letter(player)}."
+
+  // The clock may be a moment late in ending a decade.
+  seconds = max(@deadline - now, 0s).seconds()
   @tell(player, report.briefing(game, player, @names()))
-  @tell(
-    player,
-    "{heading} You have {(@deadline - now).seconds()}s to `grow` or `auto`, then be `done`.",
-  )
+  @tell(player, "{heading} You have {seconds}s to `grow` or `auto`, then be `done`.")
 }
 
+// Someone who's away is waited for one turn's time in all, so that the others can neither race
+// through the century in a short outage, nor be held up in every decade by a long one.
+fn Room.awaits(self, seat: Seat, now: MonotonicTime) -> Bool {
+  match seat.tender {
+    :present(_) => not seat.is_done
+    :away(since) => not seat.is_done and now - since < @turn_time
+    :wild => false
+  }
+}
+
+// A deserted game goes by the clock alone, which gives its players the most time to come back.
 pub fn Room.is_due(self, now: MonotonicTime) -> Bool {
-  now >= @deadline or @seats.all(seat => seat.is_done or seat.tender is :wild)
+  now >= @deadline or not (@is_deserted() or @seats.any(seat => @awaits(seat, now)))
 }
 
 pub fn Room.advance_if_due(edit self, now: MonotonicTime) {
