@@ -9,6 +9,8 @@ pub type Name = Text
   where 1 <= it.size <= max_name_size and it.bytes.all(byte => byte is 'a'..='z' | '0'..='9')
 
 pub type Command =
+  | help
+  | rules
   | games
   | join(game: Name, name: Name)
   | resume(game: Name, key: Text)
@@ -60,6 +62,8 @@ pub fn parse(line: [u8]) -> Command {
   text = line.utf8_lossy().lower_ascii()
   words = text.words().list()
   match words {
+    ["help"] => :help
+    ["rules"] => :rules
     ["games"] => :games
     ["join", game, name] => :join(parse_name(game), parse_name(name))
     ["resume", game, key] => :resume(parse_name(game), key)

@@ -4,6 +4,7 @@ import codec
 import shared_state { SharedState, Table, Tx, Visitor }
 import tasks
 import ./command { Command, Name, Refusal }
+import ./manual
 import ./room { ClientId, Room, TurnTime }
 import ./unfolded
 
@@ -80,6 +81,8 @@ fn Hall.dismiss(edit self, edit tx: Tx, client: ClientId, text: Str) {
 
 pub fn Hall.run(edit self, edit tx: Tx, client: ClientId, command: Command) {
   match command {
+    :help => @tell(edit tx, client, manual.help)
+    :rules => @tell(edit tx, client, manual.rules())
     :games => @tell(edit tx, client, @open_games())
     :map => @tell(edit tx, client, @map(client) else unfolded.draw(unfolded.bare_mark))
     :quit => @dismiss(edit tx, client, "Goodbye.")

@@ -13,6 +13,15 @@ fn send(connection: Str, line: Str) -> Text {
 
 fn receive(connection: Str) -> Text { write_bytes(connection, "", 1s).bytes().utf8_lossy() }
 
+test "a newcomer is told how to play, in lines that fit a terminal" with scenarios {
+  with_server(() => {
+    expect receive("ann").contains("`join GAME NAME`")
+    told = send("ann", "help\nrules")
+    expect told.contains("grow 1 4 7=20") and told.contains("3 from a sunny cell, 2 from a damp")
+    expect told.lines().all(line => line.size < 80)
+  })
+}
+
 test "map prints the bare boulder" with scenarios {
   with_server(() => { expect send("ann", "map").count("~") == 108 })
 }

@@ -5,6 +5,7 @@ import tasks
 import server/listener
 import ./command
 import ./hall { Shared, doorbell }
+import ./manual
 import ./room { ClientId }
 
 const max_line_size = 1024
@@ -26,7 +27,7 @@ fn disconnect(client: ClientId) {
 
 pub fn handle_connection(edit connection: listener.Connection) {
   visit = Visit { client: shared_state.change(Shared, (hall, _) => hall.connect()) }
-  connection.send("Welcome to A Century of Lichen.\n")
+  connection.send("{manual.welcome}\n")
   loop {
     outbox = shared_state.change(Shared, (hall, _) => hall.take_outbox(visit.client))
     connection.send(outbox.text)

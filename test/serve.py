@@ -1,6 +1,7 @@
 #!/usr/bin/env python3
 """Tries the built server over real sockets. PROGRAM is its path, and PORT a free port."""
 import os
+import re
 import socket
 import subprocess
 
@@ -31,11 +32,50 @@ def draws_the_boulder():
     assert client.read_until("18 ").count("~") == 108
 
 
+def plays_many_full_games_at_once(count=100):
+    tables = [[Client() for _ in range(4)] for _ in range(count)]
+    for number, table in enumerate(tables):
+        for seat, client in enumerate(table):
+            client.send(f"join {number:016} {seat:016}")
+            client.read_until("  resume ")
+        table[0].send("start")
+
+    everyone = [client for table in tables for client in table]
+    for decade in range(1, 11):
+        for client in everyone:
+            assert "Sorry" not in client.read_until(f"Decade {decade} of 10.")
+            client.send("auto\ndone")
+
+    for table in tables:
+        endings = {client.read_until("The century is over.").split("Ten years")[1] for client in table}
+        assert len(endings) == 1, "the players were told different results"
+        ending = endings.pop()
+        rock = "".join(re.findall(r"\|.*\|", ending)).upper()
+        areas = re.findall(r"\(([A-D])\) (\d+)", ending)
+        assert areas == [(letter, str(rock.count(letter))) for letter in "ABCD"]
+
+
+def takes_the_longest_line():
+    client = Client()
+    client.send("join long ann\nbot\nstart\ngrow" + " 1" * 510)
+    assert "Sorry" not in client.read_until("6 planned")
+
+
+def outlasts_a_flood_of_deserted_games():
+    for number in range(1500):
+        client = Client()
+        client.send(f"join flood{number} ann\nbot\nstart")
+        client.read_until("Decade 1 of 10.")
+
+
 command = [os.environ["PROGRAM"], "--listen", f"127.0.0.1:{PORT}"]
 with subprocess.Popen(command, stdout=subprocess.PIPE) as server:
     try:
         assert server.stdout.readline().startswith(b"listening on")
         draws_the_boulder()
+        takes_the_longest_line()
+        outlasts_a_flood_of_deserted_games()
+        plays_many_full_games_at_once()
     finally:
         server.terminate()
 assert server.returncode == 0
