@@ -1,6 +1,10 @@
+import random
+
+// As in the server, the lines run on a draft, which a refusal drops.
 fn Hall.say(edit self, client: ClientId, lines: Str) {
-  var tx = Tx.for_test()
-  for line in lines.lines() { @run(edit tx, client, command.parse(line)) }
+  var draft = self, tx = Tx.for_test()
+  for line in lines.lines() { draft.run(edit tx, client, command.parse(line)) }
+  self = draft
 }
 
 test "in a crowded hall, a new game replaces the one that has been deserted longest" {
@@ -26,4 +30,53 @@ test "a client that doesn't read is dropped before its outbox grows large" {
   hall.say(slow, "map\n".repeat(100))
   outbox = hall.take_outbox(slow)
   expect outbox.is_last and outbox.text.size < max_outbox_size + 100
+}
+
+const some_lines: List<Text> = [
+  "join tor ann",
+  "join tor bob",
+  "join tor cy",
+  "join crag ann",
+  "bot",
+  "start",
+  "map",
+  "plan",
+  "games",
+  "grow 1 2=7",
+  "grow 9223372036854775807",
+  "grow -9223372036854775808",
+  "grow 1=72057594037927936",
+  "auto",
+  "clear",
+  "done",
+  "rest",
+  "leave",
+]
+
+test "whatever clients do, each has at most one seat, and the hall knows which" (seed: u32) {
+  var hall = Hall { turn_time: 1m }, tx = Tx.for_test(), rng = random.new(seed)
+  var clients = List.filled_by(5, _ => hall.connect()), lines = copy some_lines
+  for _ in 0..200 {
+    edit client = clients[rng.below(clients.size)]
+    match rng.below(20) {
+      0 => {
+        hall.disconnect(edit tx, client)
+        client = hall.connect()
+      }
+      1 => {
+        _ = tasks.sleep(40s)
+        hall.time_out(edit tx, "tor")
+      }
+      else => hall.say(client, lines[rng.below(lines.size)]) catch _ {}
+    }
+
+    for line in hall.take_outbox(client).text.lines() {
+      if line.starts_with("  resume ") { lines.push(line) }
+    }
+
+    seated =
+      hall.rooms.keys().flat_map(game => hall.rooms.at(game).clients().map(each => (each, game)))
+    expect seated.sorted()
+      == hall.seating.keys().map(each => (each, copy hall.seating.at(each))).sorted()
+  }
 }
