@@ -17,3 +17,20 @@ SPEC.md is a short brief. These are the readings that the game takes.
 5. A contested cell goes to whoever pushed hardest, never to whoever typed first.
 6. I lose a cell only when it's old and touches no bare rock, and then anyone may colonize it.
 7. Nobody else can see or change my plan.
+
+## Other rules
+- Each face is 6 cells by 6. Top, west and south are sunny, and the others are damp.
+- Each player starts with one sunny spore and two damp ones, a decade old, scattered at random and well apart.
+- A stretch is an unbroken run of at most four cells, and at most a quarter of its colony's rim, rounded up. Stretches are numbered afresh each decade.
+- A cell beside two of a player's colonies is in a stretch of each. The map shows the lower number, and their pushes add up.
+- Growth that doesn't divide evenly over a stretch goes to its first cells. Savings that don't divide evenly go to the largest piece.
+- A tie for the largest piece or the youngest cell goes by face (top, west, south, east, north, under), then row, then column.
+- Players with equal areas share the win.
+- Anyone may join a game that hasn't begun, and anyone in it may add a bot or start it.
+- `done` is refused if nothing is planned though something could be, so that a late or repeated one doesn't waste a decade. A plan can still be changed after `done`, until the decade passes.
+- When time runs out, plans are carried out as they stand.
+- A player who quits or is cut off in a game keeps their seat, and their colonies save their growth. The others wait for them for one turn's time in all. Before the start, they lose the seat.
+- After `leave`, a bot plays that player's lichen, and their key no longer works. A game with only bots is dropped.
+- A game with nobody connected goes on by the clock. Once there are 1,000 games, a new one replaces the one that has been deserted longest, if any is.
+- Commands and names ignore case. A name is 1 to 16 letters or digits.
+- A connection is closed for a line over 1,024 bytes, an hour's silence, or falling 64 KB behind. A mistyped command or key is only refused.
