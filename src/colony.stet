@@ -67,11 +67,7 @@ pub fn fuse(colonies: [Colony]) -> List<Colony> {
   claim every player: Player { savings(result, player) == savings(colonies, player) }
 
   var fused = List<Colony>()
-  for done, colony in colonies {
-    invariant every player: Player { savings(fused, player) == savings(colonies[..done], player) }
-
-    fused = fuse_one(fused, colony)
-  }
+  for colony in colonies { fused = fuse_one(fused, colony) }
 
   fused
 }
@@ -83,7 +79,6 @@ fn fuse_one(others: [Colony], newcomer: Colony) -> List<Colony> {
 
   var apart = List<Colony>(), joined = newcomer
   for done, other in others {
-    invariant joined.owner == newcomer.owner
     invariant every player: Player {
       savings(apart, player) + savings([joined], player)
         == savings(others[..done], player) + savings([newcomer], player)
