@@ -159,22 +159,26 @@ fn Hall.in_room<E>(edit self, edit tx: Tx, game: Name, change: fn(edit Room) fai
 
 // ## The clock
 
-// Ends each decade whose time has run out. A panic in one game ends only that game.
+// Ends each decade whose time has run out.
 pub fn keep_time() {
   while tasks.sleep(1s) is :woke {
-    now = Clock.monotonic()
-    for game in shared_state.read(
-      Shared,
-      hall => hall.rooms.keys_where((_, room) => room.is_due(now)),
-    ) {
-      tasks.isolated(
-        () => shared_state.change(Shared, (hall, tx) => hall.time_out(edit tx, game))
-      ) catch why {
-        Log.line("ending the game {game}: {why}")
-        shared_state.change(Shared, (hall, tx) => hall.cancel(edit tx, game))
-      }
-    }
+    for game in shared_state.read(Shared, hall => hall.due_games()) { time_out_alone(game) }
   }
+}
+
+// A panic here would otherwise end the server, and every other game with it.
+fn time_out_alone(game: Name) {
+  tasks.isolated(() => {
+    shared_state.change(Shared, (hall, tx) => hall.time_out(edit tx, game))
+  }) catch why {
+    Log.line("ending the game {game}: {why}")
+    shared_state.change(Shared, (hall, tx) => hall.cancel(edit tx, game))
+  }
+}
+
+fn Hall.due_games(self) -> List<Name> {
+  now = Clock.monotonic()
+  @rooms.keys_where((_, room) => room.is_due(now))
 }
 
 // The players may have finished the game since the clock found it due.
