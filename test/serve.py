@@ -55,6 +55,13 @@ def plays_many_full_games_at_once(count=100):
         assert areas == [(letter, str(rock.count(letter))) for letter in "ABCD"]
 
 
+def keeps_a_connection_through_many_games():
+    client = Client()
+    for _ in range(300):
+        client.send("join again ann\nbot\nbot\nbot\nstart" + "\nauto\ndone" * 10)
+        assert "Sorry" not in client.read_until("The century is over.")
+
+
 def takes_the_longest_line():
     client = Client()
     client.send("join long ann\nbot\nstart\ngrow" + " 1" * 510)
@@ -74,6 +81,7 @@ with subprocess.Popen(command, stdout=subprocess.PIPE) as server:
         assert server.stdout.readline().startswith(b"listening on")
         draws_the_boulder()
         takes_the_longest_line()
+        keeps_a_connection_through_many_games()
         outlasts_a_flood_of_deserted_games()
         plays_many_full_games_at_once()
     finally:
