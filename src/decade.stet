@@ -2,7 +2,7 @@
 import ./boulder { Cell }
 import ./colony { Colony, Player, covered_by, fuse, max_players, savings }
 import ./decay
-import ./plan { Plan }
+import ./plan { Plan, Push, force_on }
 
 // How hard each player pushed into one cell.
 pub type Forces = [Size; max_players]
@@ -33,6 +33,18 @@ pub spec fn unspent(plans: [Plan], player: Player) -> Int {
   })
 }
 
+// All the growth that the player's plans put on the cell.
+pub spec fn force(plans: [Plan], player: Player, cell: Cell) -> Int {
+  plans.sum(plan => {
+    if plan.colony.owner != player { return 0 }
+    plan.stretches.sum(stretch => stretch.force_on(cell))
+  })
+}
+
+spec fn recorded(pushed: Map<Cell, Forces>, player: Player, cell: Cell) -> Int {
+  if pushed.get(cell) is some(forces) { forces[player] } else { 0 }
+}
+
 pub fn resolve(plans: [Plan]) -> Outcome {
   // However colonies grow, fuse and break, each player keeps exactly what they didn't spend.
   claim every player: Player { savings(result.colonies, player) == unspent(plans, player) }
@@ -47,14 +59,44 @@ pub fn resolve(plans: [Plan]) -> Outcome {
 }
 
 fn add_up_pushes(plans: [Plan]) -> Map<Cell, Forces> {
+  claim every player: Player {
+    every cell: Cell { recorded(result, player, cell) == force(plans, player, cell) }
+  }
+
   var pushed = Map<Cell, Forces>()
-  for plan in plans {
-    for push in plan.stretches.flat_map(stretch => stretch.pushes()) {
-      pushed.get_or_insert(push.cell, [0; max_players])[plan.colony.owner] += push.force
+  for done, plan in plans {
+    invariant every player: Player {
+      every cell: Cell {
+        recorded(pushed, player, cell) == force(plans[..done], player, cell)
+      }
     }
+
+    add_pushes(edit pushed, plan.colony.owner, plan.pushes())
   }
 
   pushed
+}
+
+fn add_pushes(edit pushed: Map<Cell, Forces>, pusher: Player, pushes: [Push]) {
+  claim every player: Player {
+    every cell: Cell {
+      recorded(pushed, player, cell)
+        == recorded(old pushed, player, cell)
+          + if player == pusher { force_on(pushes, cell) } else { 0 }
+    }
+  }
+
+  for done, push in pushes {
+    invariant every player: Player {
+      every cell: Cell {
+        recorded(pushed, player, cell)
+          == recorded(old pushed, player, cell)
+            + if player == pusher { force_on(pushes[..done], cell) } else { 0 }
+      }
+    }
+
+    pushed.get_or_insert(push.cell, [0; max_players])[pusher] += push.force
+  }
 }
 
 // Each cell that's won starts as a colony of its own, and fuses with whichever grew into it.

@@ -19,17 +19,48 @@ pub fn Stretch.pushes(self) -> List<Push> {
   claim every push in result { push.force >= cell_cost and @cells.has(push.cell) }
   claim result.sum(push => push.force) <= @growth
 
+  // Each cell that's paid for is pushed, with its share of the growth.
+  claim result.size == @reach()
+  claim every index, push in result { push.cell == @cells[index] and push.force == @share(index) }
+
+  // None of what was paid goes missing.
+  claim if @growth >= cell_cost and not @cells.is_empty() {
+    result.sum(push => push.force) == @growth
+  }
+
+  claim every cell: Cell { force_on(result, cell) == @force_on(cell) }
+
   reached = min(@cells.size, @growth / cell_cost)
   var pushes = List<Push>(), left = @growth
   for index in 0..reached {
     invariant left >= (reached - index) * cell_cost
+    invariant if reached > 0 {
+      left == (reached - index) * (@growth / reached) + max(@growth % reached - index, 0)
+    }
 
     force = left.ceil_div(reached - index)
+    prove force == @share(index)
     pushes.push(Push { cell: @cells[index], force })
     left -= force
   }
 
   pushes
+}
+
+spec fn Stretch.reach(self) -> Int { min(@cells.size, @growth / cell_cost) }
+
+spec fn Stretch.share(self, index: Int) -> Int {
+  if not 0 <= index < @reach() { return 0 }
+  @growth / @reach() + if index < @growth % @reach() { 1 } else { 0 }
+}
+
+// How much of the stretch's growth lands on the cell.
+pub spec fn Stretch.force_on(self, cell: Cell) -> Int {
+  range_list(0, @reach()).sum(index => if @cells.get(index) == cell { @share(index) } else { 0 })
+}
+
+pub spec fn force_on(pushes: [Push], cell: Cell) -> Int {
+  pushes.sum(push => if push.cell == cell { push.force } else { 0 })
 }
 
 pub type Plan {
@@ -55,6 +86,14 @@ pub fn Plan.spent(self) -> Size { @stretches.sum(stretch => stretch.growth) }
 pub fn Plan.unspent(self) -> Size { @colony.saved + @allowance - @spent() }
 
 pub fn Plan.can_grow(self) -> Bool { not @stretches.is_empty() and @unspent() >= cell_cost }
+
+pub fn Plan.pushes(self) -> List<Push> {
+  claim every cell: Cell {
+    force_on(result, cell) == @stretches.sum(stretch => stretch.force_on(cell))
+  }
+
+  @stretches.flat_map(stretch => stretch.pushes())
+}
 
 pub fn Plan.clear(edit self) {
   @stretches = @stretches.map(stretch => Stretch { cells: stretch.cells })
