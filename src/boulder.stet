@@ -70,10 +70,21 @@ const last = side - 1
 
 type Direction = up | down | left | right
 
+// Whether two cells share an edge on the solid boulder.
+pub spec fn adjoin(a: Cell, b: Cell) -> Bool {
+  opaque
+  distance(a, b) == 1
+}
+
+pub proof fn adjoining_is_mutual(a: Cell, b: Cell) {
+  about adjoin(a, b)
+  claim adjoin(a, b) == adjoin(b, a)
+}
+
 // The four cells that share an edge with this one.
 pub fn neighbors(cell: Cell) -> [Cell; 4] {
   // Neighbors are just the cells that touch on the solid boulder, whichever faces they're on.
-  claim every other: Cell { result.has(other) == (distance(cell, other) == 1) }
+  claim every other: Cell { result.has(other) == adjoin(cell, other) }
 
   // None is counted twice, even at a corner.
   claim every i in 0..4 {

@@ -1,5 +1,5 @@
 // A colony is one connected patch of a player's lichen.
-import ./boulder { Cell, Climate, neighbors }
+import ./boulder { Cell, Climate, adjoin, neighbors }
 
 pub const max_players = 4
 
@@ -9,6 +9,10 @@ pub type Player = Int where 0 <= it < max_players
 pub data Colony { owner: Player, crust: Map<Cell, Size>, saved: Size = 0 }
 
 pub fn Colony.cells(self) -> List<Cell> { @crust.keys() }
+
+pub spec fn Colony.adjoins(self, cell: Cell) -> Bool {
+  any own: Cell { @crust.has(own) and adjoin(own, cell) }
+}
 
 // The cells that have anyone's lichen on them. All the others are bare rock.
 pub fn covered_by(colonies: [Colony]) -> Set<Cell> {

@@ -73,12 +73,20 @@ pub type Plan {
 
 pub fn Plan.new(colony: Colony, covered: Set<Cell>) -> Plan {
   claim identical(result.colony, colony) and result.allowance == colony.allowance(covered)
+  claim result.spent() == 0
+  claim every cell: Cell {
+    result.offers(cell) == (colony.adjoins(cell) and not covered.has(cell))
+  }
 
   Plan {
     colony,
     allowance: colony.allowance(covered),
     stretches: rim.stretches(colony, covered).map(cells => Stretch { cells }),
   }
+}
+
+pub spec fn Plan.offers(self, cell: Cell) -> Bool {
+  @stretches.any(stretch => stretch.cells.has(cell))
 }
 
 pub fn Plan.spent(self) -> Size { @stretches.sum(stretch => stretch.growth) }
