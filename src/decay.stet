@@ -1,6 +1,7 @@
 // Old centers crumble, and the colonies that they held together break apart.
-import ./boulder { Cell, Climate, neighbors }
+import ./boulder { Cell, Climate, adjoin, neighbors }
 import ./colony { Colony, open_edges }
+import ./region { is_connected, touch }
 
 // Sunny lichen earns more, but damp lichen lasts longer.
 pub table old_age(climate: Climate) -> Size {
@@ -57,19 +58,92 @@ fn survivors(whole: Colony, covered: Set<Cell>) -> List<Cell> {
 
 // Groups cells that are joined by shared edges. The pieces are in the order of their first cells.
 fn connected_pieces(cells: [Cell]) -> List<List<Cell>> {
+  claim every cell: Cell { result.any(piece => piece.has(cell)) == cells.has(cell) }
+  claim every piece in result {
+    not piece.is_empty() and piece.all_distinct(cell => cell) and is_connected(piece)
+  }
+
+  claim are_apart(result)
+
   var unvisited = Set.of(cells), pieces = List<List<Cell>>()
-  for start in cells.sorted_by(cell => cell.index()) {
-    var piece = List<Cell>(), pending: List<Cell> = [start]
-    while pending.pop() is some(cell) {
-      if not unvisited.swap_remove(cell) { continue }
-      piece.push(cell)
-      pending.extend(neighbors(cell))
+  starts = cells.sorted_by(cell => cell.index())
+  for done, start in starts {
+    invariant every cell: Cell {
+      (unvisited.has(cell) or pieces.any(piece => piece.has(cell))) == cells.has(cell)
     }
 
+    invariant every cell in starts[..done] { not unvisited.has(cell) }
+    invariant every piece in pieces {
+      not piece.is_empty() and piece.all_distinct(cell => cell) and is_connected(piece)
+    }
+
+    invariant every piece in pieces { is_clear_of(piece, unvisited) }
+    invariant are_apart(pieces)
+
+    piece = take_piece(edit unvisited, start)
     if not piece.is_empty() { pieces.push(piece) }
   }
 
   pieces
+}
+
+spec fn are_apart(pieces: [List<Cell>]) -> Bool {
+  every j in 0..pieces.size {
+    every i in 0..j {
+      not touch(pieces[i], pieces[j])
+        and every cell: Cell { not (pieces[i].has(cell) and pieces[j].has(cell)) }
+    }
+  }
+}
+
+spec fn is_clear_of(piece: [Cell], others: Set<Cell>) -> Bool {
+  every cell: Cell {
+    every other: Cell {
+      if piece.has(cell) and others.has(other) { cell != other and not adjoin(cell, other) }
+    }
+  }
+}
+
+// Removes all the cells that can be reached from `start`.
+fn take_piece(edit unvisited: Set<Cell>, start: Cell) -> List<Cell> {
+  claim every cell: Cell {
+    (result.has(cell) or unvisited.has(cell)) == (old unvisited).has(cell)
+  }
+
+  claim not unvisited.has(start) and is_clear_of(result, unvisited)
+  claim result.all_distinct(cell => cell) and is_connected(result)
+
+  var piece = List<Cell>(), pending: List<Cell> = [start]
+  proof region.one_cell_is_connected(piece)
+  while pending.pop() is some(cell) {
+    invariant every each: Cell {
+      (piece.has(each) or unvisited.has(each)) == (old unvisited).has(each)
+    }
+
+    invariant every each: Cell { not (piece.has(each) and unvisited.has(each)) }
+    invariant piece.all_distinct(each => each) and is_connected(piece)
+    invariant if unvisited.has(start) { piece.is_empty() and pending == [start] }
+    invariant every next in pending {
+      next == start or any each: Cell { piece.has(each) and adjoin(each, next) }
+    }
+
+    invariant every each: Cell {
+      every next: Cell {
+        if piece.has(each) and adjoin(each, next) and unvisited.has(next) { pending.has(next) }
+      }
+    }
+
+    if not unvisited.swap_remove(cell) { continue }
+    proof region.one_cell_is_connected([cell])
+    proof if not piece.is_empty() {
+      region.touching_patches_connect(piece, [cell], piece + [cell])
+    }
+
+    piece.push(cell)
+    pending.extend(neighbors(cell))
+  }
+
+  piece
 }
 
 // Divides growth in proportion to areas. What rounding leaves goes to the first of the largest.
