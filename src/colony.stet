@@ -1,5 +1,6 @@
 // A colony is one connected patch of a player's lichen.
 import ./boulder { Cell, Climate, adjoin, neighbors }
+import ./region { is_connected, touch }
 
 pub const max_players = 4
 
@@ -34,6 +35,45 @@ pub fn is_within_reach(bare: [Cell], lichen: Set<Cell>) -> Bool {
   bare.any(cell => neighbors(cell).any(next => lichen.has(next)))
 }
 
+// ## Words for claims
+
+// One cell's lichen.
+pub spec data Lichen { cell: Cell, owner: Player, age: Int }
+
+pub spec fn Colony.has(self, lichen: Lichen) -> Bool {
+  @owner == lichen.owner and @crust.get(lichen.cell) is some(age) and age == lichen.age
+}
+
+pub spec fn Lichen.is_in(self, colonies: [Colony]) -> Bool {
+  colonies.any(colony => colony.has(self))
+}
+
+pub spec fn Colony.is_one_patch(self) -> Bool {
+  not @crust.is_empty() and is_connected(@crust.keys())
+}
+
+pub spec fn Colony.overlaps(self, other: Colony) -> Bool {
+  any cell: Cell { @crust.has(cell) and other.crust.has(cell) }
+}
+
+// Each colony is one connected patch, and no cell is in two of them.
+pub spec fn are_patches(colonies: [Colony]) -> Bool {
+  every j, colony in colonies {
+    colony.is_one_patch() and every i in 0..j { not colonies[i].overlaps(colony) }
+  }
+}
+
+pub spec fn Colony.should_fuse_with(self, other: Colony) -> Bool {
+  @owner == other.owner and touch(@crust.keys(), other.crust.keys())
+}
+
+// No two colonies of one player touch.
+pub spec fn are_fused(colonies: [Colony]) -> Bool {
+  every j, colony in colonies {
+    every i in 0..j { not colonies[i].should_fuse_with(colony) }
+  }
+}
+
 // ## Earning
 
 // The growth that one open edge earns in a decade.
@@ -56,6 +96,10 @@ pub fn Colony.allowance(self, covered: Set<Cell>) -> Size {
 }
 
 pub fn open_edges(cell: Cell, covered: Set<Cell>) -> Size {
+  claim (result == 0) == every next: Cell {
+    if adjoin(cell, next) { covered.has(next) }
+  }
+
   neighbors(cell).count(next => not covered.has(next))
 }
 

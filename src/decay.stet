@@ -1,6 +1,6 @@
 // Old centers crumble, and the colonies that they held together break apart.
 import ./boulder { Cell, Climate, adjoin, neighbors }
-import ./colony { Colony, open_edges }
+import ./colony { Colony, Lichen, are_fused, are_patches, open_edges }
 import ./region { is_connected, touch }
 
 // Sunny lichen earns more, but damp lichen lasts longer.
@@ -11,26 +11,74 @@ pub table old_age(climate: Climate) -> Size {
 
 pub fn is_old(cell: Cell, age: Size) -> Bool { age >= old_age(cell.face.climate) }
 
+// Whether a cell is old, and touches no bare rock.
+pub spec fn is_old_center(cell: Cell, age: Int, covered: Set<Cell>) -> Bool {
+  age >= (if cell.face.climate is :sunny { 3 } else { 5 }) and every next: Cell {
+    if adjoin(cell, next) { covered.has(next) }
+  }
+}
+
+// All of a colony's cells survive but its old centers. If it has nothing else, its youngest does.
+pub spec fn survives(cell: Cell, whole: Colony, covered: Set<Cell>) -> Bool {
+  age = whole.crust.get(cell) else return false
+  not is_old_center(cell, age, covered) or every other, other_age in whole.crust {
+    is_old_center(other, other_age, covered) and (age, cell.index()) <= (other_age, other.index())
+  }
+}
+
 // Returns the pieces that are left of a colony once its old center has crumbled.
 pub fn crumble(whole: Colony, covered: Set<Cell>) -> List<Colony> {
   require not whole.crust.is_empty()
+
+  // The pieces have just the cells that survive, and are broken only where those don't touch.
+  claim every lichen: Lichen {
+    lichen.is_in(result) == (whole.has(lichen) and survives(lichen.cell, whole, covered))
+  }
+
+  claim are_patches(result) and are_fused(result)
 
   // No saved growth is gained or lost, and none goes to another player.
   claim result.sum(piece => piece.saved) == whole.saved
   claim every piece in result { piece.owner == whole.owner }
 
+  // The pieces share it by area.
+  claim are_fair_shares(
+    result.map(piece => piece.saved),
+    whole.saved,
+    result.map(piece => piece.crust.size),
+  )
+
   pieces = connected_pieces(survivors(whole, covered))
   shares = divide(whole.saved, pieces.map(piece => piece.size))
   var colonies = List<Colony>()
   for index, piece in pieces {
-    crust = Map.of(
-      piece,
-      cell => (cell, whole.crust.get(cell) else panic("a piece is part of the whole")),
-    )
-    colonies.push(Colony { owner: whole.owner, crust, saved: shares[index] })
+    invariant colonies.size == index
+    invariant colonies.sum(each => each.saved) == shares[..index].sum()
+    invariant every i, each in colonies {
+      each.saved == shares[i] and is_piece_of(whole, pieces[i], each)
+    }
+
+    colonies.push(break_off(whole, piece, shares[index]))
   }
 
+  prove colonies.map(piece => piece.saved) == shares
+  prove colonies.map(piece => piece.crust.size) == pieces.map(piece => piece.size)
   colonies
+}
+
+spec fn is_piece_of(whole: Colony, cells: [Cell], piece: Colony) -> Bool {
+  piece.owner == whole.owner and piece.crust.keys() == cells and every cell: Cell {
+    piece.crust.get(cell) == if cells.has(cell) { whole.crust.get(cell) } else { none }
+  }
+}
+
+fn break_off(whole: Colony, cells: [Cell], saved: Size) -> Colony {
+  proved require cells.all_distinct(cell => cell)
+  claim result.saved == saved and is_piece_of(whole, cells, result)
+
+  crust =
+    Map.of(cells, cell => (cell, whole.crust.get(cell) else panic("a piece is part of the whole")))
+  Colony { owner: whole.owner, crust, saved }
 }
 
 fn survivors(whole: Colony, covered: Set<Cell>) -> List<Cell> {
@@ -44,9 +92,17 @@ fn survivors(whole: Colony, covered: Set<Cell>) -> List<Cell> {
   }
 
   claim not result.is_empty()
+  claim every cell: Cell { result.has(cell) == survives(cell, whole, covered) }
 
   var living = List<Cell>()
   for cell, age in whole.crust {
+    invariant every each: Cell {
+      living.has(each)
+        == (not _rest.has(each)
+          and whole.crust.get(each) is some(its_age)
+          and not is_old_center(each, its_age, covered))
+    }
+
     if not is_old(cell, age) or open_edges(cell, covered) > 0 { living.push(cell) }
   }
 
@@ -146,11 +202,20 @@ fn take_piece(edit unvisited: Set<Cell>, start: Cell) -> List<Cell> {
   piece
 }
 
+// Each share is in proportion to its area, rounded down. Only the first of the largest gets more.
+spec fn are_fair_shares(shares: [Int], growth: Int, areas: [Int]) -> Bool {
+  shares.size == areas.size and areas.sum() > 0 and every index, area in areas {
+    due = growth * area / areas.sum()
+    is_first_largest = every at, other in areas { other < area or (other == area and index <= at) }
+    if is_first_largest { shares[index] >= due } else { shares[index] == due }
+  }
+}
+
 // Divides growth in proportion to areas. What rounding leaves goes to the first of the largest.
 fn divide(growth: Size, areas: [Size]) -> List<Size> {
   require areas.sum() > 0
   claim result.size == areas.size and result.sum() == growth
-  claim every index, area in areas { result[index] >= growth * area / areas.sum() }
+  claim are_fair_shares(result, growth, areas)
 
   total = areas.sum()
   var shares = List<Size>()
