@@ -20,18 +20,3 @@ test "an edge against lichen earns nothing, whoever owns it" {
 test "the edges around a hole earn too" {
   expect allowance_of_first([patch("h8 i8 j8 h9 j9 h10 i10 j10")]) == (12 + 4) * 3
 }
-
-test "a bridge fuses a player's colonies over an edge, and leaves a rival's alone" {
-  fused = fuse([
-    patch("i5", saved: 3),
-    patch("i7", saved: 4),
-    patch("j6", owner: 1, saved: 5),
-    patch("i6"),
-  ])
-  expect fused == [patch("j6", owner: 1, saved: 5), patch("i5 i6 i7", saved: 7)]
-}
-
-test "colonies that only meet at a corner stay apart" {
-  expect fuse([patch("i9"), patch("j10")]).size == 2
-  expect fuse([patch("i6"), patch("j7")]).size == 2
-}

@@ -1,7 +1,8 @@
 // Resolves a decade: everyone grows at once, then colonies fuse, and then old centers crumble.
 import ./boulder { Cell }
-import ./colony { Colony, Player, covered_by, fuse, max_players, savings }
+import ./colony { Colony, Player, covered_by, max_players }
 import ./decay
+import ./fusion { fuse, savings }
 import ./plan { Plan, Push, force_on }
 
 // How hard each player pushed into one cell.
