@@ -74,6 +74,24 @@ pub spec fn are_fused(colonies: [Colony]) -> Bool {
   }
 }
 
+pub proof fn covers_no_more(colonies: [Colony], others: [Colony]) {
+  require every lichen: Lichen {
+    if lichen.is_in(colonies) { lichen.is_in(others) }
+  }
+
+  claim every colony in colonies {
+    every cell: Cell {
+      if colony.crust.has(cell) {
+        others.any(other => other.owner == colony.owner and other.crust.has(cell))
+      }
+    }
+  }
+
+  prove every colony in colonies {
+    every cell, age in colony.crust { Lichen { cell, owner: colony.owner, age }.is_in(others) }
+  }
+}
+
 // ## Earning
 
 // The growth that one open edge earns in a decade.

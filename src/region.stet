@@ -5,6 +5,7 @@ import ./boulder { Cell, adjoin }
 pub type Region = Set<Cell>
 
 pub spec fn enters(patch: [Cell], region: Region) -> Bool {
+  opaque
   any cell: Cell { patch.has(cell) and region.has(cell) }
 }
 
@@ -28,6 +29,7 @@ pub spec fn is_connected(patch: [Cell]) -> Bool {
 }
 
 pub spec fn is_on_one_side(patch: [Cell], region: Region) -> Bool {
+  opaque
   every a: Cell {
     every b: Cell {
       if patch.has(a) and patch.has(b) { region.has(a) == region.has(b) }
@@ -36,9 +38,15 @@ pub spec fn is_on_one_side(patch: [Cell], region: Region) -> Bool {
 }
 
 pub spec fn touch(one: [Cell], other: [Cell]) -> Bool {
+  opaque
   any a: Cell {
     any b: Cell { one.has(a) and other.has(b) and adjoin(a, b) }
   }
+}
+
+pub proof fn touching_is_mutual(one: [Cell], other: [Cell]) {
+  about touch(one, other)
+  claim touch(one, other) == touch(other, one)
 }
 
 pub proof fn one_cell_is_connected(patch: [Cell]) {
@@ -55,4 +63,13 @@ pub proof fn touching_patches_connect(one: [Cell], other: [Cell], both: [Cell]) 
   require is_connected(one), is_connected(other), touch(one, other)
   require every cell: Cell { both.has(cell) == (one.has(cell) or other.has(cell)) }
   claim is_connected(both)
+  claim every third: List<Cell> {
+    touch(both, third) == (touch(one, third) or touch(other, third))
+  }
+
+  claim every region: Region {
+    if is_on_one_side(both, region) {
+      enters(both, region) == enters(one, region) and enters(both, region) == enters(other, region)
+    }
+  }
 }
