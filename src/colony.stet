@@ -9,6 +9,17 @@ pub type Player = Int where 0 <= it < max_players
 // `crust` has the colony's cells, each with its age in decades.
 pub data Colony { owner: Player, crust: Map<Cell, Size>, saved: Size = 0 }
 
+pub fn Colony.of_one_cell(owner: Player, cell: Cell, age: Size) -> Colony {
+  claim result.owner == owner and result.saved == 0 and result.is_one_patch()
+  claim every other: Cell {
+    result.crust.get(other) == if other == cell { age } else { none }
+  }
+
+  crust = Map.of_pairs([(cell, age)])
+  proof region.one_cell_is_connected(crust.keys())
+  Colony { owner, crust }
+}
+
 pub fn Colony.cells(self) -> List<Cell> { @crust.keys() }
 
 pub spec fn Colony.adjoins(self, cell: Cell) -> Bool {

@@ -1,14 +1,22 @@
 // Resolves a decade: everyone grows at once, then colonies fuse, and then old centers crumble.
 import ./boulder { Cell }
-import ./colony { Colony, Player, covered_by, max_players }
-import ./decay
-import ./fusion { fuse, savings }
+import ./colony {
+  Colony, Lichen, Player, are_fused, are_patches, covered_by, covers_no_more, max_players,
+}
+import ./decay { survives }
+import ./fusion { fuse, is_isolated, keeps_savings, saved_in, savings, savings_in }
 import ./plan { Plan, Push, force_on }
+import ./region { Region, enters }
 
 // How hard each player pushed into one cell.
 pub type Forces = [Size; max_players]
 
-pub data Outcome { colonies: List<Colony>, pushed: Map<Cell, Forces> }
+// `grown` has the colonies as they were halfway: after growing and fusing, but before crumbling.
+pub data Outcome {
+  colonies: List<Colony>,
+  pushed: Map<Cell, Forces>,
+  grown: ProofOnly<List<Colony>>,
+}
 
 // Who gets the cell. After a tie for the lead, it stays bare.
 pub fn winner(forces: Forces) -> Player? {
@@ -46,31 +54,82 @@ spec fn recorded(pushed: Map<Cell, Forces>, player: Player, cell: Cell) -> Int {
   if pushed.get(cell) is some(forces) { forces[player] } else { 0 }
 }
 
+spec fn records(pushed: Map<Cell, Forces>, plans: [Plan]) -> Bool {
+  every player: Player {
+    every cell: Cell { recorded(pushed, player, cell) == force(plans, player, cell) }
+  }
+}
+
+// New lichen, on a cell where its owner put more growth than anyone else did.
+spec fn is_won(lichen: Lichen, plans: [Plan]) -> Bool {
+  lichen.age == 0 and every rival: Player {
+    rival == lichen.owner
+      or force(plans, rival, lichen.cell) < force(plans, lichen.owner, lichen.cell)
+  }
+}
+
+pub spec fn planners(plans: [Plan]) -> [Colony] { plans.map(plan => plan.colony) }
+
+// The colonies are sound, and none plans to grow where there's lichen.
+pub spec fn can_be_resolved(plans: [Plan]) -> Bool {
+  are_patches(planners(plans)) and every plan in plans {
+    every cell: Cell {
+      if plan.offers(cell) { plans.all(other => not other.colony.crust.has(cell)) }
+    }
+  }
+}
+
+spec fn unspent_in(region: Region, plans: [Plan], player: Player) -> Int {
+  plans.sum(plan => {
+    if plan.colony.owner != player or not enters(plan.colony.crust.keys(), region) { return 0 }
+    plan.colony.saved + plan.allowance - plan.stretches.sum(stretch => stretch.growth)
+  })
+}
+
 pub fn resolve(plans: [Plan]) -> Outcome {
+  proved require can_be_resolved(plans)
+
+  // Whoever pushed hardest into a cell gets lichen there, and there's no other new lichen.
+  claim records(result.pushed, plans)
+  claim every lichen: Lichen {
+    lichen.is_in(result.grown) == (lichen.is_in(planners(plans)) or is_won(lichen, plans))
+  }
+
+  claim are_patches(result.grown) and are_fused(result.grown)
+
+  // What survives of all that is left, a decade older, and nothing else is.
+  claim every lichen: Lichen {
+    lichen.is_in(result.colonies)
+      == outlasts(Lichen { ..lichen, age: lichen.age - 1 }, result.grown, covered_by(result.grown))
+  }
+
+  claim are_patches(result.colonies) and are_fused(result.colonies)
+
   // However colonies grow, fuse and break, each player keeps exactly what they didn't spend.
   claim every player: Player { savings(result.colonies, player) == unspent(plans, player) }
 
-  pushed = add_up_pushes(plans)
-  var colonies = crumble_all(fuse(grow(plans, pushed)))
-  for edit colony in colonies {
-    for _, edit age in colony.crust { age += 1 }
+  // None of it moves between colonies that haven't grown together.
+  claim every player: Player {
+    every region: Region {
+      if is_isolated(region, result.grown, player) {
+        savings_in(region, result.colonies, player) == unspent_in(region, plans, player)
+      }
+    }
   }
 
-  Outcome { colonies, pushed }
+  pushed = add_up_pushes(plans)
+  grown = fuse(grow(plans, pushed))
+  var colonies = crumble_all(grown)
+  age_all(edit colonies)
+  Outcome { colonies, pushed, grown: proof_only(grown) }
 }
 
 fn add_up_pushes(plans: [Plan]) -> Map<Cell, Forces> {
-  claim every player: Player {
-    every cell: Cell { recorded(result, player, cell) == force(plans, player, cell) }
-  }
+  claim records(result, plans)
 
   var pushed = Map<Cell, Forces>()
   for done, plan in plans {
-    invariant every player: Player {
-      every cell: Cell {
-        recorded(pushed, player, cell) == force(plans[..done], player, cell)
-      }
-    }
+    invariant records(pushed, plans[..done])
 
     add_pushes(edit pushed, plan.colony.owner, plan.pushes())
   }
@@ -102,23 +161,177 @@ fn add_pushes(edit pushed: Map<Cell, Forces>, pusher: Player, pushes: [Push]) {
 
 // Each cell that's won starts as a colony of its own, and fuses with whichever grew into it.
 fn grow(plans: [Plan], pushed: Map<Cell, Forces>) -> List<Colony> {
-  claim every player: Player { savings(result, player) == unspent(plans, player) }
+  proved require can_be_resolved(plans) and records(pushed, plans)
 
-  var colonies = plans.map(plan => Colony { ..plan.colony, saved: plan.unspent() })
+  claim every lichen: Lichen {
+    lichen.is_in(result) == (lichen.is_in(planners(plans)) or is_won(lichen, plans))
+  }
+
+  claim are_patches(result)
+  claim every player: Player { savings(result, player) == unspent(plans, player) }
+  claim every player: Player {
+    every region: Region {
+      savings_in(region, result, player) == unspent_in(region, plans, player)
+    }
+  }
+
+  paid = plans.map(plan => Colony { ..plan.colony, saved: plan.unspent() })
+  new = sprouts(pushed)
+  prove every lichen: Lichen { lichen.is_in(paid) == lichen.is_in(planners(plans)) }
+  prove every lichen: Lichen { lichen.is_in(new) == is_won(lichen, plans) }
+  prove are_patches(paid)
+  prove every sprout in new {
+    every cell, age in sprout.crust { is_won(Lichen { cell, owner: sprout.owner, age }, plans) }
+  }
+
+  prove every lichen: Lichen {
+    if is_won(lichen, plans) { plans.any(plan => plan.offers(lichen.cell)) }
+  } by {
+    is_won_from_a_stretch(lichen, plans)
+  }
+
+  prove every colony in paid {
+    every sprout in new { not colony.overlaps(sprout) }
+  }
+
+  paid + new
+}
+
+// A player can only win a cell that's in a stretch of theirs.
+proof fn is_won_from_a_stretch(lichen: Lichen, plans: [Plan]) {
+  require is_won(lichen, plans)
+  claim plans.any(plan => plan.colony.owner == lichen.owner and plan.offers(lichen.cell))
+
+  prove force(plans, if lichen.owner == 0 { 1 } else { 0 }, lichen.cell) >= 0
+  prove force(plans, lichen.owner, lichen.cell) > 0
+}
+
+fn sprouts(pushed: Map<Cell, Forces>) -> List<Colony> {
+  claim every lichen: Lichen { lichen.is_in(result) == is_sprout(lichen, pushed) }
+  claim are_patches(result) and result.all(sprout => sprout.saved == 0)
+
+  var colonies = List<Colony>()
   for cell, forces in pushed {
+    invariant every lichen: Lichen {
+      lichen.is_in(colonies) == (is_sprout(lichen, pushed) and not _rest.has(lichen.cell))
+    }
+
+    invariant are_patches(colonies) and colonies.all(sprout => sprout.saved == 0)
+    invariant every sprout in colonies {
+      every each: Cell {
+        if sprout.crust.has(each) { not _rest.has(each) }
+      }
+    }
+
     owner = winner(forces) else continue
-    colonies.push(Colony { owner, crust: Map.of_pairs([(cell, 0)]) })
+    colonies.push(Colony.of_one_cell(owner, cell, 0))
   }
 
   colonies
 }
 
+spec fn is_sprout(lichen: Lichen, pushed: Map<Cell, Forces>) -> Bool {
+  lichen.age == 0 and every rival: Player {
+    rival == lichen.owner
+      or recorded(pushed, rival, lichen.cell) < recorded(pushed, lichen.owner, lichen.cell)
+  }
+}
+
+spec fn outlasts(lichen: Lichen, colonies: [Colony], covered: Set<Cell>) -> Bool {
+  colonies.any(whole => whole.has(lichen) and survives(lichen.cell, whole, covered))
+}
+
 fn crumble_all(colonies: [Colony]) -> List<Colony> {
-  claim every player: Player { savings(result, player) == savings(colonies, player) }
+  proved require are_patches(colonies) and are_fused(colonies)
+
+  claim every lichen: Lichen {
+    lichen.is_in(result) == outlasts(lichen, colonies, covered_by(colonies))
+  }
+
+  claim are_patches(result) and are_fused(result)
+  claim keeps_savings(colonies, result, colonies)
 
   // Everything crumbles at once, so the rock that one cell leaves bare can't save its neighbor.
   covered = covered_by(colonies)
   var pieces = List<Colony>()
-  for colony in colonies { pieces.append(decay.crumble(colony, covered)) }
+  for done, colony in colonies {
+    invariant every lichen: Lichen {
+      lichen.is_in(pieces) == outlasts(lichen, colonies[..done], covered)
+    }
+
+    invariant are_patches(pieces) and are_fused(pieces)
+    invariant every piece in pieces {
+      every later in done..colonies.size { are_apart(piece, colonies[later]) }
+    }
+
+    invariant keeps_savings(colonies[..done], pieces, colonies)
+
+    broken = decay.crumble(colony, covered)
+    proof pieces_stay_in_place(broken, colony, colonies)
+    pieces.append(broken)
+  }
+
   pieces
+}
+
+spec fn are_apart(one: Colony, other: Colony) -> Bool {
+  not one.overlaps(other) and not one.should_fuse_with(other)
+}
+
+proof fn pieces_stay_in_place(pieces: [Colony], whole: Colony, everyone: [Colony]) {
+  require whole.is_one_patch(), are_patches(pieces), pieces.sum(piece => piece.saved) == whole.saved
+  require every piece in pieces { piece.owner == whole.owner }
+  require every lichen: Lichen {
+    if lichen.is_in(pieces) { whole.has(lichen) }
+  }
+
+  require every lichen: Lichen {
+    if whole.has(lichen) { lichen.is_in(everyone) }
+  }
+
+  claim keeps_savings([whole], pieces, everyone)
+  claim every piece in pieces {
+    every other: Colony {
+      if are_apart(whole, other) or are_apart(other, whole) {
+        are_apart(piece, other) and are_apart(other, piece)
+      }
+    }
+  }
+
+  covers_no_more(pieces, [whole])
+  fusion.stays_on_one_side(whole, everyone)
+  prove every piece in pieces { region.lies_as(piece.crust.keys(), whole.crust.keys()) } by {
+    region.a_piece_lies_as_the_whole(piece.crust.keys(), whole.crust.keys())
+  }
+
+  prove every player: Player {
+    every region: Region {
+      if is_isolated(region, everyone, player) {
+        savings_in(region, pieces, player) == saved_in(region, whole, player)
+      }
+    }
+  }
+}
+
+fn age_all(edit colonies: List<Colony>) {
+  claim colonies.size == old colonies.size
+  claim every index, colony in colonies { is_aged(colony, (old colonies)[index]) }
+
+  for edit colony in colonies { age(edit colony) }
+}
+
+spec fn is_aged(colony: Colony, was: Colony) -> Bool {
+  colony.owner == was.owner
+    and colony.saved == was.saved
+    and colony.crust.keys() == was.crust.keys()
+    and every cell: Cell { colony.crust.has(cell) == was.crust.has(cell) }
+    and every lichen: Lichen {
+      colony.has(lichen) == was.has(Lichen { ..lichen, age: lichen.age - 1 })
+    }
+}
+
+fn age(edit colony: Colony) {
+  claim is_aged(colony, old colony)
+
+  for _, edit decades in colony.crust { decades += 1 }
 }

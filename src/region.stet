@@ -73,3 +73,24 @@ pub proof fn touching_patches_connect(one: [Cell], other: [Cell], both: [Cell]) 
     }
   }
 }
+
+// The piece touches nothing that the whole doesn't, and is on the same side of any border as it.
+pub spec fn lies_as(piece: [Cell], whole: [Cell]) -> Bool {
+  (every other: List<Cell> {
+    if touch(piece, other) { touch(whole, other) }
+  })
+    and every region: Region {
+      if is_on_one_side(whole, region) { enters(piece, region) == enters(whole, region) }
+    }
+}
+
+pub proof fn a_piece_lies_as_the_whole(piece: [Cell], whole: [Cell]) {
+  require not piece.is_empty(),
+    every cell: Cell {
+      if piece.has(cell) { whole.has(cell) }
+    }
+
+  claim lies_as(piece, whole)
+
+  prove piece.has(piece[0])
+}
