@@ -34,6 +34,12 @@ fn list_cells() -> List<Cell> {
   all
 }
 
+pub proof fn every_cell_is_listed() {
+  claim every cell: Cell { cells.has(cell) }
+
+  prove every cell: Cell { cells[cell.index()] == cell }
+}
+
 // ## The boulder in space
 
 // Measured in half cells from the boulder's heart.
@@ -54,6 +60,8 @@ fn middle(cell: Cell) -> Point {
 
 // How many cells apart two cells are, adding up the three axes. It's 1 if they share an edge.
 pub fn distance(a: Cell, b: Cell) -> Int {
+  claim (result > 0) == (a != b)
+
   (p, q) = (middle(a), middle(b))
   ((p.east - q.east).abs() + (p.north - q.north).abs() + (p.up - q.up).abs()) / 2
 }

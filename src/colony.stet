@@ -59,6 +59,10 @@ pub spec fn Lichen.is_in(self, colonies: [Colony]) -> Bool {
   colonies.any(colony => colony.has(self))
 }
 
+pub spec fn is_bare(cell: Cell, everyone: [Colony]) -> Bool {
+  not everyone.any(colony => colony.crust.has(cell))
+}
+
 pub spec fn Colony.is_one_patch(self) -> Bool {
   not @crust.is_empty() and is_connected(@crust.keys())
 }
@@ -122,6 +126,12 @@ pub fn Colony.allowance(self, covered: Set<Cell>) -> Size {
   claim if @cells().all(cell => neighbors(cell).all(next => covered.has(next))) { result == 0 }
 
   @cells().sum(cell => pay(cell.face.climate) * open_edges(cell, covered))
+}
+
+// What the colony's edges earn when the boulder holds just these colonies.
+pub spec fn Colony.earnings_among(self, everyone: [Colony]) -> Int {
+  @crust.keys()
+    .sum(cell => pay(cell.face.climate) * neighbors(cell).count(next => is_bare(next, everyone)))
 }
 
 pub fn open_edges(cell: Cell, covered: Set<Cell>) -> Size {

@@ -1,19 +1,44 @@
 // One century on one boulder: its colonies, and their plans for the decade in play.
 import ./boulder { Cell }
-import ./colony { Colony, Player, covered_by }
-import ./decade { Forces }
+import ./colony { Colony, Lichen, Player, are_fused, are_patches, covered_by, is_bare }
+import ./decade { Forces, planners }
 import ./plan { BadAmount, Plan, Stretch }
 
 pub const decades = 10
 
 pub type Game { pub readonly decade: Int = 1, pub readonly plans: List<Plan> }
+  // Each colony is one connected patch, and no cell is in two.
+  claim are_patches(planners(@plans))
 
-pub fn Game.new(colonies: [Colony]) -> Game { Game { plans: empty_plans(colonies) } }
+  // Each plan is made for the boulder as it now stands, with every player's lichen on it.
+  claim every plan in @plans { is_made_for(plan, planners(@plans)) }
+
+spec fn is_made_for(plan: Plan, everyone: [Colony]) -> Bool {
+  plan.allowance == plan.colony.earnings_among(everyone) and every cell: Cell {
+    plan.offers(cell) == (plan.colony.adjoins(cell) and is_bare(cell, everyone))
+  }
+}
+
+pub fn Game.new(colonies: [Colony]) -> Game {
+  proved require are_patches(colonies)
+
+  Game { plans: empty_plans(colonies) }
+}
 
 // The largest colonies come first, so their stretches get the lowest numbers.
 fn empty_plans(colonies: [Colony]) -> List<Plan> {
-  covered = covered_by(colonies)
-  colonies.sorted_by(colony => -colony.crust.size).map(colony => Plan(colony, covered))
+  proved require are_patches(colonies)
+
+  claim is_permutation(planners(result), colonies) and are_patches(planners(result))
+  claim every plan in result { is_made_for(plan, planners(result)) }
+  claim every plan in result { plan.is_empty() }
+
+  ranked = colonies.sorted_by(colony => -colony.crust.size)
+  covered = covered_by(ranked)
+  plans = ranked.map(colony => Plan(colony, covered))
+  prove identical(planners(plans), ranked)
+  prove every cell: Cell { covered.has(cell) != is_bare(cell, ranked) }
+  plans
 }
 
 pub fn Game.is_over(self) -> Bool { @decade > decades }
@@ -33,6 +58,10 @@ pub fn Game.area(self, player: Player) -> Size {
 // Carries out every plan and begins the next decade. Returns how hard each cell was pushed.
 pub fn Game.advance(edit self) -> Map<Cell, Forces> {
   require not @is_over()
+
+  // The next decade starts with just the colonies that this one leaves, and with nothing planned.
+  claim is_permutation(planners(@plans), decade.resolve(old @plans).colonies)
+  claim @decade == old @decade + 1 and every plan in @plans { plan.is_empty() }
 
   outcome = decade.resolve(@plans)
   @plans = empty_plans(outcome.colonies)
@@ -59,6 +88,7 @@ pub fn Game.assign(edit self, player: Player, orders: [Order]) {
     assign_one(edit plans, player, order)
   }
 
+  proof revisions_keep_the_boulder(player, @plans, plans)
   @plans = plans
 }
 
@@ -68,11 +98,21 @@ pub fn Game.clear(edit self, player: Player) {
   for edit plan in @plans {
     if plan.colony.owner == player { plan.clear() }
   }
+
+  proof revisions_keep_the_boulder(player, old @plans, @plans)
 }
 
 spec fn only_changes_plans_of(player: Player, before: [Plan], after: [Plan]) -> Bool {
   after.size == before.size
     and every index, plan in before { plan.colony.owner == player or identical(after[index], plan) }
+    and every index, plan in before { after[index].is_revision_of(plan) }
+}
+
+proof fn revisions_keep_the_boulder(player: Player, before: [Plan], after: [Plan]) {
+  require only_changes_plans_of(player, before, after)
+  require every plan in before { is_made_for(plan, planners(before)) }
+  claim identical(planners(after), planners(before))
+  claim every plan in after { is_made_for(plan, planners(before)) }
 }
 
 fn assign_one(edit plans: List<Plan>, player: Player, order: Order) {

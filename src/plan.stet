@@ -73,7 +73,7 @@ pub type Plan {
 
 pub fn Plan.new(colony: Colony, covered: Set<Cell>) -> Plan {
   claim identical(result.colony, colony) and result.allowance == colony.allowance(covered)
-  claim result.spent() == 0
+  claim result.is_empty()
   claim every cell: Cell {
     result.offers(cell) == (colony.adjoins(cell) and not covered.has(cell))
   }
@@ -87,6 +87,16 @@ pub fn Plan.new(colony: Colony, covered: Set<Cell>) -> Plan {
 
 pub spec fn Plan.offers(self, cell: Cell) -> Bool {
   @stretches.any(stretch => stretch.cells.has(cell))
+}
+
+pub spec fn Plan.is_empty(self) -> Bool { @stretches.all(stretch => stretch.growth == 0) }
+
+// Whether two plans differ only in the growth on their stretches.
+pub spec fn Plan.is_revision_of(self, other: Plan) -> Bool {
+  identical(@colony, other.colony)
+    and @allowance == other.allowance
+    and @stretches.size == other.stretches.size
+    and every index, stretch in @stretches { stretch.cells == other.stretches[index].cells }
 }
 
 pub fn Plan.spent(self) -> Size { @stretches.sum(stretch => stretch.growth) }
@@ -104,6 +114,8 @@ pub fn Plan.pushes(self) -> List<Push> {
 }
 
 pub fn Plan.clear(edit self) {
+  claim @is_revision_of(old self) and @is_empty()
+
   @stretches = @stretches.map(stretch => Stretch { cells: stretch.cells })
 }
 
@@ -118,6 +130,10 @@ pub fn Plan.assign(edit self, index: Size, growth: Size) {
     == ((growth == 0 or growth >= cell_cost)
       and growth <= old @unspent() + old @stretches[index].growth)
   claim if succeeds { @stretches[index].growth == growth } else { identical(self, old self) }
+  claim @is_revision_of(old self)
+  claim every other, stretch in @stretches {
+    other == index or stretch.growth == (old @stretches)[other].growth
+  }
 
   available = @unspent() + @stretches[index].growth
   if 0 < growth < cell_cost { fail BadAmount.too_little }
