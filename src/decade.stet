@@ -1,7 +1,7 @@
 // Resolves a decade: everyone grows at once, then colonies fuse, and then old centers crumble.
-import ./boulder { Cell }
+import ./boulder { Cell, adjoin }
 import ./colony {
-  Colony, Lichen, Player, are_fused, are_patches, covered_by, covers_no_more, max_players,
+  Colony, Lichen, Player, are_fused, are_patches, covered_by, covers_no_more, is_bare, max_players,
 }
 import ./decay { survives }
 import ./fusion { fuse, is_isolated, keeps_savings, saved_in, savings, savings_in }
@@ -86,6 +86,16 @@ spec fn unspent_in(region: Region, plans: [Plan], player: Player) -> Int {
   })
 }
 
+// Lichen that's young, or beside bare rock that nobody plans to grow into.
+pub spec fn is_safe(lichen: Lichen, plans: [Plan]) -> Bool {
+  lichen.age < decay.old_age(lichen.cell.face.climate)
+    or any next: Cell { adjoin(lichen.cell, next) and stays_bare(next, plans) }
+}
+
+spec fn stays_bare(cell: Cell, plans: [Plan]) -> Bool {
+  is_bare(cell, planners(plans)) and every player: Player { force(plans, player, cell) == 0 }
+}
+
 pub fn resolve(plans: [Plan]) -> Outcome {
   proved require can_be_resolved(plans)
 
@@ -105,6 +115,22 @@ pub fn resolve(plans: [Plan]) -> Outcome {
 
   claim are_patches(result.colonies) and are_fused(result.colonies)
 
+  // So lichen that's safe is never lost, and nobody gains a cell outside their stretches.
+  claim every lichen: Lichen {
+    if lichen.is_in(planners(plans)) and is_safe(lichen, plans) {
+      Lichen { ..lichen, age: lichen.age + 1 }.is_in(result.colonies)
+    }
+  }
+
+  claim every lichen: Lichen {
+    if lichen.is_in(result.colonies) {
+      plans.any(
+        plan => plan.colony.owner == lichen.owner
+          and (plan.colony.crust.has(lichen.cell) or plan.offers(lichen.cell))
+      )
+    }
+  }
+
   // However colonies grow, fuse and break, each player keeps exactly what they didn't spend.
   claim every player: Player { savings(result.colonies, player) == unspent(plans, player) }
 
@@ -117,8 +143,32 @@ pub fn resolve(plans: [Plan]) -> Outcome {
     }
   }
 
+  // Each piece of a broken colony keeps the share that it was given for its area.
+  claim every whole in result.grown {
+    every piece in decay.crumble(whole, covered_by(result.grown)) {
+      has_piece(result.colonies, piece)
+    }
+  }
+
   pushed = add_up_pushes(plans)
   grown = fuse(grow(plans, pushed))
+  prove every whole in grown {
+    every cell, age in whole.crust { Lichen { cell, owner: whole.owner, age }.is_in(grown) }
+  }
+
+  prove every lichen: Lichen {
+    if is_won(lichen, plans) {
+      force(plans, lichen.owner, lichen.cell) > 0
+        and plans.any(plan => plan.colony.owner == lichen.owner and plan.offers(lichen.cell))
+    }
+  } by {
+    is_won_from_a_stretch(lichen, plans)
+  }
+
+  prove every cell: Cell {
+    if stays_bare(cell, plans) { is_bare(cell, grown) }
+  }
+
   var colonies = crumble_all(grown)
   age_all(edit colonies)
   Outcome { colonies, pushed, grown: proof_only(grown) }
@@ -200,6 +250,7 @@ fn grow(plans: [Plan], pushed: Map<Cell, Forces>) -> List<Colony> {
 // A player can only win a cell that's in a stretch of theirs.
 proof fn is_won_from_a_stretch(lichen: Lichen, plans: [Plan]) {
   require is_won(lichen, plans)
+  claim force(plans, lichen.owner, lichen.cell) > 0
   claim plans.any(plan => plan.colony.owner == lichen.owner and plan.offers(lichen.cell))
 
   prove force(plans, if lichen.owner == 0 { 1 } else { 0 }, lichen.cell) >= 0
@@ -241,6 +292,10 @@ spec fn outlasts(lichen: Lichen, colonies: [Colony], covered: Set<Cell>) -> Bool
   colonies.any(whole => whole.has(lichen) and survives(lichen.cell, whole, covered))
 }
 
+spec fn has_piece(colonies: [Colony], piece: Colony) -> Bool {
+  colonies.any(colony => colony.crust.keys() == piece.crust.keys() and colony.saved == piece.saved)
+}
+
 fn crumble_all(colonies: [Colony]) -> List<Colony> {
   proved require are_patches(colonies) and are_fused(colonies)
 
@@ -250,6 +305,9 @@ fn crumble_all(colonies: [Colony]) -> List<Colony> {
 
   claim are_patches(result) and are_fused(result)
   claim keeps_savings(colonies, result, colonies)
+  claim every whole in colonies {
+    every piece in decay.crumble(whole, covered_by(colonies)) { has_piece(result, piece) }
+  }
 
   // Everything crumbles at once, so the rock that one cell leaves bare can't save its neighbor.
   covered = covered_by(colonies)
@@ -265,6 +323,9 @@ fn crumble_all(colonies: [Colony]) -> List<Colony> {
     }
 
     invariant keeps_savings(colonies[..done], pieces, colonies)
+    invariant every whole in colonies[..done] {
+      every piece in decay.crumble(whole, covered) { has_piece(pieces, piece) }
+    }
 
     broken = decay.crumble(colony, covered)
     proof pieces_stay_in_place(broken, colony, colonies)
@@ -316,6 +377,11 @@ proof fn pieces_stay_in_place(pieces: [Colony], whole: Colony, everyone: [Colony
 fn age_all(edit colonies: List<Colony>) {
   claim colonies.size == old colonies.size
   claim every index, colony in colonies { is_aged(colony, (old colonies)[index]) }
+  claim every player: Player {
+    every region: Region {
+      savings_in(region, colonies, player) == savings_in(region, old colonies, player)
+    }
+  }
 
   for edit colony in colonies { age(edit colony) }
 }

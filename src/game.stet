@@ -1,7 +1,7 @@
 // One century on one boulder: its colonies, and their plans for the decade in play.
 import ./boulder { Cell }
 import ./colony { Colony, Lichen, Player, are_fused, are_patches, covered_by, is_bare }
-import ./decade { Forces, planners }
+import ./decade { Forces, is_safe, planners }
 import ./plan { BadAmount, Plan, Stretch }
 
 pub const decades = 10
@@ -61,12 +61,34 @@ pub fn Game.advance(edit self) -> Map<Cell, Forces> {
 
   // The next decade starts with just the colonies that this one leaves, and with nothing planned.
   claim is_permutation(planners(@plans), decade.resolve(old @plans).colonies)
+  claim identical(result, decade.resolve(old @plans).pushed)
   claim @decade == old @decade + 1 and every plan in @plans { plan.is_empty() }
+
+  // Nobody loses a cell that's young, or one beside bare rock that nobody pushed into.
+  claim every lichen: Lichen {
+    if lichen.is_in(planners(old @plans)) and is_safe(lichen, old @plans) {
+      Lichen { ..lichen, age: lichen.age + 1 }.is_in(planners(@plans))
+    }
+  }
+
+  // Nobody gains a cell unless it was bare rock beside their own lichen.
+  claim every lichen: Lichen {
+    if lichen.is_in(planners(@plans)) {
+      is_within_grasp(lichen.cell, lichen.owner, planners(old @plans))
+    }
+  }
 
   outcome = decade.resolve(@plans)
   @plans = empty_plans(outcome.colonies)
   @decade += 1
   outcome.pushed
+}
+
+spec fn is_within_grasp(cell: Cell, player: Player, everyone: [Colony]) -> Bool {
+  everyone.any(colony => {
+    colony.owner == player
+      and (colony.crust.has(cell) or (colony.adjoins(cell) and is_bare(cell, everyone)))
+  })
 }
 
 // ## Orders
