@@ -1,5 +1,5 @@
 // What a player can type, and why the server may refuse it.
-import ./game { BadOrder, Order }
+import ./orders { BadOrder, Order }
 import ./plan { cell_cost }
 
 const max_name_size = 16

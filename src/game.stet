@@ -2,7 +2,8 @@
 import ./boulder { Cell }
 import ./colony { Colony, Lichen, Player, are_fused, are_patches, covered_by, is_bare }
 import ./decade { Forces, is_safe, planners }
-import ./plan { BadAmount, Plan, Stretch }
+import ./orders { Order, are_revisions, cleared, revised }
+import ./plan { Plan }
 
 pub const decades = 10
 
@@ -47,6 +48,7 @@ pub fn Game.colonies(self) -> List<Colony> { @plans.map(plan => plan.colony) }
 
 pub fn Game.plans_of(self, player: Player) -> List<Plan> {
   claim every plan in result { plan.colony.owner == player }
+  claim identical(result, owned_by(player, @plans))
 
   @plans.filter(plan => plan.colony.owner == player)
 }
@@ -93,41 +95,70 @@ spec fn is_within_grasp(cell: Cell, player: Player, everyone: [Colony]) -> Bool 
 
 // ## Orders
 
-// A player's stretches are numbered from 1, in the order of their plans. An order without an amount
-// of growth asks for just enough to cover its stretch.
-pub data Order { stretch: Int, growth: Size? = none }
-
-pub type BadOrder = no_such_stretch(Int) | bad_amount(stretch: Int, reason: BadAmount)
-
 // Takes all of the orders, or none of them.
 pub fn Game.assign(edit self, player: Player, orders: [Order]) {
   claim if fails { identical(self, old self) }
-  claim only_changes_plans_of(player, old @plans, @plans)
-
-  // The stretches are emptied first, so that one command can move growth from any to any other.
-  var plans = @plans
-  for order in orders.map(each => Order { ..each, growth: 0 }) + orders {
-    assign_one(edit plans, player, order)
+  claim @differs_only_in_plans_of(player, old self)
+  claim if succeeds {
+    identical(@plans_of(player), revised((old self).plans_of(player), orders))
   }
 
-  proof revisions_keep_the_boulder(player, @plans, plans)
-  @plans = plans
+  claim if revised((old self).plans_of(player), orders) fails reason {
+    fails reason
+  } else {
+    succeeds
+  }
+
+  @revise(player, revised(@plans_of(player), orders))
 }
 
 pub fn Game.clear(edit self, player: Player) {
-  claim only_changes_plans_of(player, old @plans, @plans)
+  claim @differs_only_in_plans_of(player, old self)
+  claim identical(@plans_of(player), cleared((old self).plans_of(player)))
 
-  for edit plan in @plans {
-    if plan.colony.owner == player { plan.clear() }
+  @revise(player, cleared(@plans_of(player)))
+}
+
+// Whether two games agree in all that the player may know: the decade, the boulder and their plans.
+pub spec fn Game.looks_the_same_to(self, player: Player, other: Game) -> Bool {
+  @decade == other.decade
+    and identical(planners(@plans), planners(other.plans))
+    and identical(owned_by(player, @plans), owned_by(player, other.plans))
+}
+
+pub spec fn Game.differs_only_in_plans_of(self, player: Player, other: Game) -> Bool {
+  every rival: Player { rival == player or @looks_the_same_to(rival, other) }
+}
+
+spec fn owned_by(player: Player, plans: [Plan]) -> [Plan] {
+  plans.filter(plan => plan.colony.owner == player)
+}
+
+// Each plan keeps its place in the list, so that nothing can depend on who typed first.
+fn Game.revise(edit self, player: Player, own: [Plan]) {
+  proved require are_revisions(own, owned_by(player, @plans))
+  claim identical(owned_by(player, @plans), own)
+  claim @differs_only_in_plans_of(player, old self)
+
+  var next = 0
+  for index in 0..@plans.size {
+    invariant only_changes_plans_of(player, old @plans, @plans)
+    invariant identical(@plans[index..], (old @plans)[index..])
+    invariant next == owned_by(player, (old @plans)[..index]).size and next <= own.size
+    invariant identical(owned_by(player, @plans[..index]), own[..next])
+
+    if @plans[index].colony.owner != player { continue }
+    prove identical(owned_by(player, old @plans)[next], @plans[index])
+    @plans[index] = own[next]
+    next += 1
   }
 
   proof revisions_keep_the_boulder(player, old @plans, @plans)
 }
 
 spec fn only_changes_plans_of(player: Player, before: [Plan], after: [Plan]) -> Bool {
-  after.size == before.size
+  are_revisions(after, before)
     and every index, plan in before { plan.colony.owner == player or identical(after[index], plan) }
-    and every index, plan in before { after[index].is_revision_of(plan) }
 }
 
 proof fn revisions_keep_the_boulder(player: Player, before: [Plan], after: [Plan]) {
@@ -135,27 +166,7 @@ proof fn revisions_keep_the_boulder(player: Player, before: [Plan], after: [Plan
   require every plan in before { is_made_for(plan, planners(before)) }
   claim identical(planners(after), planners(before))
   claim every plan in after { is_made_for(plan, planners(before)) }
-}
-
-fn assign_one(edit plans: List<Plan>, player: Player, order: Order) {
-  claim only_changes_plans_of(player, old plans, plans)
-
-  (plan, stretch) =
-    locate(plans, player, order.stretch) else fail BadOrder.no_such_stretch(order.stretch)
-  growth = order.growth else plans[plan].stretches[stretch].full_cost()
-  plans[plan].assign(stretch, growth) catch reason {
-    fail BadOrder.bad_amount(order.stretch, reason)
+  claim every rival: Player {
+    rival == player or identical(owned_by(rival, after), owned_by(rival, before))
   }
-}
-
-// Finds the plan that has the player's stretch with this number, and the stretch's index in it.
-fn locate(plans: [Plan], player: Player, number: Int) -> (Size, Size)? {
-  var first = 1
-  for index, plan in plans {
-    if plan.colony.owner != player { continue }
-    if first <= number < first + plan.stretches.size { return (index, number - first) }
-    first += plan.stretches.size
-  }
-
-  none
 }

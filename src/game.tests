@@ -1,4 +1,5 @@
 import ./helpers { patch }
+import ./orders { Order }
 
 fn small_game() -> Game { Game([patch("i9"), patch("u9", owner: 1), patch("o9 p9")]) }
 

@@ -2,7 +2,8 @@
 // cell is a spot in space. It takes only the stretches and their growth from the real game.
 import random
 import ./boulder { Cell }
-import ./game { Game, Order }
+import ./game { Game }
+import ./orders { Order }
 import ./spores { PlayerCount }
 import ./wild
 

@@ -1,4 +1,4 @@
-import ./game { Order }
+import ./orders { Order }
 import ./helpers { patch }
 
 const names: List<Text> = ["ann", "bob"]

@@ -2,18 +2,19 @@
 import random { Rng }
 import ./boulder { Cell }
 import ./colony { Colony, Player, covered_by, is_within_reach, open_edges, pay, rival_cover }
-import ./game { Game, Order }
+import ./game { Game }
+import ./orders { Order }
 import ./plan { Plan, Stretch, cell_cost }
 
 // Spends what a player's plans leave over, on the stretches that have nothing yet.
 pub fn tend(edit game: Game, player: Player, edit rng: Rng) {
-  game.assign(player, orders(game.plans_of(player), game.colonies(), edit rng)) catch _ {
+  game.assign(player, choose(game.plans_of(player), game.colonies(), edit rng)) catch _ {
     panic("wild lichen orders only what it can afford")
   }
 }
 
 // This is given only one player's plans, so it knows no more than they do.
-fn orders(own: [Plan], colonies: [Colony], edit rng: Rng) -> List<Order> {
+fn choose(own: [Plan], colonies: [Colony], edit rng: Rng) -> List<Order> {
   covered = covered_by(colonies)
   var chosen = List<Order>(), first = 1
   for plan in own {

@@ -4,7 +4,7 @@ import ./helpers { names_of, patch }
 fn choices(game: Game, seed: u32) -> List<Text> {
   var rng = random.new(seed)
   own = game.plans_of(0)
-  orders(own, game.colonies(), edit rng)
+  choose(own, game.colonies(), edit rng)
     .map(order => names_of(own[0].stretches[order.stretch - 1].cells))
 }
 
