@@ -1,6 +1,6 @@
 // What `grow` and `clear` do to a player's plans. This is given only that player's, so it can
 // neither see nor change anyone else's.
-import ./plan { BadAmount, Plan }
+import ./plan { BadAmount, Plan, Stretch, cell_cost }
 
 // A player's stretches are numbered from 1, in the order of their plans. An order without an amount
 // of growth asks for just enough to cover its stretch.
@@ -20,16 +20,138 @@ pub fn cleared(take plans: List<Plan>) -> List<Plan> {
 }
 
 pub fn revised(take plans: List<Plan>, orders: [Order]) -> List<Plan> {
-  claim if succeeds { are_revisions(result, old plans) }
+  // A stretch that's named gets what was last asked for it, and any other keeps what it had.
+  claim if succeeds { obeys(result, old plans, orders) }
+
+  // Orders that name each stretch once are taken exactly when they're valid and can be paid for.
+  claim if orders.all_distinct(order => order.stretch) { succeeds == can_be_met(orders, old plans) }
 
   // The stretches are emptied first, so that one command can move growth from any to any other.
-  for order in orders { assign_one(edit plans, Order { ..order, growth: 0 }) }
-  for order in orders { assign_one(edit plans, order) }
+  for done, order in orders {
+    invariant are_revisions(plans, old plans)
+    invariant every i, plan in old plans {
+      every j, stretch in plan.stretches {
+        plans[i].stretches[j].growth
+          == if is_named(number_of(i, j, old plans), orders[..done]) { 0 } else { stretch.growth }
+      }
+    }
+
+    proof numbers_stay(plans, old plans)
+    assign_one(edit plans, Order { ..order, growth: 0 })
+  }
+
+  for done, order in orders {
+    invariant are_revisions(plans, old plans)
+    invariant every each in orders[..done] { is_valid(each, old plans) }
+    invariant every i, plan in old plans {
+      every j, stretch in plan.stretches {
+        number = number_of(i, j, old plans)
+        plans[i].stretches[j].growth
+          == if is_named(number, orders) and not is_named(number, orders[..done]) {
+            0
+          } else {
+            asked(stretch, number, orders[..done])
+          }
+      }
+    }
+
+    proof numbers_stay(plans, old plans)
+    proof if orders.all_distinct(each => each.stretch) and can_be_met(orders, old plans) {
+      prove every i, plan in old plans {
+        every j, stretch in plan.stretches {
+          plans[i].stretches[j].growth <= asked(stretch, number_of(i, j, old plans), orders)
+        }
+      }
+
+      is_affordable_on_the_way(order, orders, plans, old plans)
+    }
+
+    assign_one(edit plans, order)
+  }
+
+  prove obeys(plans, old plans, orders)
+  prove every i, plan in plans {
+    cost(i, old plans, orders) == plan.stretches.sum(stretch => stretch.growth)
+  }
+
   plans
 }
 
+spec fn stretch_count(plans: [Plan]) -> Int { plans.sum(plan => plan.stretches.size) }
+
+// The number of a plan's stretch, given the index of each.
+spec fn number_of(plan: Int, stretch: Int, plans: [Plan]) -> Int {
+  require 0 <= plan < plans.size
+
+  stretch_count(plans[..plan]) + stretch + 1
+}
+
+spec fn Order.amount(self, stretch: Stretch) -> Int {
+  @growth else (stretch.cells.size * cell_cost)
+}
+
+spec fn is_named(number: Int, orders: [Order]) -> Bool {
+  orders.any(order => order.stretch == number)
+}
+
+// The growth that a stretch should have after the orders.
+spec fn asked(stretch: Stretch, number: Int, orders: [Order]) -> Int {
+  claim result >= 0 and (is_named(number, orders) or result == stretch.growth)
+  claim if orders.all_distinct(order => order.stretch) {
+    every order in orders {
+      if order.stretch == number { result == order.amount(stretch) }
+    }
+  }
+
+  last = orders.last() else return stretch.growth
+  if last.stretch == number {
+    last.amount(stretch)
+  } else {
+    asked(stretch, number, orders[..orders.size - 1])
+  }
+}
+
+spec fn obeys(after: [Plan], before: [Plan], orders: [Order]) -> Bool {
+  are_revisions(after, before) and every i, plan in before {
+    every j, stretch in plan.stretches {
+      after[i].stretches[j].growth == asked(stretch, number_of(i, j, before), orders)
+    }
+  }
+}
+
+spec fn is_valid(order: Order, plans: [Plan]) -> Bool {
+  1 <= order.stretch <= stretch_count(plans)
+    and not (order.growth is some(growth) and 0 < growth < cell_cost)
+}
+
+// What the plan at this index would spend after the orders.
+spec fn cost(index: Int, plans: [Plan], orders: [Order]) -> Int {
+  require 0 <= index < plans.size
+
+  stretches = plans[index].stretches
+  range_list(0, stretches.size).sum(j => asked(stretches[j], number_of(index, j, plans), orders))
+}
+
+spec fn can_be_met(orders: [Order], plans: [Plan]) -> Bool {
+  orders.all(order => is_valid(order, plans)) and every index, plan in plans {
+    cost(index, plans, orders) <= plan.colony.saved + plan.allowance
+  }
+}
+
+spec fn is_affordable(order: Order, plans: [Plan]) -> Bool {
+  every i, plan in plans {
+    every j, stretch in plan.stretches {
+      if number_of(i, j, plans) == order.stretch {
+        plan.stretches.sum(each => each.growth) - stretch.growth + order.amount(stretch)
+          <= plan.colony.saved + plan.allowance
+      }
+    }
+  }
+}
+
 fn assign_one(edit plans: List<Plan>, order: Order) {
-  claim are_revisions(plans, old plans)
+  claim succeeds == (is_valid(order, old plans) and is_affordable(order, old plans))
+  claim if succeeds { obeys(plans, old plans, [order]) }
 
   (plan, stretch) = locate(plans, order.stretch) else fail BadOrder.no_such_stretch(order.stretch)
   growth = order.growth else plans[plan].stretches[stretch].full_cost()
@@ -40,11 +162,62 @@ fn assign_one(edit plans: List<Plan>, order: Order) {
 
 // Finds the plan that has the stretch with this number, and the stretch's index in it.
 fn locate(plans: [Plan], number: Int) -> (Size, Size)? {
+  claim (result is not none) == (1 <= number <= stretch_count(plans))
+  claim if result is some((i, j)) { i < plans.size and j < plans[i].stretches.size }
+  claim every i, plan in plans {
+    every j in 0..plan.stretches.size {
+      (number_of(i, j, plans) == number)
+        == (result is some(found) and found.0 == i and found.1 == j)
+    }
+  }
+
+  proof numbers_rise(plans)
   var first = 1
   for index, plan in plans {
+    invariant first == stretch_count(plans[..index]) + 1 and not 1 <= number < first
+
     if first <= number < first + plan.stretches.size { return (index, number - first) }
     first += plan.stretches.size
   }
 
   none
+}
+
+proof fn numbers_rise(plans: [Plan]) {
+  claim every later in 0..=plans.size {
+    every i in 0..later {
+      stretch_count(plans[..i]) + plans[i].stretches.size <= stretch_count(plans[..later])
+    }
+  }
+}
+
+proof fn numbers_stay(after: [Plan], before: [Plan]) {
+  require are_revisions(after, before)
+  claim stretch_count(after) == stretch_count(before)
+  claim every i in 0..before.size { stretch_count(after[..i]) == stretch_count(before[..i]) }
+}
+
+// While no stretch has more than it will end up with, there's enough left for any of the orders.
+proof fn is_affordable_on_the_way(order: Order, orders: [Order], now: [Plan], before: [Plan]) {
+  require orders.has(order),
+    orders.all_distinct(each => each.stretch),
+    can_be_met(orders, before),
+    are_revisions(now, before)
+  require every i, plan in before {
+    every j, stretch in plan.stretches {
+      now[i].stretches[j].growth <= asked(stretch, number_of(i, j, before), orders)
+    }
+  }
+
+  claim is_affordable(order, now)
+
+  numbers_stay(now, before)
+  prove every i, plan in now {
+    every j, stretch in plan.stretches {
+      plan.stretches.sum(each => each.growth)
+          - stretch.growth
+          + asked(before[i].stretches[j], number_of(i, j, before), orders)
+        <= cost(i, before, orders)
+    }
+  }
 }
