@@ -80,3 +80,63 @@ test "whatever clients do, each has at most one seat, and the hall knows which" 
       == hall.seating.keys().map(each => (each, copy hall.seating.at(each))).sorted()
   }
 }
+
+// ## Secrecy
+
+// Returns why the line was refused, if it was.
+fn Hall.refusal(edit self, client: ClientId, line: Str) -> Refusal? {
+  @say(client, line) catch refusal { return refusal }
+  none
+}
+
+const planning: List<Text> = [
+  "grow 1", "grow 2=7 5", "grow 1=0 9", "grow 3=99", "auto", "clear", "plan",
+]
+
+const prying: List<Text> = [
+  "map", "games", "done", "rest", "grow 13", "join tor ann", "resume tor 00",
+]
+
+test "however a player plans, the others are told just the same" (seed: u32) {
+  var hall = Hall { turn_time: 1m }, tx = Tx.for_test(), rng = random.new(seed)
+  var others = List.filled_by(4, _ => hall.connect())  // The last of them gets no seat.
+  for seat, name in ["ann", "bob", "cy"] { hall.say(others[seat], "join tor {name}") }
+  hall.say(others[0], "bot\nstart")
+  planner = others.remove(rng.below(3))
+
+  var worlds = [copy hall, hall]
+  for _ in 0..3 {
+    for _ in 0..20 {
+      for edit world in worlds {
+        _ = world.refusal(planner, planning[rng.below(planning.size)])
+        _ = world.take_outbox(planner)
+      }
+
+      (spy, lines) = (others[rng.below(others.size)], planning + prying)
+      line = lines[rng.below(lines.size)]
+      expect worlds[0].refusal(spy, line) == worlds[1].refusal(spy, line)
+      for other in others {
+        expect worlds[0].take_outbox(other) == worlds[1].take_outbox(other)
+      }
+    }
+
+    // The plan that's carried out is no secret, but the drafts before it stay so.
+    _ = tasks.sleep(1m)
+    for edit world in worlds {
+      world.say(planner, "clear\ngrow 1=6")
+      world.time_out(edit tx, "tor")
+    }
+  }
+}
+
+test "what `auto` plans for one player doesn't show whether another has used it" {
+  var hall = Hall { turn_time: 1m }
+  (ann, bob) = (hall.connect(), hall.connect())
+  hall.say(ann, "join tor ann")
+  hall.say(bob, "join tor bob\nstart")
+  var undisturbed = copy hall
+  hall.say(ann, "auto")
+  hall.say(bob, "auto")
+  undisturbed.say(bob, "auto")
+  expect hall.take_outbox(bob) == undisturbed.take_outbox(bob)
+}

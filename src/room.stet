@@ -1,5 +1,6 @@
 // One game and the people around it. Nothing here waits or writes: what a room has to say collects
 // in its mail.
+import arrays
 import random { Rng }
 import sha256
 import ./colony { Player, max_players }
@@ -27,12 +28,20 @@ pub type Room {
   game: Game? = none,  // This is none while the players gather.
   turn_time: TurnTime,
   deadline: MonotonicTime = MonotonicTime.distant_future(),
-  rng: Rng,
+  spore_rng: Rng,
+
+  // How many numbers `auto` draws depends on the player's plan, so a shared generator would leak
+  // that.
+  player_rngs: [Rng; max_players],
   mail: List<Letter> = [],
 }
 
 pub fn Room.new(turn_time: TurnTime, seed: u64) -> Room {
-  Room { turn_time, rng: random.new(seed) }
+  Room {
+    turn_time,
+    spore_rng: random.new(seed),
+    player_rngs: arrays.filled_by(player => random.stream(seed, player + 1)),
+  }
 }
 
 fn Room.started_game(self) -> edit Game fails Refusal { @game else fail Refusal.not_started }
@@ -149,7 +158,7 @@ pub fn Room.play(edit self, client: ClientId, move: Move, now: MonotonicTime) {
     }
     :auto => {
       edit game = @game else fail Refusal.not_started
-      wild.tend(edit game, player, edit @rng)
+      wild.tend(edit game, player, edit @player_rngs[player])
     }
     :clear => @started_game().clear(player)
     :done => {
@@ -176,7 +185,7 @@ fn has_yet_to_plan(game: Game, player: Player) -> Bool {
 fn Room.start(edit self, now: MonotonicTime) {
   if @game is not none { fail Refusal.already_started }
   players = PlayerCount.of(@seats.size) else fail Refusal.too_few_players
-  @begin_decade(Game(spores.scatter(players, edit @rng)), now)
+  @begin_decade(Game(spores.scatter(players, edit @spore_rng)), now)
 }
 
 fn Room.finish_turn(edit self, player: Player) {
@@ -226,7 +235,7 @@ pub fn Room.advance_if_due(edit self, now: MonotonicTime) {
   before = @game else return
   var game = before
   for player, seat in @seats {
-    if seat.tender is :wild { wild.tend(edit game, player, edit @rng) }
+    if seat.tender is :wild { wild.tend(edit game, player, edit @player_rngs[player]) }
   }
 
   pushed = game.advance()
