@@ -37,6 +37,10 @@ pub fn covered_by(colonies: [Colony]) -> Set<Cell> {
   covered
 }
 
+pub fn area(colonies: [Colony], player: Player) -> Size {
+  colonies.sum(colony => if colony.owner == player { colony.crust.size } else { 0 })
+}
+
 pub fn rival_cover(colonies: [Colony], player: Player) -> Set<Cell> {
   covered_by(colonies.filter(colony => colony.owner != player))
 }

@@ -44,7 +44,11 @@ fn empty_plans(colonies: [Colony]) -> List<Plan> {
 
 pub fn Game.is_over(self) -> Bool { @decade > decades }
 
-pub fn Game.colonies(self) -> List<Colony> { @plans.map(plan => plan.colony) }
+pub fn Game.colonies(self) -> List<Colony> {
+  claim identical(result, planners(@plans))
+
+  @plans.map(plan => plan.colony)
+}
 
 pub fn Game.plans_of(self, player: Player) -> List<Plan> {
   claim every plan in result { plan.colony.owner == player }
@@ -53,8 +57,11 @@ pub fn Game.plans_of(self, player: Player) -> List<Plan> {
   @plans.filter(plan => plan.colony.owner == player)
 }
 
-pub fn Game.area(self, player: Player) -> Size {
-  @plans_of(player).sum(plan => plan.colony.crust.size)
+// All that one player may know of a game.
+pub data View { player: Player, colonies: List<Colony>, plans: List<Plan> }
+
+pub fn Game.view(self, player: Player) -> View {
+  View { player, colonies: @colonies(), plans: @plans_of(player) }
 }
 
 // Carries out every plan and begins the next decade. Returns how hard each cell was pushed.

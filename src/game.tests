@@ -1,3 +1,4 @@
+import ./colony { area }
 import ./helpers { patch }
 import ./orders { Order }
 
@@ -36,5 +37,5 @@ test "unspent growth is saved, and the game lasts ten decades" {
 
   expect game.is_over()
   expect game.plans_of(1)[0].colony.saved == 80
-  expect (game.area(0), game.area(1)) == (3, 1)
+  expect (area(game.colonies(), 0), area(game.colonies(), 1)) == (3, 1)
 }

@@ -1,9 +1,10 @@
 // Puts a game into words and pictures. `names` always has the players' names, in seat order.
+// Nothing here is given a whole Game, so it can't show a player anyone else's plan.
 import ./boulder { Cell }
-import ./colony { Colony, Player, is_within_reach, rival_cover }
+import ./colony { Colony, Player, area, is_within_reach, rival_cover }
 import ./decade { Forces }
 import ./decay
-import ./game { Game }
+import ./game { View }
 import ./plan { Plan, Stretch }
 import ./unfolded
 
@@ -14,32 +15,39 @@ pub fn letter(player: Player) -> Text { "ABCD"[player..player + 1] }
 
 // ## What anyone may see
 
-pub fn map(game: Game, names: [Text]) -> Text {
-  unfolded.draw(cell => mark(game, cell)) + "\n" + areas(game, names)
+pub fn map(colonies: [Colony], names: [Text]) -> Text {
+  unfolded.draw(cell => mark(colonies, cell)) + "\n" + areas(colonies, names)
 }
 
-fn mark(game: Game, cell: Cell) -> Text {
-  for plan in game.plans {
-    age = plan.colony.crust.get(cell) else continue
-    capital = letter(plan.colony.owner)
+fn mark(colonies: [Colony], cell: Cell) -> Text {
+  for colony in colonies {
+    age = colony.crust.get(cell) else continue
+    capital = letter(colony.owner)
     return if decay.is_old(cell, age) { capital.lower_ascii() } else { capital }
   }
 
   unfolded.bare_mark(cell)
 }
 
-fn areas(game: Game, names: [Text]) -> Text {
-  each =
-    List.filled_by(names.size, player => "{names[player]} ({letter(player)}) {game.area(player)}")
+fn areas(colonies: [Colony], names: [Text]) -> Text {
+  each = List.filled_by(
+    names.size,
+    player => "{names[player]} ({letter(player)}) {area(colonies, player)}",
+  )
   "Area: {each.join(", ")}"
 }
 
-pub fn summary(before: Game, after: Game, pushed: Map<Cell, Forces>, names: [Text]) -> Text {
+pub fn summary(
+  before: [Colony],
+  after: [Colony],
+  pushed: Map<Cell, Forces>,
+  names: [Text],
+) -> Text {
   var lines: List<Text> = ["Ten years pass."]
   for player, name in names {
     grown = pushed.count((_, forces) => decade.winner(forces) == player)
-    crumbled = before.area(player) + grown - after.area(player)
-    colonies = after.plans_of(player).size.with_noun("colony", "colonies")
+    crumbled = area(before, player) + grown - area(after, player)
+    colonies = after.count(colony => colony.owner == player).with_noun("colony", "colonies")
     lines.push("  {name}: {grown} grown, {crumbled} crumbled, now {colonies}")
   }
 
@@ -66,35 +74,34 @@ fn contest(cell: Cell, forces: Forces) -> Text? {
   text
 }
 
-pub fn verdict(game: Game, names: [Text]) -> Text {
+pub fn verdict(colonies: [Colony], names: [Text]) -> Text {
   players = List.filled_by(names.size, player => player)
-  best = players.map(player => game.area(player)).max() else panic("a game has players")
-  winners = players.filter(player => game.area(player) == best).map(player => names[player])
+  best = players.map(player => area(colonies, player)).max() else panic("a game has players")
+  winners = players.filter(player => area(colonies, player) == best).map(player => names[player])
   verb = if winners.size == 1 { "wins" } else { "tie" }
   "The century is over. {winners.join(" and ")} {verb} with {best.with_noun("cell", "cells")}."
 }
 
 // ## What only one player may see
 
-pub fn briefing(game: Game, player: Player, names: [Text]) -> Text {
-  rim_map(game, player, names) + "\n" + plans(game, player)
-}
+pub fn briefing(view: View, names: [Text]) -> Text { rim_map(view, names) + "\n" + plans(view) }
 
 // The map, with the player's stretches on it. A cell that's in several shows the lowest number.
-fn rim_map(game: Game, player: Player, names: [Text]) -> Text {
-  stretches = game.plans_of(player).flat_map(plan => plan.stretches)
+fn rim_map(view: View, names: [Text]) -> Text {
+  stretches = view.plans.flat_map(plan => plan.stretches)
   picture = unfolded.draw(cell => {
-    index = stretches.find_where(stretch => stretch.cells.has(cell)) else return mark(game, cell)
+    index =
+      stretches.find_where(stretch => stretch.cells.has(cell)) else return mark(view.colonies, cell)
     "{index + 1}"
   })
 
-  picture + "\n" + areas(game, names)
+  picture + "\n" + areas(view.colonies, names)
 }
 
-pub fn plans(game: Game, player: Player) -> Text {
-  rivals = rival_cover(game.colonies(), player)
+pub fn plans(view: View) -> Text {
+  rivals = rival_cover(view.colonies, view.player)
   var lines = List<Text>(), first = 1
-  for plan in game.plans_of(player) {
+  for plan in view.plans {
     entries = List.filled_by(
       plan.stretches.size,
       index => entry(first + index, plan.stretches[index], rivals),

@@ -1,4 +1,5 @@
 import ./orders { Order }
+import ./game { Game }
 import ./helpers { patch }
 
 const names: List<Text> = ["ann", "bob"]
@@ -6,7 +7,7 @@ const names: List<Text> = ["ann", "bob"]
 fn standoff() -> Game { Game([patch("i9", age: 3, saved: 2), patch("k9", owner: 1)]) }
 
 test "the map has old lichen in lower case, and each player's area" {
-  picture = map(standoff(), names)
+  picture = map(standoff().colonies(), names)
   expect picture.contains(" 9| .  .  .  .  .  . | .  .  a  .  B  . | ~")
   expect picture.ends_with("\nArea: ann (A) 1, bob (B) 1")
 }
@@ -14,8 +15,8 @@ test "the map has old lichen in lower case, and each player's area" {
 test "a player's map and plan number the stretches as orders do, and flag those a rival can reach" {
   var game = standoff()
   game.assign(0, [Order { stretch: 3, growth: 8 }])
-  expect rim_map(game, 0, names).contains("| .  2  a  3  B  . |")
-  expect plans(game, 0) == """
+  expect rim_map(game.view(0), names).contains("| .  2  a  3  B  . |")
+  expect plans(game.view(0)) == """
     Colony at i9, 1 cell: 2 saved + 12 earned - 8 planned = 6 left
        1: i8                     2: h9                     3! j9 =8
        4: i10
@@ -28,7 +29,7 @@ test "a summary ranks the pushes into each contested cell" {
   before.assign(1, [Order { stretch: 2, growth: 9 }])
   var after = copy before
   pushed = after.advance()
-  expect summary(before, after, pushed, names) == """
+  expect summary(before.colonies(), after.colonies(), pushed, names) == """
     Ten years pass.
       ann: 1 grown, 0 crumbled, now 1 colony
       bob: 1 grown, 0 crumbled, now 1 colony
@@ -38,7 +39,8 @@ test "a summary ranks the pushes into each contested cell" {
 }
 
 test "the largest area wins, and equals tie" {
-  expect verdict(standoff(), names) == "The century is over. ann and bob tie with 1 cell."
-  expect verdict(Game([patch("i9"), patch("k9 l9", owner: 1)]), names)
+  expect verdict(standoff().colonies(), names)
+    == "The century is over. ann and bob tie with 1 cell."
+  expect verdict([patch("i9"), patch("k9 l9", owner: 1)], names)
     == "The century is over. bob wins with 2 cells."
 }

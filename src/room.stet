@@ -3,12 +3,15 @@
 import arrays
 import random { Rng }
 import sha256
-import ./colony { Player, max_players }
+import ./boulder { Cell }
+import ./colony { Colony, Player, max_players }
 import ./command { Move, Name, Refusal }
+import ./decade { Forces }
 import ./game { Game, decades }
 import ./report
 import ./spores { PlayerCount }
 import ./wild
+import ./plan
 
 pub type ClientId = distinct Int
 
@@ -73,7 +76,7 @@ pub fn Room.is_finished(self) -> Bool {
 
 pub fn Room.is_open(self) -> Bool { @game is none and @seats.size < max_players }
 
-pub fn Room.map(self) -> Text? { @game.map(game => report.map(game, @names())) }
+pub fn Room.map(self) -> Text? { @game.map(game => report.map(game.colonies(), @names())) }
 
 pub fn Room.roster(self) -> Text { @names().join(", ") }
 
@@ -147,11 +150,15 @@ pub fn Room.cancel(edit self) {
 // ## Playing
 
 pub fn Room.play(edit self, client: ClientId, move: Move, now: MonotonicTime) {
-  player = @player(client)
+  @make_move(@player(client), move, now)
+  @advance_if_due(now)
+}
+
+fn Room.make_move(edit self, player: Player, move: Move, now: MonotonicTime) {
   match move {
     :bot => @add_bot()
     :start => @start(now)
-    :plan => @tell(player, report.briefing(@started_game(), player, @names()))
+    :plan => @tell(player, report.briefing(@started_game().view(player), @names()))
     :grow(orders) => {
       edit game = @started_game()
       game.assign(player, orders) catch reason { fail Refusal.bad_order(reason) }
@@ -162,7 +169,7 @@ pub fn Room.play(edit self, client: ClientId, move: Move, now: MonotonicTime) {
     }
     :clear => @started_game().clear(player)
     :done => {
-      if has_yet_to_plan(@started_game(), player) { fail Refusal.nothing_planned }
+      if has_yet_to_plan(@started_game().plans_of(player)) { fail Refusal.nothing_planned }
       @finish_turn(player)
     }
     :rest => {
@@ -172,13 +179,11 @@ pub fn Room.play(edit self, client: ClientId, move: Move, now: MonotonicTime) {
     :leave => @leave(player)
   }
 
-  if move is :grow(_) | :auto | :clear { @tell(player, report.plans(@started_game(), player)) }
-  @advance_if_due(now)
+  if move is :grow(_) | :auto | :clear { @tell(player, report.plans(@started_game().view(player))) }
 }
 
 // A `done` that comes twice, or just after its decade has ended, mustn't throw away the next one.
-fn has_yet_to_plan(game: Game, player: Player) -> Bool {
-  plans = game.plans_of(player)
+fn has_yet_to_plan(plans: [plan.Plan]) -> Bool {
   plans.all(plan => plan.spent() == 0) and plans.any(plan => plan.can_grow())
 }
 
@@ -211,7 +216,7 @@ fn Room.brief(edit self, player: Player, game: Game, now: MonotonicTime) {
 
   // The clock may be a moment late in ending a decade.
   seconds = max(@deadline - now, 0s).seconds()
-  @tell(player, report.briefing(game, player, @names()))
+  @tell(player, report.briefing(game.view(player), @names()))
   @tell(player, "{heading} You have {seconds}s to `grow` or `auto`, then be `done`.")
 }
 
@@ -232,16 +237,28 @@ pub fn Room.is_due(self, now: MonotonicTime) -> Bool {
 
 pub fn Room.advance_if_due(edit self, now: MonotonicTime) {
   if not @is_due(now) { return }
-  before = @game else return
-  var game = before
+  var game = @game else return
   for player, seat in @seats {
     if seat.tender is :wild { wild.tend(edit game, player, edit @player_rngs[player]) }
   }
 
+  before = game.colonies()
   pushed = game.advance()
-  @tell_everyone("\n" + report.summary(before, game, pushed, @names()))
+  @announce(before, game, pushed, now)
+}
+
+// Tells everyone how a decade turned out, and goes on with the game that it left.
+fn Room.announce(
+  edit self,
+  before: [Colony],
+  take game: Game,
+  pushed: Map<Cell, Forces>,
+  now: MonotonicTime,
+) {
+  after = game.colonies()
+  @tell_everyone("\n" + report.summary(before, after, pushed, @names()))
   if not game.is_over() { return @begin_decade(game, now) }
 
-  @tell_everyone(report.map(game, @names()) + "\n" + report.verdict(game, @names()))
+  @tell_everyone(report.map(after, @names()) + "\n" + report.verdict(after, @names()))
   @game = game
 }
