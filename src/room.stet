@@ -26,6 +26,8 @@ type Tender = present(ClientId) | away(since: MonotonicTime) | wild
 // Whoever has the `key` may take the seat over. A wild seat has none.
 data Seat { name: Text, tender: Tender, key: Text? = none, is_done: Bool = false }
 
+spec fn Seat.is_opened_by(self, key: Str) -> Bool { @key is some(own) and own == key }
+
 pub type Room {
   seats: List<Seat> = [],
   game: Game? = none,  // This is none while the players gather.
@@ -38,6 +40,10 @@ pub type Room {
   player_rngs: [Rng; max_players],
   mail: List<Letter> = [],
 }
+  // No key opens a bot's seat, or one that its player has left.
+  claim every seat in @seats {
+    if seat.tender is :wild { seat.key is none }
+  }
 
 pub fn Room.new(turn_time: TurnTime, seed: u64) -> Room {
   Room {
@@ -52,6 +58,8 @@ fn Room.started_game(self) -> edit Game fails Refusal { @game else fail Refusal.
 fn Room.names(self) -> List<Text> { @seats.map(seat => seat.name) }
 
 fn Room.player(self, client: ClientId) -> Player {
+  claim result < @seats.size and @seats[result].tender == :present(client)
+
   @seats.find_where(seat => seat.tender == :present(client))
     else panic("the client has a seat here")
 }
@@ -95,11 +103,29 @@ fn Room.tell_everyone(edit self, text: Str) {
 // ## Coming and going
 
 pub fn Room.join(edit self, client: ClientId, name: Name, key: Str) {
+  claim if succeeds {
+    @seats == old @seats + [Seat { name, tender: :present(client), key }]
+  }
+
   @add_seat(Seat { name, tender: :present(client), key })
 }
 
 pub fn Room.resume(edit self, client: ClientId, key: Str, now: MonotonicTime) {
-  claim succeeds == (old @seats).any(seat => seat.key is some(own) and own == key)
+  claim succeeds == (old @seats).any(seat => seat.is_opened_by(key))
+
+  // The client gets a seat that has this key. Every other seat stays as it was, and so does the
+  // game.
+  claim if succeeds {
+    @seats.any(seat => seat.is_opened_by(key) and seat.tender == :present(client))
+  } else {
+    identical(self, old self)
+  }
+
+  claim @seats.size == old @seats.size and identical(@game, old @game)
+  claim every player, seat in old @seats {
+    @seats[player] == seat
+      or (seat.is_opened_by(key) and @seats[player] == Seat { ..seat, tender: :present(client) })
+  }
 
   player = @seats.find_where(seat => seat.key is some(own) and sha256.constant_time_eq(own, key))
     else fail Refusal.no_such_seat
@@ -118,6 +144,8 @@ fn Room.add_bot(edit self) {
 }
 
 fn Room.add_seat(edit self, seat: Seat) {
+  proved require if seat.tender is :wild { seat.key is none }
+
   if @game is not none { fail Refusal.already_started }
   if @seats.size == max_players { fail Refusal.game_full }
   if @names().has(seat.name) { fail Refusal.name_taken }
@@ -150,11 +178,21 @@ pub fn Room.cancel(edit self) {
 // ## Playing
 
 pub fn Room.play(edit self, client: ClientId, move: Move, now: MonotonicTime) {
+  // A client only ever moves for the seat that they hold.
+  claim before Room.make_move(_, player, _, _) {
+    (old @seats).get(player) is some(seat) and seat.tender == :present(client)
+  }
+
   @make_move(@player(client), move, now)
   @advance_if_due(now)
 }
 
 fn Room.make_move(edit self, player: Player, move: Move, now: MonotonicTime) {
+  // No move changes the boulder, or another player's plan.
+  claim if old @game is some(before) {
+    @game is some(after) and after.differs_only_in_plans_of(player, before)
+  }
+
   match move {
     :bot => @add_bot()
     :start => @start(now)

@@ -8,6 +8,8 @@ import ./plan { Plan, Stretch, cell_cost }
 
 // Spends what a player's plans leave over, on the stretches that have nothing yet.
 pub fn tend(edit game: Game, player: Player, edit rng: Rng) {
+  claim game.differs_only_in_plans_of(player, old game)
+
   game.assign(player, choose(game.plans_of(player), game.colonies(), edit rng)) catch _ {
     panic("wild lichen orders only what it can afford")
   }
