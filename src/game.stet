@@ -61,6 +61,10 @@ pub fn Game.plans_of(self, player: Player) -> List<Plan> {
 pub data View { player: Player, colonies: List<Colony>, plans: List<Plan> }
 
 pub fn Game.view(self, player: Player) -> View {
+  claim result.player == player
+    and identical(result.colonies, planners(@plans))
+    and identical(result.plans, owned_by(player, @plans))
+
   View { player, colonies: @colonies(), plans: @plans_of(player) }
 }
 

@@ -1,5 +1,7 @@
 // One game and the people around it. Nothing here waits or writes: what a room has to say collects
 // in its mail.
+part secrecy, proofs/room
+
 import arrays
 import random { Rng }
 import sha256
@@ -7,7 +9,8 @@ import ./boulder { Cell }
 import ./colony { Colony, Player, max_players }
 import ./command { Move, Name, Refusal }
 import ./decade { Forces }
-import ./game { Game, decades }
+import ./game { Game, View, decades }
+import ./orders { Order }
 import ./report
 import ./spores { PlayerCount }
 import ./wild
@@ -55,7 +58,17 @@ pub fn Room.new(turn_time: TurnTime, seed: u64) -> Room {
 
 fn Room.started_game(self) -> edit Game fails Refusal { @game else fail Refusal.not_started }
 
-fn Room.names(self) -> List<Text> { @seats.map(seat => seat.name) }
+fn Room.names(self) -> List<Text> {
+  claim result == names_of(@seats)
+
+  @seats.map(seat => seat.name)
+}
+
+fn Room.tenders(self) -> List<Tender> {
+  claim result == tenders_of(@seats)
+
+  @seats.map(seat => seat.tender)
+}
 
 fn Room.player(self, client: ClientId) -> Player {
   claim result < @seats.size and @seats[result].tender == :present(client)
@@ -96,8 +109,10 @@ fn Room.tell(edit self, player: Player, text: Str) {
   if @seats[player].tender is :present(client) { @mail.push(Letter { to: client, text }) }
 }
 
-fn Room.tell_everyone(edit self, text: Str) {
-  for player in 0..@seats.size { @tell(player, text) }
+fn Room.tell_everyone(edit self, text: Str) { @mail.append(circular(@tenders(), text)) }
+
+fn circular(tenders: [Tender], text: Str) -> List<Letter> {
+  tenders.filter_map(tender => if tender is :present(to) { Letter { to, text } } else { none })
 }
 
 // ## Coming and going
@@ -127,14 +142,31 @@ pub fn Room.resume(edit self, client: ClientId, key: Str, now: MonotonicTime) {
       or (seat.is_opened_by(key) and @seats[player] == Seat { ..seat, tender: :present(client) })
   }
 
-  player = @seats.find_where(seat => seat.key is some(own) and sha256.constant_time_eq(own, key))
-    else fail Refusal.no_such_seat
+  player = seat_opened_by(key, @seats) else fail Refusal.no_such_seat
+  @reseat(player, client)
+  if @game is some(game) {
+    @tell(player, briefing(game.view(player), game.decade, @names(), @deadline - now))
+  }
+}
+
+fn Room.reseat(edit self, player: Player, client: ClientId) {
+  claim identical(self, Room { ..old self, seats: @seats, mail: @mail })
+  claim player < old @seats.size
+    and @seats == (old @seats).with_item_at(player, Seat {
+      ..(old @seats)[player],
+      tender: :present(client),
+    })
 
   // The server may not have noticed yet that the old connection is dead.
   @tell(player, "Another connection has taken over your seat.")
   @seats[player].tender = :present(client)
   @tell_everyone("{@seats[player].name} is back.")
-  if @game is some(game) { @brief(player, game, now) }
+}
+
+fn seat_opened_by(key: Str, seats: [Seat]) -> Size? {
+  claim result == seats.find_where(seat => seat.is_opened_by(key))
+
+  seats.find_where(seat => seat.key is some(own) and sha256.constant_time_eq(own, key))
 }
 
 // A person's name can't have a hyphen, so it never clashes with a bot's.
@@ -193,6 +225,16 @@ fn Room.make_move(edit self, player: Player, move: Move, now: MonotonicTime) {
     @game is some(after) and after.differs_only_in_plans_of(player, before)
   }
 
+  // A change of plan is shown to its player alone.
+  claim if succeeds and move is :grow(_) | :auto | :clear {
+    @game is some(game)
+      and @mail
+        == old @mail + match (old @seats)[player].tender {
+          :present(to) => [Letter { to, text: report.plans(game.view(player)) }]
+          else => []
+        }
+  }
+
   match move {
     :bot => @add_bot()
     :start => @start(now)
@@ -240,22 +282,41 @@ fn Room.finish_turn(edit self, player: Player) {
 // ## The passing of decades
 
 fn Room.begin_decade(edit self, take game: Game, now: MonotonicTime) {
-  @deadline = now + @turn_time
-  for player in 0..@seats.size {
-    @seats[player].is_done = false
-    @brief(player, game, now)
-  }
+  claim identical(self, Room {
+    ..old self,
+    seats: @seats,
+    game: old game,
+    deadline: now + old @turn_time,
+    mail: @mail,
+  })
 
+  claim @seats == (old @seats).map(seat => Seat { ..seat, is_done: false })
+  claim @mail
+    == old @mail + briefings((old self).tenders(), (old self).names(), old game, @deadline - now)
+
+  @deadline = now + @turn_time
+  @mail.append(briefings(@tenders(), @names(), game, @deadline - now))
+  for edit seat in @seats { seat.is_done = false }
   @game = game
 }
 
-fn Room.brief(edit self, player: Player, game: Game, now: MonotonicTime) {
-  heading = "Decade {game.decade} of {decades}. You are {report.letter(player)}."
+fn briefings(tenders: [Tender], names: [Text], game: Game, time_left: Duration) -> List<Letter> {
+  var letters = List<Letter>()
+  for player, tender in tenders {
+    :present(to) = tender else continue
+    letters.push(Letter { to, text: briefing(game.view(player), game.decade, names, time_left) })
+  }
+
+  letters
+}
+
+fn briefing(view: View, decade: Int, names: [Text], time_left: Duration) -> Text {
+  heading = "Decade {decade} of {decades}. You are {report.letter(view.player)}."
 
   // The clock may be a moment late in ending a decade.
-  seconds = max(@deadline - now, 0s).seconds()
-  @tell(player, report.briefing(game.view(player), @names()))
-  @tell(player, "{heading} You have {seconds}s to `grow` or `auto`, then be `done`.")
+  seconds = max(time_left, 0s).seconds()
+  report.briefing(view, names)
+    + "\n{heading} You have {seconds}s to `grow` or `auto`, then be `done`."
 }
 
 // Someone who's away is waited for one turn's time in all, so that the others can neither race

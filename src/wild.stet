@@ -2,25 +2,30 @@
 import random { Rng }
 import ./boulder { Cell }
 import ./colony { Colony, Player, covered_by, is_within_reach, open_edges, pay, rival_cover }
-import ./game { Game }
-import ./orders { Order }
+import ./game { Game, View }
+import ./orders { Order, revised }
 import ./plan { Plan, Stretch, cell_cost }
 
 // Spends what a player's plans leave over, on the stretches that have nothing yet.
 pub fn tend(edit game: Game, player: Player, edit rng: Rng) {
   claim game.differs_only_in_plans_of(player, old game)
 
-  game.assign(player, choose(game.plans_of(player), game.colonies(), edit rng)) catch _ {
-    panic("wild lichen orders only what it can afford")
-  }
+  // What it does depends only on what the player may know.
+  spec choice = choose((old game).view(player), old rng)
+  claim identical(game.plans_of(player), revised((old game).plans_of(player), choice.0))
+  claim identical(rng, choice.1)
+
+  (orders, advanced) = choose(game.view(player), rng)
+  rng = advanced
+  game.assign(player, orders) catch _ { panic("wild lichen orders only what it can afford") }
 }
 
-// This is given only one player's plans, so it knows no more than they do.
-fn choose(own: [Plan], colonies: [Colony], edit rng: Rng) -> List<Order> {
-  covered = covered_by(colonies)
+// Returns the orders, and the generator as they left it.
+fn choose(view: View, take rng: Rng) -> (List<Order>, Rng) {
+  covered = covered_by(view.colonies)
   var chosen = List<Order>(), first = 1
-  for plan in own {
-    rivals = rival_cover(colonies, plan.colony.owner)
+  for plan in view.plans {
+    rivals = rival_cover(view.colonies, plan.colony.owner)
     for (index, growth) in spend(plan, covered, rivals, edit rng) {
       chosen.push(Order { stretch: first + index, growth })
     }
@@ -28,7 +33,7 @@ fn choose(own: [Plan], colonies: [Colony], edit rng: Rng) -> List<Order> {
     first += plan.stretches.size
   }
 
-  chosen
+  (chosen, rng)
 }
 
 fn spend(plan: Plan, covered: Set<Cell>, rivals: Set<Cell>, edit rng: Rng) -> List<(Size, Size)> {

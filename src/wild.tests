@@ -2,9 +2,8 @@ import ./game { Game }
 import ./helpers { names_of, patch }
 
 fn choices(game: Game, seed: u32) -> List<Text> {
-  var rng = random.new(seed)
   own = game.plans_of(0)
-  choose(own, game.colonies(), edit rng)
+  choose(game.view(0), random.new(seed)).0
     .map(order => names_of(own[0].stretches[order.stretch - 1].cells))
 }
 

@@ -1,0 +1,111 @@
+// Lemmas for secrecy.stet.
+part of room
+
+spec fn names_of(seats: [Seat]) -> [Text] {
+  opaque
+  seats.map(seat => seat.name)
+}
+
+spec fn tenders_of(seats: [Seat]) -> [Tender] {
+  opaque
+  seats.map(seat => seat.tender)
+}
+
+proof fn names_ignore_keys(seats: [Seat], others: [Seat]) {
+  about names_of(seats), names_of(others)
+  claim if seats_look_alike(seats, others) { names_of(seats) == names_of(others) }
+}
+
+proof fn tenders_ignore_keys(seats: [Seat], others: [Seat]) {
+  about tenders_of(seats), tenders_of(others)
+  claim if seats_look_alike(seats, others) { tenders_of(seats) == tenders_of(others) }
+}
+
+proof fn Worlds.views_agree(self) {
+  require games_look_alike(@one.game, @other.game, @hidden)
+  claim if @one.game is some(game) and @other.game is some(other) {
+    every player: Player {
+      player == @hidden or identical(game.view(player), other.view(player))
+    }
+  }
+}
+
+// ## Each move by itself, which keeps the searches short
+
+fn Worlds.bot(edit self, player: Player, now: MonotonicTime) -> ProofOnly<Bool> {
+  proved require @keep_the_secret()
+  claim result
+
+  @move_in_both(player, :bot, now)
+}
+
+fn Worlds.start(edit self, player: Player, now: MonotonicTime) -> ProofOnly<Bool> {
+  proved require @keep_the_secret()
+  claim result
+
+  @move_in_both(player, :start, now)
+}
+
+fn Worlds.leave(edit self, player: Player, now: MonotonicTime) -> ProofOnly<Bool> {
+  proved require @keep_the_secret()
+  claim result
+
+  @move_in_both(player, :leave, now)
+}
+
+fn Worlds.plan(edit self, player: Player, now: MonotonicTime) -> ProofOnly<Bool> {
+  proved require @keep_the_secret()
+  claim result
+
+  @move_in_both(player, :plan, now)
+}
+
+fn Worlds.done(edit self, player: Player, now: MonotonicTime) -> ProofOnly<Bool> {
+  proved require @keep_the_secret()
+  claim result
+
+  @move_in_both(player, :done, now)
+}
+
+fn Worlds.clear(edit self, player: Player, now: MonotonicTime) -> ProofOnly<Bool> {
+  proved require @keep_the_secret()
+  claim result
+
+  @move_in_both(player, :clear, now)
+}
+
+fn Worlds.rest(edit self, player: Player, now: MonotonicTime) -> ProofOnly<Bool> {
+  proved require @keep_the_secret()
+  claim result
+
+  @move_in_both(player, :rest, now)
+}
+
+fn Worlds.auto(edit self, player: Player, now: MonotonicTime) -> ProofOnly<Bool> {
+  proved require @keep_the_secret()
+  claim result
+
+  proof @views_agree()
+  is_kept = @move_in_both(player, :auto, now)
+  prove games_look_alike(@one.game, @other.game, @hidden)
+  prove player == @hidden or identical(@one.player_rngs[player], @other.player_rngs[player])
+  prove every each: Player {
+    each == @hidden or identical(@one.player_rngs[each], @other.player_rngs[each])
+  }
+
+  proof @views_agree()
+  prove told(@spy, @one.mail) == told(@spy, @other.mail)
+  is_kept
+}
+
+fn Worlds.grow(
+  edit self,
+  player: Player,
+  orders: List<Order>,
+  now: MonotonicTime,
+) -> ProofOnly<Bool> {
+  proved require @keep_the_secret()
+  claim result
+
+  @move_in_both(player, :grow(orders), now)
+}

@@ -1,0 +1,177 @@
+// Proves that what a room tells a client doesn't depend on another player's plan, or on any key.
+// Each proof takes two rooms that differ only in those, and does the same thing in both. They still
+// look alike afterward, so it carries over to a series of events. Nothing calls this code.
+//
+// Add a proof here for each new way to change or read a room.
+part of room
+
+// The `spy` is a client who wants to learn the plan of the `hidden` player.
+pub data Worlds { one: Room, other: Room, spy: ClientId, hidden: Player }
+
+// The rooms may differ in every key, in others' mail, and in the hidden player's plan and
+// generator.
+spec fn Worlds.look_alike(self) -> Bool {
+  seats_look_alike(@one.seats, @other.seats)
+    and games_look_alike(@one.game, @other.game, @hidden)
+    and @one.turn_time == @other.turn_time
+    and @one.deadline == @other.deadline
+    and identical(@one.spore_rng, @other.spore_rng)
+    and told(@spy, @one.mail) == told(@spy, @other.mail)
+    and every player: Player {
+      player == @hidden or identical(@one.player_rngs[player], @other.player_rngs[player])
+    }
+}
+
+spec fn seats_look_alike(seats: [Seat], others: [Seat]) -> Bool {
+  seats.size == others.size
+    and every player, seat in seats { seat == Seat { ..others[player], key: seat.key } }
+}
+
+spec fn games_look_alike(one: Game?, other: Game?, hidden: Player) -> Bool {
+  game = one else return other is none
+  other is some(other_game) and game.differs_only_in_plans_of(hidden, other_game)
+}
+
+spec fn told(client: ClientId, mail: [Letter]) -> [Letter] {
+  mail.filter(letter => letter.to == client)
+}
+
+spec fn Worlds.keep_the_secret(self) -> Bool {
+  @look_alike() and not (@one.seats.get(@hidden) is some(seat) and seat.tender == :present(@spy))
+}
+
+inline fn refusal(action: fn() fails Refusal) -> Refusal? {
+  action() catch reason { return reason }
+  none
+}
+
+// Planning leaves no trace that anyone else could see, whether or not it's refused.
+pub fn Worlds.plan_in_one(edit self, move: Move, now: MonotonicTime) -> ProofOnly<Bool>
+    fails nothing {
+  proved require @keep_the_secret() and move is :plan | :grow(_) | :auto | :clear
+  claim result
+
+  _ = refusal(() => @one.make_move(@hidden, move, now))
+  proof_only(@look_alike())
+}
+
+// Any move has the same answer in both. Only the hidden player's own may be refused in just one.
+pub fn Worlds.move(edit self, player: Player, move: Move, now: MonotonicTime) -> ProofOnly<Bool>
+    fails nothing {
+  proved require @keep_the_secret()
+  claim result
+
+  match move {
+    :bot => @bot(player, now)
+    :start => @start(player, now)
+    :leave => @leave(player, now)
+    :plan => @plan(player, now)
+    :done => @done(player, now)
+    :clear => @clear(player, now)
+    :rest => @rest(player, now)
+    :auto => @auto(player, now)
+    :grow(orders) => @grow(player, orders, now)
+  }
+}
+
+inline fn Worlds.move_in_both(
+  edit self,
+  player: Player,
+  move: Move,
+  now: MonotonicTime,
+) -> ProofOnly<Bool> {
+  is_answered_alike = refusal(() => @one.make_move(player, move, now))
+    == refusal(() => @other.make_move(player, move, now))
+  proof_only(if is_answered_alike { @look_alike() } else { player == @hidden })
+}
+
+pub fn Worlds.join(
+  edit self,
+  client: ClientId,
+  name: Name,
+  key: Str,
+  other_key: Str,
+) -> ProofOnly<Bool> fails nothing {
+  proved require @keep_the_secret()
+  claim result
+
+  is_answered_alike = refusal(() => @one.join(client, name, key))
+    == refusal(() => @other.join(client, name, other_key))
+  proof_only(is_answered_alike and @look_alike())
+}
+
+// Trying a key shows which seat it opens, if any, and no more. The spy lacks the hidden player's.
+pub fn Worlds.resume(edit self, client: ClientId, key: Str, now: MonotonicTime) -> ProofOnly<Bool>
+    fails nothing {
+  proved require @keep_the_secret()
+  proved require every player, seat in @one.seats {
+    seat.is_opened_by(key) == @other.seats[player].is_opened_by(key)
+      and not (seat.is_opened_by(key) and player == @hidden and client == @spy)
+  }
+
+  claim result
+
+  prove seat_opened_by(key, @one.seats) == seat_opened_by(key, @other.seats)
+  proof @views_agree()
+  if seat_opened_by(key, @one.seats) is some(player) {
+    var halfway = copy self
+    halfway.one.reseat(player, client)
+    halfway.other.reseat(player, client)
+    prove seats_look_alike(halfway.one.seats, halfway.other.seats)
+    prove told(@spy, halfway.one.mail) == told(@spy, halfway.other.mail)
+  }
+
+  answer = refusal(() => @one.resume(client, key, now))
+  if answer != refusal(() => @other.resume(client, key, now)) { return proof_only(false) }
+  if answer is not none { return proof_only(@look_alike()) }
+  prove seats_look_alike(@one.seats, @other.seats)
+  prove @one.names() == @other.names() and @one.tenders() == @other.tenders()
+  prove told(@spy, @one.mail) == told(@spy, @other.mail)
+  proof_only(@look_alike())
+}
+
+pub fn Worlds.disconnect(edit self, client: ClientId, now: MonotonicTime) -> ProofOnly<Bool>
+    fails nothing {
+  proved require @keep_the_secret()
+  claim result
+
+  @one.disconnect(client, now)
+  @other.disconnect(client, now)
+  proof_only(@look_alike())
+}
+
+pub fn Worlds.cancel(edit self) -> ProofOnly<Bool> fails nothing {
+  proved require @keep_the_secret()
+  claim result
+
+  @one.cancel()
+  @other.cancel()
+  proof_only(@look_alike())
+}
+
+// How a decade turned out is no secret, and its end tells nothing else.
+pub fn Worlds.announce(
+  edit self,
+  before: [Colony],
+  after: Game,
+  pushed: Map<Cell, Forces>,
+  now: MonotonicTime,
+) -> ProofOnly<Bool> fails nothing {
+  proved require @keep_the_secret()
+  claim result
+
+  @one.announce(before, after, pushed, now)
+  @other.announce(before, after, pushed, now)
+  proof_only(@look_alike())
+}
+
+// Nor does anything that the hall asks a room, including when the decade should end.
+pub proof fn questions_get_the_same_answers(worlds: Worlds, now: MonotonicTime) {
+  require worlds.look_alike()
+  claim worlds.one.map() == worlds.other.map()
+  claim worlds.one.roster() == worlds.other.roster()
+  claim worlds.one.clients() == worlds.other.clients()
+  claim worlds.one.is_open() == worlds.other.is_open()
+  claim worlds.one.is_finished() == worlds.other.is_finished()
+  claim worlds.one.is_due(now) == worlds.other.is_due(now)
+}
