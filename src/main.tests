@@ -252,3 +252,25 @@ test "a deserted game goes by the clock, and ends by itself" with scenarios {
     expect send("ann", resume).contains("Sorry, that key fits no seat.")
   })
 }
+
+test "each key is told to one player, and opens their seat even after the seats have moved up"
+    with scenarios {
+  with_server(() => {
+    names: List<Text> = ["ann", "bob", "cy", "di"]
+    resumes = names.map(name => resume_line(send(name, "join tor {name}")))
+    _ = send("ann", "leave")
+    _ = send("eve", "join tor eve\nstart")
+    expect send("ann", resumes[0])
+      .ends_with("Sorry, that key fits no seat. The game may be over.\n")
+
+    for joined in [3, 1, 2] {
+      name = names[joined]
+      expect not receive(name).contains("resume")
+      plan = send(name, "grow 1={6 + joined}")
+      back = send("{name}'s phone", resumes[joined])
+      expect back.contains("{name} is back.") and back.contains(plan)
+      expect back.contains("You are {"ABC"[joined - 1..joined]}.")
+      expect send("{name}'s phone", "plan").ends_with(plan)
+    }
+  })
+}

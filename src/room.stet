@@ -118,6 +118,7 @@ fn circular(tenders: [Tender], text: Str) -> List<Letter> {
 // ## Coming and going
 
 pub fn Room.join(edit self, client: ClientId, name: Name, key: Str) {
+  claim identical(@game, old @game)
   claim if succeeds {
     @seats == old @seats + [Seat { name, tender: :present(client), key }]
   }
@@ -196,6 +197,8 @@ fn Room.leave(edit self, player: Player) {
 }
 
 pub fn Room.disconnect(edit self, client: ClientId, now: MonotonicTime) {
+  claim identical(@game, old @game)
+
   player = @player(client)
   if @game is none { return @leave(player) }
   @seats[player].tender = :away(now)
@@ -335,6 +338,17 @@ pub fn Room.is_due(self, now: MonotonicTime) -> Bool {
 }
 
 pub fn Room.advance_if_due(edit self, now: MonotonicTime) {
+  claim if not (old self).is_due(now) { identical(self, old self) }
+
+  // Each person's plan is carried out as they left it.
+  claim before Game.advance(game) {
+    every player: Player {
+      if (old @seats).get(player) is some(seat) and seat.tender is not :wild {
+        old @game is some(planned) and game.looks_the_same_to(player, planned)
+      }
+    }
+  }
+
   if not @is_due(now) { return }
   var game = @game else return
   for player, seat in @seats {
