@@ -188,6 +188,15 @@ fn Hall.time_out(edit self, edit tx: Tx, game: Name) {
   }
 }
 
+// This doesn't use `in_room`, or take an outbox for granted, since it mustn't meet the same panic.
 fn Hall.cancel(edit self, edit tx: Tx, game: Name) {
-  if @rooms.has(game) { @in_room(edit tx, game, room => room.cancel()) }
+  if not @rooms.has(game) { return }
+  clients = @rooms.at(game).clients()
+  @rooms.remove(game)
+  for client in clients {
+    @seating.remove(client)
+    if @outboxes.has(client) {
+      @tell(edit tx, client, "A fault in the server has ended this game.")
+    }
+  }
 }

@@ -1,4 +1,5 @@
 import random
+import sim
 
 // As in the server, the lines run on a draft, which a refusal drops.
 fn Hall.say(edit self, client: ClientId, lines: Str) {
@@ -139,4 +140,42 @@ test "what `auto` plans for one player doesn't show whether another has used it"
   hall.say(bob, "auto")
   undisturbed.say(bob, "auto")
   expect hall.take_outbox(bob) == undisturbed.take_outbox(bob)
+}
+
+// ## The clock
+
+fn Hall.start_against_a_bot(edit self, game: Name) -> ClientId {
+  client = @connect()
+  @say(client, "join {game} ann\nbot\nstart")
+  _ = @take_outbox(client)
+  client
+}
+
+test "a panic in the clock ends that game, and the others go on" {
+  sim.allow_panics(1)
+  var hall = Hall { turn_time: 1m }
+  earlier = hall.start_against_a_bot("crag")
+  (ann, bob) = (hall.connect(), hall.connect())
+  hall.say(ann, "join tor ann")
+  hall.say(bob, "join tor bob\nstart")
+  later = hall.start_against_a_bot("wall")
+
+  // This stands in for a bug. The clock panics once it has put the decade's results in ann's
+  // outbox.
+  _ = hall.take_outbox(ann)
+  hall.outboxes.remove(bob)
+
+  with Shared = shared_state.new(hall, Hall.visit_tables) {
+    _ = tasks.cancel_when(() => tasks.sleep(150s), keep_time)
+    hall = shared_state.read(Shared, after => copy after)
+  }
+
+  expect hall.take_outbox(ann) == Outbox { text: "A fault in the server has ended this game.\n" }
+  for client in [earlier, later] {
+    expect hall.take_outbox(client).text.count("Ten years pass.") == 2
+  }
+
+  expect hall.rooms.keys().sorted() == ["crag", "wall"]
+  expect hall.seating.keys().sorted() == [earlier, later]
+  expect hall.refusal(ann, "join tor ann") is none
 }

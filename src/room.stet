@@ -205,11 +205,6 @@ pub fn Room.disconnect(edit self, client: ClientId, now: MonotonicTime) {
   @tell_everyone("{@seats[player].name} is away.")
 }
 
-pub fn Room.cancel(edit self) {
-  @tell_everyone("A fault in the server has ended this game.")
-  @seats.clear()
-}
-
 // ## Playing
 
 pub fn Room.play(edit self, client: ClientId, move: Move, now: MonotonicTime) {

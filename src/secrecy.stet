@@ -140,15 +140,6 @@ pub fn Worlds.disconnect(edit self, client: ClientId, now: MonotonicTime) -> Pro
   proof_only(@look_alike())
 }
 
-pub fn Worlds.cancel(edit self) -> ProofOnly<Bool> fails nothing {
-  proved require @keep_the_secret()
-  claim result
-
-  @one.cancel()
-  @other.cancel()
-  proof_only(@look_alike())
-}
-
 // How a decade turned out is no secret, and its end tells nothing else.
 pub fn Worlds.announce(
   edit self,
