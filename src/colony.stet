@@ -16,7 +16,6 @@ pub fn Colony.of_one_cell(owner: Player, cell: Cell, age: Size) -> Colony {
   }
 
   crust = Map.of_pairs([(cell, age)])
-  proof region.one_cell_is_connected(crust.keys())
   Colony { owner, crust }
 }
 

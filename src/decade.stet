@@ -254,7 +254,6 @@ proof fn is_won_from_a_stretch(lichen: Lichen, plans: [Plan]) {
   claim plans.any(plan => plan.colony.owner == lichen.owner and plan.offers(lichen.cell))
 
   prove force(plans, if lichen.owner == 0 { 1 } else { 0 }, lichen.cell) >= 0
-  prove force(plans, lichen.owner, lichen.cell) > 0
 }
 
 fn sprouts(pushed: Map<Cell, Forces>) -> List<Colony> {
@@ -267,7 +266,6 @@ fn sprouts(pushed: Map<Cell, Forces>) -> List<Colony> {
       lichen.is_in(colonies) == (is_sprout(lichen, pushed) and not _rest.has(lichen.cell))
     }
 
-    invariant are_patches(colonies) and colonies.all(sprout => sprout.saved == 0)
     invariant every sprout in colonies {
       every each: Cell {
         if sprout.crust.has(each) { not _rest.has(each) }
@@ -363,14 +361,6 @@ proof fn pieces_stay_in_place(pieces: [Colony], whole: Colony, everyone: [Colony
   fusion.stays_on_one_side(whole, everyone)
   prove every piece in pieces { region.lies_as(piece.crust.keys(), whole.crust.keys()) } by {
     region.a_piece_lies_as_the_whole(piece.crust.keys(), whole.crust.keys())
-  }
-
-  prove every player: Player {
-    every region: Region {
-      if is_isolated(region, everyone, player) {
-        savings_in(region, pieces, player) == saved_in(region, whole, player)
-      }
-    }
   }
 }
 

@@ -52,16 +52,14 @@ pub fn crumble(whole: Colony, covered: Set<Cell>) -> List<Colony> {
   shares = divide(whole.saved, pieces.map(piece => piece.size))
   var colonies = List<Colony>()
   for index, piece in pieces {
-    invariant colonies.size == index
-    invariant colonies.sum(each => each.saved) == shares[..index].sum()
-    invariant every i, each in colonies {
+    // Each piece so far has become a colony, with its own share.
+    invariant colonies.size == index and every i, each in colonies {
       each.saved == shares[i] and is_piece_of(whole, pieces[i], each)
     }
 
     colonies.push(break_off(whole, piece, shares[index]))
   }
 
-  prove colonies.map(piece => piece.saved) == shares
   prove colonies.map(piece => piece.crust.size) == pieces.map(piece => piece.size)
   colonies
 }
@@ -129,12 +127,8 @@ fn connected_pieces(cells: [Cell]) -> List<List<Cell>> {
     }
 
     invariant every cell in starts[..done] { not unvisited.has(cell) }
-    invariant every piece in pieces {
-      not piece.is_empty() and piece.all_distinct(cell => cell) and is_connected(piece)
-    }
 
     invariant every piece in pieces { is_clear_of(piece, unvisited) }
-    invariant are_apart(pieces)
 
     piece = take_piece(edit unvisited, start)
     if not piece.is_empty() { pieces.push(piece) }

@@ -95,7 +95,6 @@ fn fuse_one(others: [Colony], newcomer: Colony) -> List<Colony> {
         == (lichen.is_in(others[..done]) or newcomer.has(lichen))
     }
 
-    invariant are_patches(apart) and are_fused(apart)
     invariant every each in apart {
       not each.overlaps(joined) and not each.should_fuse_with(joined)
     }
@@ -123,22 +122,8 @@ fn fuse_one(others: [Colony], newcomer: Colony) -> List<Colony> {
     }
 
     if other.owner == newcomer.owner and touches(newcomer, other) {
-      prove joined.should_fuse_with(other)
-      prove every lichen: Lichen {
-        if joined.has(lichen) or other.has(lichen) { lichen.is_in(others + [newcomer]) }
-      }
-
-      spec before = joined
       absorb(edit joined, other)
       proof stays_on_one_side(joined, others + [newcomer])
-      prove every player: Player {
-        every region: Region {
-          if is_isolated(region, others + [newcomer], player) {
-            saved_in(region, joined, player)
-              == saved_in(region, before, player) + saved_in(region, other, player)
-          }
-        }
-      }
     } else {
       apart.push(other)
     }

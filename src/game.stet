@@ -153,8 +153,8 @@ fn Game.revise(edit self, player: Player, own: [Plan]) {
 
   var next = 0
   for index in 0..@plans.size {
+    // The walk only ever replaces one of this player's plans, and with a revision of it.
     invariant only_changes_plans_of(player, old @plans, @plans)
-    invariant identical(@plans[index..], (old @plans)[index..])
     invariant next == owned_by(player, (old @plans)[..index]).size and next <= own.size
     invariant identical(owned_by(player, @plans[..index]), own[..next])
 

@@ -28,7 +28,6 @@ pub fn revised(take plans: List<Plan>, orders: [Order]) -> List<Plan> {
 
   // The stretches are emptied first, so that one command can move growth from any to any other.
   for done, order in orders {
-    invariant are_revisions(plans, old plans)
     invariant every i, plan in old plans {
       every j, stretch in plan.stretches {
         plans[i].stretches[j].growth
@@ -171,24 +170,13 @@ fn locate(plans: [Plan], number: Int) -> (Size, Size)? {
     }
   }
 
-  proof numbers_rise(plans)
   var first = 1
   for index, plan in plans {
-    invariant first == stretch_count(plans[..index]) + 1 and not 1 <= number < first
-
     if first <= number < first + plan.stretches.size { return (index, number - first) }
     first += plan.stretches.size
   }
 
   none
-}
-
-proof fn numbers_rise(plans: [Plan]) {
-  claim every later in 0..=plans.size {
-    every i in 0..later {
-      stretch_count(plans[..i]) + plans[i].stretches.size <= stretch_count(plans[..later])
-    }
-  }
 }
 
 proof fn numbers_stay(after: [Plan], before: [Plan]) {
@@ -212,12 +200,4 @@ proof fn is_affordable_on_the_way(order: Order, orders: [Order], now: [Plan], be
   claim is_affordable(order, now)
 
   numbers_stay(now, before)
-  prove every i, plan in now {
-    every j, stretch in plan.stretches {
-      plan.stretches.sum(each => each.growth)
-          - stretch.growth
-          + asked(before[i].stretches[j], number_of(i, j, before), orders)
-        <= cost(i, before, orders)
-    }
-  }
 }

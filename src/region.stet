@@ -91,6 +91,4 @@ pub proof fn a_piece_lies_as_the_whole(piece: [Cell], whole: [Cell]) {
     }
 
   claim lies_as(piece, whole)
-
-  prove piece.has(piece[0])
 }

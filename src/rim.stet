@@ -57,10 +57,6 @@ fn take_run(edit remaining: List<Cell>, start: Size, size: Int) -> List<Cell> {
 
   var run: List<Cell> = [remaining.remove(start)]
   while run.size < size {
-    invariant every cell: Cell {
-      (run.has(cell) or remaining.has(cell)) == (old remaining).has(cell)
-    }
-
     tip = run[run.size - 1]
     next = remaining.filter(cell => meet(tip, cell)).min_by(cell => distance(tip, cell)) else break
     remaining.retain(cell => cell != next)

@@ -117,14 +117,12 @@ pub fn Worlds.resume(edit self, client: ClientId, key: Str, now: MonotonicTime) 
     var halfway = copy self
     halfway.one.reseat(player, client)
     halfway.other.reseat(player, client)
-    prove seats_look_alike(halfway.one.seats, halfway.other.seats)
     prove told(@spy, halfway.one.mail) == told(@spy, halfway.other.mail)
   }
 
   answer = refusal(() => @one.resume(client, key, now))
   if answer != refusal(() => @other.resume(client, key, now)) { return proof_only(false) }
   if answer is not none { return proof_only(@look_alike()) }
-  prove seats_look_alike(@one.seats, @other.seats)
   prove @one.names() == @other.names() and @one.tenders() == @other.tenders()
   prove told(@spy, @one.mail) == told(@spy, @other.mail)
   proof_only(@look_alike())

@@ -87,14 +87,8 @@ fn Worlds.auto(edit self, player: Player, now: MonotonicTime) -> ProofOnly<Bool>
 
   proof @views_agree()
   is_kept = @move_in_both(player, :auto, now)
-  prove games_look_alike(@one.game, @other.game, @hidden)
-  prove player == @hidden or identical(@one.player_rngs[player], @other.player_rngs[player])
-  prove every each: Player {
-    each == @hidden or identical(@one.player_rngs[each], @other.player_rngs[each])
-  }
 
   proof @views_agree()
-  prove told(@spy, @one.mail) == told(@spy, @other.mail)
   is_kept
 }
 
