@@ -1,10 +1,12 @@
 // Resolves a decade: everyone grows at once, then colonies fuse, and then old centers crumble.
+part decade_terms, proofs/decade
+
 import ./boulder { Cell, adjoin }
 import ./colony {
   Colony, Lichen, Player, are_fused, are_patches, covered_by, covers_no_more, is_bare, max_players,
 }
 import ./decay { survives }
-import ./fusion { fuse, is_isolated, keeps_savings, saved_in, savings, savings_in }
+import ./fusion { fuse, is_isolated, keeps_savings, savings, savings_in }
 import ./plan { Plan, Push, force_on }
 import ./region { Region, enters }
 
@@ -35,67 +37,6 @@ pub fn winner(forces: Forces) -> Player? {
   if is_tied { none } else { leader }
 }
 
-pub spec fn unspent(plans: [Plan], player: Player) -> Int {
-  plans.sum(plan => {
-    if plan.colony.owner != player { return 0 }
-    plan.colony.saved + plan.allowance - plan.stretches.sum(stretch => stretch.growth)
-  })
-}
-
-// All the growth that the player's plans put on the cell.
-pub spec fn force(plans: [Plan], player: Player, cell: Cell) -> Int {
-  plans.sum(plan => {
-    if plan.colony.owner != player { return 0 }
-    plan.stretches.sum(stretch => stretch.force_on(cell))
-  })
-}
-
-spec fn recorded(pushed: Map<Cell, Forces>, player: Player, cell: Cell) -> Int {
-  if pushed.get(cell) is some(forces) { forces[player] } else { 0 }
-}
-
-spec fn records(pushed: Map<Cell, Forces>, plans: [Plan]) -> Bool {
-  every player: Player {
-    every cell: Cell { recorded(pushed, player, cell) == force(plans, player, cell) }
-  }
-}
-
-// New lichen, on a cell where its owner put more growth than anyone else did.
-spec fn is_won(lichen: Lichen, plans: [Plan]) -> Bool {
-  lichen.age == 0 and every rival: Player {
-    rival == lichen.owner
-      or force(plans, rival, lichen.cell) < force(plans, lichen.owner, lichen.cell)
-  }
-}
-
-pub spec fn planners(plans: [Plan]) -> [Colony] { plans.map(plan => plan.colony) }
-
-// The colonies are sound, and none plans to grow where there's lichen.
-pub spec fn can_be_resolved(plans: [Plan]) -> Bool {
-  are_patches(planners(plans)) and every plan in plans {
-    every cell: Cell {
-      if plan.offers(cell) { plans.all(other => not other.colony.crust.has(cell)) }
-    }
-  }
-}
-
-spec fn unspent_in(region: Region, plans: [Plan], player: Player) -> Int {
-  plans.sum(plan => {
-    if plan.colony.owner != player or not enters(plan.colony.crust.keys(), region) { return 0 }
-    plan.colony.saved + plan.allowance - plan.stretches.sum(stretch => stretch.growth)
-  })
-}
-
-// Lichen that's young, or beside bare rock that nobody plans to grow into.
-pub spec fn is_safe(lichen: Lichen, plans: [Plan]) -> Bool {
-  lichen.age < decay.old_age(lichen.cell.face.climate)
-    or any next: Cell { adjoin(lichen.cell, next) and stays_bare(next, plans) }
-}
-
-spec fn stays_bare(cell: Cell, plans: [Plan]) -> Bool {
-  is_bare(cell, planners(plans)) and every player: Player { force(plans, player, cell) == 0 }
-}
-
 pub fn resolve(plans: [Plan]) -> Outcome {
   proved require can_be_resolved(plans)
 
@@ -107,7 +48,7 @@ pub fn resolve(plans: [Plan]) -> Outcome {
 
   claim are_patches(result.grown) and are_fused(result.grown)
 
-  // What survives of all that is left, a decade older, and nothing else is.
+  // Just the lichen that survives the crumbling is left, a decade older.
   claim every lichen: Lichen {
     lichen.is_in(result.colonies)
       == outlasts(Lichen { ..lichen, age: lichen.age - 1 }, result.grown, covered_by(result.grown))
@@ -226,7 +167,17 @@ fn grow(plans: [Plan], pushed: Map<Cell, Forces>) -> List<Colony> {
   }
 
   paid = plans.map(plan => Colony { ..plan.colony, saved: plan.unspent() })
+  prove every player: Player {
+    every region: Region {
+      savings_in(region, paid, player) == unspent_in(region, plans, player)
+    }
+  }
+
   new = sprouts(pushed)
+  prove every player: Player {
+    every region: Region { savings_in(region, new, player) == 0 }
+  }
+
   prove every lichen: Lichen { lichen.is_in(paid) == lichen.is_in(planners(plans)) }
   prove every lichen: Lichen { lichen.is_in(new) == is_won(lichen, plans) }
   prove are_patches(paid)
@@ -245,15 +196,6 @@ fn grow(plans: [Plan], pushed: Map<Cell, Forces>) -> List<Colony> {
   }
 
   paid + new
-}
-
-// A player can only win a cell that's in a stretch of theirs.
-proof fn is_won_from_a_stretch(lichen: Lichen, plans: [Plan]) {
-  require is_won(lichen, plans)
-  claim force(plans, lichen.owner, lichen.cell) > 0
-  claim plans.any(plan => plan.colony.owner == lichen.owner and plan.offers(lichen.cell))
-
-  prove force(plans, if lichen.owner == 0 { 1 } else { 0 }, lichen.cell) >= 0
 }
 
 fn sprouts(pushed: Map<Cell, Forces>) -> List<Colony> {
@@ -284,14 +226,6 @@ spec fn is_sprout(lichen: Lichen, pushed: Map<Cell, Forces>) -> Bool {
     rival == lichen.owner
       or recorded(pushed, rival, lichen.cell) < recorded(pushed, lichen.owner, lichen.cell)
   }
-}
-
-spec fn outlasts(lichen: Lichen, colonies: [Colony], covered: Set<Cell>) -> Bool {
-  colonies.any(whole => whole.has(lichen) and survives(lichen.cell, whole, covered))
-}
-
-spec fn has_piece(colonies: [Colony], piece: Colony) -> Bool {
-  colonies.any(colony => colony.crust.keys() == piece.crust.keys() and colony.saved == piece.saved)
 }
 
 fn crumble_all(colonies: [Colony]) -> List<Colony> {
@@ -331,37 +265,6 @@ fn crumble_all(colonies: [Colony]) -> List<Colony> {
   }
 
   pieces
-}
-
-spec fn are_apart(one: Colony, other: Colony) -> Bool {
-  not one.overlaps(other) and not one.should_fuse_with(other)
-}
-
-proof fn pieces_stay_in_place(pieces: [Colony], whole: Colony, everyone: [Colony]) {
-  require whole.is_one_patch(), are_patches(pieces), pieces.sum(piece => piece.saved) == whole.saved
-  require every piece in pieces { piece.owner == whole.owner }
-  require every lichen: Lichen {
-    if lichen.is_in(pieces) { whole.has(lichen) }
-  }
-
-  require every lichen: Lichen {
-    if whole.has(lichen) { lichen.is_in(everyone) }
-  }
-
-  claim keeps_savings([whole], pieces, everyone)
-  claim every piece in pieces {
-    every other: Colony {
-      if are_apart(whole, other) or are_apart(other, whole) {
-        are_apart(piece, other) and are_apart(other, piece)
-      }
-    }
-  }
-
-  covers_no_more(pieces, [whole])
-  fusion.stays_on_one_side(whole, everyone)
-  prove every piece in pieces { region.lies_as(piece.crust.keys(), whole.crust.keys()) } by {
-    region.a_piece_lies_as_the_whole(piece.crust.keys(), whole.crust.keys())
-  }
 }
 
 fn age_all(edit colonies: List<Colony>) {

@@ -1,6 +1,6 @@
 // One century on one boulder: its colonies, and their plans for the decade in play.
 import ./boulder { Cell }
-import ./colony { Colony, Lichen, Player, are_fused, are_patches, covered_by, is_bare }
+import ./colony { Colony, Lichen, Player, are_patches, covered_by, is_bare }
 import ./decade { Forces, is_safe, planners }
 import ./orders { Order, are_revisions, cleared, revised }
 import ./plan { Plan }

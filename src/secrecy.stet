@@ -114,6 +114,7 @@ pub fn Worlds.resume(edit self, client: ClientId, key: Str, now: MonotonicTime) 
   prove seat_opened_by(key, @one.seats) == seat_opened_by(key, @other.seats)
   proof @views_agree()
   if seat_opened_by(key, @one.seats) is some(player) {
+    // Comparing the rooms halfway through `resume` keeps the search short.
     var halfway = copy self
     halfway.one.reseat(player, client)
     halfway.other.reseat(player, client)
@@ -151,10 +152,12 @@ pub fn Worlds.announce(
 
   @one.announce(before, after, pushed, now)
   @other.announce(before, after, pushed, now)
+  prove seats_look_alike(@one.seats, @other.seats)
+  prove told(@spy, @one.mail) == told(@spy, @other.mail)
   proof_only(@look_alike())
 }
 
-// Nor does anything that the hall asks a room, including when the decade should end.
+// Nor does the map, the list of games, or the moment when the decade ends.
 pub proof fn questions_get_the_same_answers(worlds: Worlds, now: MonotonicTime) {
   require worlds.look_alike()
   claim worlds.one.map() == worlds.other.map()
