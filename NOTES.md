@@ -28,9 +28,11 @@ SPEC.md is a short brief. These are the readings that the game takes.
 - Players with equal areas share the win.
 - Anyone may join a game that hasn't begun, and anyone in it may add a bot or start it.
 - `done` is refused if nothing is planned though something could be, so that a late or repeated one doesn't waste a decade. A plan can still be changed after `done`, until the decade passes.
+- Everyone sees who is done, and after a decade, how hard each player pushed into each contested cell.
 - When time runs out, plans are carried out as they stand.
 - A player who quits or is cut off in a game keeps their seat, and their colonies save their growth. The others wait for them for one turn's time in all. Before the start, they lose the seat.
 - After `leave`, a bot plays that player's lichen, and their key no longer works. A game with only bots is dropped.
 - A game with nobody connected goes on by the clock. Once there are 1,000 games, a new one replaces the one that has been deserted longest, if any is.
+- If a fault in the server stops the clock from ending a decade, that game ends with no winner, and its players are told. Other games go on.
 - Commands and names ignore case. A name is 1 to 16 letters or digits.
 - A connection is closed for a line over 1,024 bytes, an hour's silence, or falling 64 KB behind. A mistyped command or key is only refused.

@@ -36,12 +36,27 @@ Letters are lichen, in lower case if it's old. Bare rock is `.` in the sun and `
 
 ## What's proved
 
-- A cell's neighbors are exactly the four cells that touch it on the solid boulder, whichever faces they're on.
-- A colony's allowance is the pay for its own edges that touch bare rock, and a colony that's closed in earns nothing. That each decade works this out from the current boulder is only tested.
-- No colony's plan spends more than its savings and allowance, and it takes any amount from 6 up that it can afford.
-- The pieces of a broken colony have exactly its savings between them. When a decade is resolved, with all its growing, fusing and breaking, each player keeps exactly what they didn't spend.
-- A player wins a cell exactly when they pushed harder than everyone else. Adding up the pushes, and placing the new lichen, are only tested.
-- Young cells and cells that touch bare rock are always picked to survive. Grouping the survivors into colonies is only tested.
-- Orders given for one player leave the others' plans alone, and a refused `grow` changes no plan. `resume` needs a key of that game. Matching a connection or a key to the right seat is only tested.
+These hold in every decade of every game. They go by the numbers of the rules in NOTES.md.
 
-The rest is tested too. Random whole games are compared with a separate model in three dimensions. The server runs on a simulated network for the secrecy of plans, simultaneous moves, timeouts and lost connections, and test/serve.py plays 100 games at once on the real build.
+1. **Earning.** A colony's allowance is the pay for its own edges that touch bare rock, on the boulder as it then stands with every player's lichen. A colony that's closed in earns nothing. The two rates, and which faces are sunny, are only tested.
+2. **Neighbors.** A cell's neighbors are exactly the four cells that touch it on the solid boulder, whichever faces they're on. Earning, growing, fusing, crumbling and splitting all go by those.
+3. **Savings.** Each player keeps exactly what they didn't spend, and none of it moves between colonies that haven't grown together. The pieces of a broken colony share its savings by area, and what rounding leaves goes to a largest piece. Which of several largest is only tested.
+4. **Spending.** No colony plans to spend more than it has. A `grow` that names no stretch twice is taken exactly when its stretches exist, each amount is 0 or at least 6, and each colony can pay. A `grow` that's taken sets the stretches that it names and no others, and one that's refused changes nothing. Reading the command, and showing players the same numbers that it uses, are only tested.
+5. **Growing.** A colony's stretches hold just the bare cells beside it. The growth on a stretch is spread evenly over the cells that it pays for. A player gets lichen on a bare cell exactly when they put more on it than anyone else did. Where the rim is cut into stretches is only tested.
+6. **Crumbling.** The cells that crumble are exactly the old ones that touch no bare rock once everyone has grown, except the youngest of a colony that would otherwise die. No cell has two owners, each colony is one connected patch, and no decade leaves two colonies of one player touching.
+7. **Secrecy.**
+   - A client moves only for a seat that they hold, no move changes another player's plan, and a person's plan is carried out as they left it.
+   - `resume` works exactly when a seat has that key, and changes no seat with another key. No key opens a bot's seat.
+   - While a decade is being planned, nothing that a game tells a client depends on another player's plan, and that includes refusals, the map and what `auto` chooses. They do learn who is done. Nor does it depend on anyone's key, except that trying a key shows whether it's right. src/secrecy.stet has these proofs.
+   - At a decade's end, players are told only what follows from its outcome. How much of that outcome is shown is only tested.
+   - The proofs stop at one game's room, and say nothing of how long a reply takes. Making each key and telling it to its owner, finding a connection's game, and delivering mail to the right connection are only tested.
+
+The proofs don't rule out a panic. A panic in a command ends that connection, and one in the clock ends that game.
+
+## What's tested
+
+- Random whole games are compared with a separate model in three dimensions.
+- Pairs of games that differ only in one player's planning have to tell everyone else just the same.
+- The server runs on a simulated network, for whole games, simultaneous moves, timeouts, keys and lost connections.
+- The clock is made to panic in one game, and the others have to go on.
+- test/serve.py plays 100 games at once on the real build.
