@@ -2,7 +2,6 @@
 // in its mail.
 part secrecy, proofs/room
 
-import arrays
 import random { Rng }
 import sha256
 import ./boulder { Cell }
@@ -49,11 +48,10 @@ pub type Room {
   }
 
 pub fn Room.new(turn_time: TurnTime, seed: u64) -> Room {
-  Room {
-    turn_time,
-    spore_rng: random.new(seed),
-    player_rngs: arrays.filled_by(player => random.stream(seed, player + 1)),
-  }
+  spore_rng = random.new(seed)
+  var player_rngs = [spore_rng; max_players]
+  for player in 0..max_players { player_rngs[player] = random.stream(seed, player + 1) }
+  Room { turn_time, spore_rng, player_rngs }
 }
 
 fn Room.started_game(self) -> edit Game fails Refusal { @game else fail Refusal.not_started }
