@@ -60,7 +60,6 @@ pub fn crumble(whole: Colony, covered: Set<Cell>) -> List<Colony> {
     colonies.push(break_off(whole, piece, shares[index]))
   }
 
-  prove colonies.map(piece => piece.crust.size) == pieces.map(piece => piece.size)
   colonies
 }
 

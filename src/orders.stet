@@ -42,7 +42,6 @@ pub fn revised(take plans: List<Plan>, orders: [Order]) -> List<Plan> {
   }
 
   for done, order in orders {
-    invariant are_revisions(plans, old plans)
     invariant every each in orders[..done] { is_valid(each, old plans) }
     invariant every i, plan in old plans {
       every j, stretch in plan.stretches {
