@@ -82,6 +82,28 @@ test "whatever clients do, each has at most one seat, and the hall knows which" 
   }
 }
 
+// ## Floods
+
+// Returns the `resume` line that the client is given.
+fn Hall.join_tor(edit self, client: ClientId, name: Str) -> Text {
+  @say(client, "join tor {name}")
+  @take_outbox(client).text.lines().last() else panic("no key was given")
+}
+
+test "a rival who keeps changing connections can't get a slow reader dropped" {
+  var hall = Hall { turn_time: 1m }
+  (ann, rival) = (hall.connect(), [hall.connect(), hall.connect()])
+  hall.say(ann, "join tor ann")
+  resume = hall.join_tor(rival[1], "a".repeat(16))
+  hall.say(ann, "start")
+  for turn in 0..3000 {
+    hall.say(rival[turn % 2], resume)
+    _ = hall.take_outbox(rival[turn % 2])
+  }
+
+  expect not hall.take_outbox(ann).is_last
+}
+
 // ## Secrecy
 
 // Returns why the line was refused, if it was.
