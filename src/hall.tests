@@ -104,6 +104,32 @@ test "a rival who keeps changing connections can't get a slow reader dropped" {
   expect not hall.take_outbox(ann).is_last
 }
 
+test "whatever others do in a moment, a player who does nothing is told only a little" (
+  seed: u32,
+  has_begun: Bool,
+) {
+  var hall = Hall { turn_time: 1m }, tx = Tx.for_test(), rng = random.new(seed)
+  ann = hall.connect()
+  _ = hall.join_tor(ann, "ann")
+  var others = List.filled_by(3, _ => hall.connect())
+
+  // Each run repeats a few commands, since some of them put an end to others.
+  var lines = rng.sample(some_lines, 4) + ["join tor cy", hall.join_tor(others[0], "bob")]
+  if has_begun { hall.say(ann, "start") }
+  for _ in 0..1000 {
+    edit other = others[rng.below(others.size)]
+    if rng.chance(0.2) {
+      hall.disconnect(edit tx, other)
+      other = hall.connect()
+    } else {
+      _ = hall.refusal(other, lines[rng.below(lines.size)])
+      _ = hall.take_outbox(other)
+    }
+  }
+
+  expect hall.take_outbox(ann).text.lines().size < 80  // The first briefing takes 34.
+}
+
 // ## Secrecy
 
 // Returns why the line was refused, if it was.
