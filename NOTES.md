@@ -17,6 +17,7 @@ SPEC.md is a short brief. These are the readings that the game takes.
 5. A contested cell goes to whoever pushed hardest, never to whoever typed first.
 6. I lose a cell only when it's old and touches no bare rock, and then anyone may colonize it.
 7. Nobody else can see or change my plan.
+8. Nobody else can flood my screen, or get me disconnected.
 
 ## Other rules
 - Each face is 6 cells by 6. Top, west and south are sunny, and the others are damp.
@@ -27,6 +28,7 @@ SPEC.md is a short brief. These are the readings that the game takes.
 - A tie for the largest piece or the youngest cell goes by face (top, west, south, east, north, under), then row, then column.
 - Players with equal areas share the win.
 - Anyone may join a game that hasn't begun, and anyone in it may add a bot or start it.
+- A game announces 20 comings and goings at once, and after that one every 10 seconds. The others aren't told of any more than that.
 - `done` is refused if nothing is planned though something could be, so that a late or repeated one doesn't waste a decade. A plan can still be changed after `done`, until the decade passes.
 - Everyone sees who is done, and after a decade, how hard each player pushed into each contested cell.
 - When time runs out, plans are carried out as they stand.

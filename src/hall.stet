@@ -112,7 +112,7 @@ fn Hall.join(edit self, edit tx: Tx, client: ClientId, game: Name, name: Name) {
   if @seating.has(client) { fail Refusal.already_seated }
   if not @rooms.has(game) { @add_room(game) }
   key = codec.hex(Random.bytes(16))
-  @in_room(edit tx, game, room => room.join(client, name, key))
+  @in_room(edit tx, game, room => room.join(client, name, key, Clock.monotonic()))
   @tell(
     edit tx,
     client,
@@ -131,7 +131,7 @@ fn Hall.add_room(edit self, game: Name) {
     }
   }
 
-  @rooms.put(game, Room(@turn_time, Random.bytes(8).load_le64(0)))
+  @rooms.put(game, Room(@turn_time, Random.bytes(8).load_le64(0), Clock.monotonic()))
 }
 
 fn Hall.resume(edit self, edit tx: Tx, client: ClientId, game: Name, key: Str) {

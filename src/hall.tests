@@ -130,6 +130,20 @@ test "whatever others do in a moment, a player who does nothing is told only a l
   expect hall.take_outbox(ann).text.lines().size < 80  // The first briefing takes 34.
 }
 
+test "a flood hides nothing from the one who comes, and notices return when it's over" {
+  var hall = Hall { turn_time: 1m }
+  (ann, eve) = (hall.connect(), hall.connect())
+  _ = hall.join_tor(ann, "ann")
+  for _ in 0..30 { hall.say(eve, "join tor eve\nleave") }
+  expect hall.take_outbox(eve).text.count("eve leaves.") == 30
+  expect hall.take_outbox(ann).text.lines().size == 19  // Her own arrival was the first of 20.
+
+  _ = tasks.sleep(10s)
+  hall.say(eve, "join tor eve\nbot")
+  expect hall.take_outbox(ann).text
+    == "eve joins. Players: ann, eve.\nwild-1 joins. Players: ann, eve, wild-1.\n"
+}
+
 // ## Secrecy
 
 // Returns why the line was refused, if it was.

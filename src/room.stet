@@ -3,6 +3,7 @@
 part secrecy, proofs/room
 
 import random { Rng }
+import rate_limit { Bucket, BucketLimit }
 import sha256
 import ./boulder { Cell }
 import ./colony { Colony, Player, max_players }
@@ -19,6 +20,9 @@ pub type ClientId = distinct Int
 
 // How long the players have to plan each decade.
 pub type TurnTime = Duration where it >= 1s, "has to be at least 1s"
+
+// How often a room announces that someone has come or gone. Honest players stay well under this.
+const notice_limit = BucketLimit { n: 1, per: 10s, burst: 20 }
 
 pub data Letter { to: ClientId, text: Text }
 
@@ -41,17 +45,18 @@ pub type Room {
   // that.
   player_rngs: [Rng; max_players],
   mail: List<Letter> = [],
+  notices: Bucket,
 }
   // No key opens a bot's seat, or one that its player has left.
   claim every seat in @seats {
     if seat.tender is :wild { seat.key is none }
   }
 
-pub fn Room.new(turn_time: TurnTime, seed: u64) -> Room {
+pub fn Room.new(turn_time: TurnTime, seed: u64, now: MonotonicTime) -> Room {
   spore_rng = random.new(seed)
   var player_rngs = [spore_rng; max_players]
   for player in 0..max_players { player_rngs[player] = random.stream(seed, player + 1) }
-  Room { turn_time, spore_rng, player_rngs }
+  Room { turn_time, spore_rng, player_rngs, notices: Bucket.full(notice_limit, now) }
 }
 
 fn Room.started_game(self) -> edit Game fails Refusal { @game else fail Refusal.not_started }
@@ -109,19 +114,30 @@ fn Room.tell(edit self, player: Player, text: Str) {
 
 fn Room.tell_everyone(edit self, text: Str) { @mail.append(circular(@tenders(), text)) }
 
+// Announces that the player has come or gone. They can do that without end, so past the limit only
+// they are told. Otherwise they could bury the others' screens, or overflow their outboxes.
+fn Room.give_notice(edit self, player: Player, text: Str, now: MonotonicTime) {
+  if @notices.try_take(notice_limit, now) is :allowed {
+    @tell_everyone(text)
+  } else {
+    @tell(player, text)
+  }
+}
+
 fn circular(tenders: [Tender], text: Str) -> List<Letter> {
   tenders.filter_map(tender => if tender is :present(to) { Letter { to, text } } else { none })
 }
 
 // ## Coming and going
 
-pub fn Room.join(edit self, client: ClientId, name: Name, key: Str) {
+pub fn Room.join(edit self, client: ClientId, name: Name, key: Str, now: MonotonicTime) {
   claim identical(@game, old @game)
   claim if succeeds {
     @seats == old @seats + [Seat { name, tender: :present(client), key }]
   }
 
   @add_seat(Seat { name, tender: :present(client), key })
+  @give_notice(@seats.size - 1, @arrival(name), now)
 }
 
 pub fn Room.resume(edit self, client: ClientId, key: Str, now: MonotonicTime) {
@@ -142,14 +158,14 @@ pub fn Room.resume(edit self, client: ClientId, key: Str, now: MonotonicTime) {
   }
 
   player = seat_opened_by(key, @seats) else fail Refusal.no_such_seat
-  @reseat(player, client)
+  @reseat(player, client, now)
   if @game is some(game) {
     @tell(player, briefing(game.view(player), game.decade, @names(), @deadline - now))
   }
 }
 
-fn Room.reseat(edit self, player: Player, client: ClientId) {
-  claim identical(self, Room { ..old self, seats: @seats, mail: @mail })
+fn Room.reseat(edit self, player: Player, client: ClientId, now: MonotonicTime) {
+  claim identical(self, Room { ..old self, seats: @seats, mail: @mail, notices: @notices })
   claim player < old @seats.size
     and @seats == (old @seats).with_item_at(player, Seat {
       ..(old @seats)[player],
@@ -159,7 +175,7 @@ fn Room.reseat(edit self, player: Player, client: ClientId) {
   // The server may not have noticed yet that the old connection is dead.
   @tell(player, "Another connection has taken over your seat.")
   @seats[player].tender = :present(client)
-  @tell_everyone("{@seats[player].name} is back.")
+  @give_notice(player, "{@seats[player].name} is back.", now)
 }
 
 fn seat_opened_by(key: Str, seats: [Seat]) -> Size? {
@@ -170,8 +186,9 @@ fn seat_opened_by(key: Str, seats: [Seat]) -> Size? {
 
 // A person's name can't have a hyphen, so it never clashes with a bot's.
 fn Room.add_bot(edit self) {
-  number = @seats.count(seat => seat.tender is :wild) + 1
-  @add_seat(Seat { name: "wild-{number}", tender: :wild })
+  name = "wild-{@seats.count(seat => seat.tender is :wild) + 1}"
+  @add_seat(Seat { name, tender: :wild })
+  @tell_everyone(@arrival(name))
 }
 
 fn Room.add_seat(edit self, seat: Seat) {
@@ -181,14 +198,17 @@ fn Room.add_seat(edit self, seat: Seat) {
   if @seats.size == max_players { fail Refusal.game_full }
   if @names().has(seat.name) { fail Refusal.name_taken }
   @seats.push(seat)
-  @tell_everyone("{seat.name} joins. Players: {@roster()}.")
 }
 
-fn Room.leave(edit self, player: Player) {
-  @tell_everyone("{@seats[player].name} leaves.")
+fn Room.arrival(self, name: Str) -> Text { "{name} joins. Players: {@roster()}." }
+
+fn Room.leave(edit self, player: Player, now: MonotonicTime) {
+  farewell = "{@seats[player].name} leaves."
   if @game is none {
+    @give_notice(player, farewell, now)
     _ = @seats.remove(player)
   } else {
+    @tell_everyone(farewell)
     @seats[player] = Seat { name: @seats[player].name, tender: :wild }
     @tell_everyone("Their lichen grows wild from now on.")
   }
@@ -198,9 +218,9 @@ pub fn Room.disconnect(edit self, client: ClientId, now: MonotonicTime) {
   claim identical(@game, old @game)
 
   player = @player(client)
-  if @game is none { return @leave(player) }
+  if @game is none { return @leave(player, now) }
   @seats[player].tender = :away(now)
-  @tell_everyone("{@seats[player].name} is away.")
+  @give_notice(player, "{@seats[player].name} is away.", now)
 }
 
 // ## Playing
@@ -252,7 +272,7 @@ fn Room.make_move(edit self, player: Player, move: Move, now: MonotonicTime) {
       @started_game().clear(player)
       @finish_turn(player)
     }
-    :leave => @leave(player)
+    :leave => @leave(player, now)
   }
 
   if move is :grow(_) | :auto | :clear { @tell(player, report.plans(@started_game().view(player))) }

@@ -16,6 +16,7 @@ spec fn Worlds.look_alike(self) -> Bool {
     and @one.turn_time == @other.turn_time
     and @one.deadline == @other.deadline
     and identical(@one.spore_rng, @other.spore_rng)
+    and identical(@one.notices, @other.notices)
     and told(@spy, @one.mail) == told(@spy, @other.mail)
     and every player: Player {
       player == @hidden or identical(@one.player_rngs[player], @other.player_rngs[player])
@@ -91,12 +92,13 @@ pub fn Worlds.join(
   name: Name,
   key: Str,
   other_key: Str,
+  now: MonotonicTime,
 ) -> ProofOnly<Bool> fails nothing {
   proved require @keep_the_secret()
   claim result
 
-  is_answered_alike = refusal(() => @one.join(client, name, key))
-    == refusal(() => @other.join(client, name, other_key))
+  is_answered_alike = refusal(() => @one.join(client, name, key, now))
+    == refusal(() => @other.join(client, name, other_key, now))
   proof_only(is_answered_alike and @look_alike())
 }
 
@@ -116,8 +118,8 @@ pub fn Worlds.resume(edit self, client: ClientId, key: Str, now: MonotonicTime) 
   if seat_opened_by(key, @one.seats) is some(player) {
     // Comparing the rooms halfway through `resume` keeps the search short.
     var halfway = copy self
-    halfway.one.reseat(player, client)
-    halfway.other.reseat(player, client)
+    halfway.one.reseat(player, client, now)
+    halfway.other.reseat(player, client, now)
     prove told(@spy, halfway.one.mail) == told(@spy, halfway.other.mail)
   }
 
