@@ -25,6 +25,21 @@ test "in a crowded hall, a new game replaces the one that has been deserted long
   expect hall.open_games().ends_with("\nand 949 more")
 }
 
+test "a game is deserted from when its last player leaves, and not from when another went away" {
+  var hall = Hall { turn_time: 1h }, tx = Tx.for_test()
+  (ann, bob) = (hall.connect(), hall.connect())
+  hall.say(ann, "join tor ann")
+  hall.say(bob, "join tor bob\nstart")
+  hall.disconnect(edit tx, ann)
+  for number in 1..crowded_games {
+    _ = tasks.sleep(1s)
+    hall.disconnect(edit tx, hall.start_against_a_bot("g{number}"))
+  }
+
+  hall.say(bob, "leave\njoin crag bob")
+  expect hall.rooms.has("tor") and not hall.rooms.has("g1")
+}
+
 test "a client that doesn't read is dropped before its outbox grows large" {
   var hall = Hall { turn_time: 1h }
   slow = hall.connect()
