@@ -97,6 +97,29 @@ test "whatever clients do, each has at most one seat, and the hall knows which" 
   }
 }
 
+test "however a game is deserted, it knows when it last had someone in it" (seed: u32) {
+  var hall = Hall { turn_time: 1h }, tx = Tx.for_test(), rng = random.new(seed)
+  var clients = List.filled_by(2, _ => hall.connect()), lines = copy some_lines
+  for seat, client in clients { lines.push(hall.join_tor(client, "p{seat}")) }
+  hall.say(clients[0], "start")
+
+  var last_attended = Clock.monotonic()
+  for _ in 0..60 {
+    _ = tasks.sleep(1s)
+    if not hall.rooms.at("tor").is_deserted() { last_attended = Clock.monotonic() }
+    edit client = clients[rng.below(clients.size)]
+    if rng.chance(0.1) {
+      hall.disconnect(edit tx, client)
+      client = hall.connect()
+    } else {
+      _ = hall.refusal(client, lines[rng.below(lines.size)])
+    }
+
+    room = hall.rooms.get("tor") else return
+    if room.is_deserted() { expect room.last_attended() == last_attended }
+  }
+}
+
 // ## Floods
 
 // Returns the `resume` line that the client is given.
