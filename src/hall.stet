@@ -126,7 +126,7 @@ fn Hall.join(edit self, edit tx: Tx, client: ClientId, game: Name, name: Name) {
 fn Hall.add_room(edit self, game: Name) {
   if @rooms.size() >= crowded_games {
     deserted = @rooms.keys_where((_, room) => room.is_deserted())
-    if deserted.min_by(each => @rooms.at(each).last_attended()) is some(stalest) {
+    if deserted.min_by(each => @rooms.at(each).last_departure) is some(stalest) {
       @rooms.remove(stalest)
     }
   }

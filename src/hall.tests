@@ -116,7 +116,7 @@ test "however a game is deserted, it knows when it last had someone in it" (seed
     }
 
     room = hall.rooms.get("tor") else return
-    if room.is_deserted() { expect room.last_attended() == last_attended }
+    if room.is_deserted() { expect room.last_departure == last_attended }
   }
 }
 

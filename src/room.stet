@@ -39,6 +39,7 @@ pub type Room {
   game: Game? = none,  // This is none while the players gather.
   turn_time: TurnTime,
   deadline: MonotonicTime = MonotonicTime.distant_future(),
+  pub readonly last_departure: MonotonicTime,  // when a player last left, or went away
   spore_rng: Rng,
 
   // How many numbers `auto` draws depends on the player's plan, so a shared generator would leak
@@ -56,7 +57,13 @@ pub fn Room.new(turn_time: TurnTime, seed: u64, now: MonotonicTime) -> Room {
   spore_rng = random.new(seed)
   var player_rngs = [spore_rng; max_players]
   for player in 0..max_players { player_rngs[player] = random.stream(seed, player + 1) }
-  Room { turn_time, spore_rng, player_rngs, notices: Bucket.full(notice_limit, now) }
+  Room {
+    turn_time,
+    last_departure: now,
+    spore_rng,
+    player_rngs,
+    notices: Bucket.full(notice_limit, now),
+  }
 }
 
 fn Room.started_game(self) -> edit Game fails Refusal { @game else fail Refusal.not_started }
@@ -86,13 +93,6 @@ pub fn Room.clients(self) -> List<ClientId> {
 }
 
 pub fn Room.is_deserted(self) -> Bool { @clients().is_empty() }
-
-pub fn Room.last_attended(self) -> MonotonicTime {
-  require @is_deserted()
-
-  @seats.filter_map(seat => if seat.tender is :away(since) { since } else { none }).max()
-    else panic("a game with only wild seats is finished")
-}
 
 pub fn Room.is_finished(self) -> Bool {
   (@game is some(game) and game.is_over()) or @seats.all(seat => seat.tender is :wild)
@@ -203,6 +203,7 @@ fn Room.add_seat(edit self, seat: Seat) {
 fn Room.arrival(self, name: Str) -> Text { "{name} joins. Players: {@roster()}." }
 
 fn Room.leave(edit self, player: Player, now: MonotonicTime) {
+  @last_departure = now
   farewell = "{@seats[player].name} leaves."
   if @game is none {
     @give_notice(player, farewell, now)
@@ -219,6 +220,7 @@ pub fn Room.disconnect(edit self, client: ClientId, now: MonotonicTime) {
 
   player = @player(client)
   if @game is none { return @leave(player, now) }
+  @last_departure = now
   @seats[player].tender = :away(now)
   @give_notice(player, "{@seats[player].name} is away.", now)
 }
