@@ -9,8 +9,8 @@ PORT = int(os.environ["PORT"])
 
 
 class Client:
-    def __init__(self):
-        self.socket = socket.create_connection(("127.0.0.1", PORT), timeout=30)
+    def __init__(self, address="127.0.0.1"):
+        self.socket = socket.create_connection(("127.0.0.1", PORT), 30, (address, 0))
         self.lines = self.socket.makefile("r")
 
     def send(self, line):
@@ -68,11 +68,24 @@ def takes_the_longest_line():
     assert "Sorry" not in client.read_until("6 planned")
 
 
-def outlasts_a_flood_of_deserted_games():
-    for number in range(1500):
-        client = Client()
-        client.send(f"join flood{number} ann\nbot\nstart")
-        client.read_until("Decade 1 of 10.")
+def desert_a_game(name, address):
+    """Returns the line that resumes it."""
+    client = Client(address)
+    client.send(f"join {name} ann\nbot\nstart\nquit")
+    return re.search(r"resume .*", client.read_until("Goodbye."))[0]
+
+
+def can_resume(line):
+    client = Client()
+    client.send(f"{line}\nquit")
+    return "ann is back." in client.read_until("Goodbye.")
+
+
+def keeps_a_players_game_through_a_flood_of_deserted_ones():
+    own = desert_a_game("own", "127.0.0.2")
+    flood = [desert_a_game(f"flood{number}", "127.0.0.1") for number in range(1500)]
+    assert not can_resume(flood[0]) and can_resume(flood[-1])
+    assert can_resume(own), "a stranger's games pushed out a player's"
 
 
 command = [os.environ["PROGRAM"], "--listen", f"127.0.0.1:{PORT}"]
@@ -82,7 +95,7 @@ with subprocess.Popen(command, stdout=subprocess.PIPE) as server:
         draws_the_boulder()
         takes_the_longest_line()
         keeps_a_connection_through_many_games()
-        outlasts_a_flood_of_deserted_games()
+        keeps_a_players_game_through_a_flood_of_deserted_ones()
         plays_many_full_games_at_once()
     finally:
         server.terminate()
