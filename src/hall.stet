@@ -5,12 +5,11 @@ import shared_state { SharedState, Table, Tx, Visitor }
 import tasks
 import ./command { Command, Name, Refusal }
 import ./manual
-import ./room { ClientId, Room, TurnTime }
+import ./room { Address, ClientId, Room, TurnTime }
 import ./unfolded
 
 const max_outbox_size = 64 << 10
 const max_games_listed = 50
-const crowded_games = 1000
 const output_added = tasks.Notify.new()
 
 // What a client has yet to be sent. If `is_last` is set, its connection ends after that.
@@ -20,6 +19,8 @@ pub shared port Shared = SharedState<Hall>
 
 pub type Hall {
   turn_time: TurnTime,
+  crowded_games: Size = 1000,
+  addresses: Table<ClientId, Address> = Table(),
   outboxes: Table<ClientId, Outbox> = Table(),
   rooms: Table<Name, Room> = Table(),
   seating: Table<ClientId, Name> = Table(),  // `in_room` keeps this in step with the rooms' seats.
@@ -27,6 +28,7 @@ pub type Hall {
 }
 
 fn Hall.visit_tables(edit self, edit visitor: Visitor) {
+  @addresses.visit(edit visitor)
   @outboxes.visit(edit visitor)
   @rooms.visit(edit visitor)
   @seating.visit(edit visitor)
@@ -38,9 +40,10 @@ pub fn new(turn_time: TurnTime) -> SharedState<Hall> {
 
 // ## Connections
 
-pub fn Hall.connect(edit self) -> ClientId {
+pub fn Hall.connect(edit self, address: Address) -> ClientId {
   @connections_seen += 1
   client = ClientId(@connections_seen)
+  @addresses.put(client, address)
   @outboxes.put(client, Outbox {})
   client
 }
@@ -50,6 +53,7 @@ pub fn Hall.disconnect(edit self, edit tx: Tx, client: ClientId) {
     @in_room(edit tx, game, room => room.disconnect(client, Clock.monotonic()))
   }
 
+  @addresses.remove(client)
   @outboxes.remove(client)
 }
 
@@ -124,7 +128,7 @@ fn Hall.join(edit self, edit tx: Tx, client: ClientId, game: Name, name: Name) {
 // The listener's limit on connections bounds the games that have someone in them. A deserted one
 // holds no connection, so in a crowded hall it gives way to a new one.
 fn Hall.add_room(edit self, game: Name) {
-  if @rooms.size() >= crowded_games {
+  if @rooms.size() >= @crowded_games {
     deserted = @rooms.keys_where((_, room) => room.is_deserted())
     if deserted.min_by(each => @rooms.at(each).last_departure) is some(stalest) {
       @rooms.remove(stalest)

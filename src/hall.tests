@@ -1,6 +1,8 @@
 import random
 import sim
 
+const home = Address(1)
+
 // As in the server, the lines run on a draft, which a refusal drops.
 fn Hall.say(edit self, client: ClientId, lines: Str) {
   var draft = self, tx = Tx.for_test()
@@ -10,8 +12,8 @@ fn Hall.say(edit self, client: ClientId, lines: Str) {
 
 test "in a crowded hall, a new game replaces the one that has been deserted longest" {
   var hall = Hall { turn_time: 1h }, tx = Tx.for_test()
-  for number in 0..=crowded_games {
-    client = hall.connect()
+  for number in 0..=hall.crowded_games {
+    client = hall.connect(home)
     hall.say(client, "join g{number} ann")
     if number is 5 | 7 {
       hall.say(client, "bot\nstart")
@@ -20,18 +22,18 @@ test "in a crowded hall, a new game replaces the one that has been deserted long
     }
   }
 
-  expect hall.rooms.size() == crowded_games
+  expect hall.rooms.size() == hall.crowded_games
   expect not hall.rooms.has("g5")
   expect hall.open_games().ends_with("\nand 949 more")
 }
 
 test "a game is deserted from when its last player leaves, and not from when another went away" {
   var hall = Hall { turn_time: 1h }, tx = Tx.for_test()
-  (ann, bob) = (hall.connect(), hall.connect())
+  (ann, bob) = (hall.connect(home), hall.connect(home))
   hall.say(ann, "join tor ann")
   hall.say(bob, "join tor bob\nstart")
   hall.disconnect(edit tx, ann)
-  for number in 1..crowded_games {
+  for number in 1..hall.crowded_games {
     _ = tasks.sleep(1s)
     hall.disconnect(edit tx, hall.start_against_a_bot("g{number}"))
   }
@@ -40,9 +42,37 @@ test "a game is deserted from when its last player leaves, and not from when ano
   expect hall.rooms.has("tor") and not hall.rooms.has("g1")
 }
 
+test "a deserted game gives way only to a crowd of them, at the cost of whoever has the most" (
+  seed: u32,
+) {
+  var hall = Hall { turn_time: 1h, crowded_games: 4 }, tx = Tx.for_test(), rng = random.new(seed)
+  var playing = List<(Name, Address, ClientId)>(), deserted = List<(Name, Address)>()
+  for number in 0..30 {
+    (game, address) = ("g{number}", Address(u64(rng.below(3))))
+    playing.push((game, address, hall.start_against_a_bot(game, address)))
+
+    lost = deserted.filter(each => not hall.rooms.has(each.0))
+    expect lost.size == if deserted.size < 4 { 0 } else { 1 }
+    if lost is [(name, loser)] {
+      had = deserted.filter(each => each.1 == loser)
+      expect had.size > 1 and had[0].0 == name
+      expect deserted.group_by(each => each.1).all((_, games) => games.size <= had.size)
+    }
+
+    deserted.retain(each => hall.rooms.has(each.0))
+    expect playing.all(each => hall.rooms.has(each.0))
+    while not playing.is_empty() and rng.chance(0.5) {
+      _ = tasks.sleep(1s)
+      (left, maker, client) = playing.remove(rng.below(playing.size))
+      hall.disconnect(edit tx, client)
+      deserted.push((left, maker))
+    }
+  }
+}
+
 test "a client that doesn't read is dropped before its outbox grows large" {
   var hall = Hall { turn_time: 1h }
-  slow = hall.connect()
+  slow = hall.connect(home)
   hall.say(slow, "map\n".repeat(100))
   outbox = hall.take_outbox(slow)
   expect outbox.is_last and outbox.text.size < max_outbox_size + 100
@@ -71,13 +101,13 @@ const some_lines: List<Text> = [
 
 test "whatever clients do, each has at most one seat, and the hall knows which" (seed: u32) {
   var hall = Hall { turn_time: 1m }, tx = Tx.for_test(), rng = random.new(seed)
-  var clients = List.filled_by(5, _ => hall.connect()), lines = copy some_lines
+  var clients = List.filled_by(5, _ => hall.connect(home)), lines = copy some_lines
   for _ in 0..200 {
     edit client = clients[rng.below(clients.size)]
     match rng.below(20) {
       0 => {
         hall.disconnect(edit tx, client)
-        client = hall.connect()
+        client = hall.connect(home)
       }
       1 => {
         _ = tasks.sleep(40s)
@@ -99,7 +129,7 @@ test "whatever clients do, each has at most one seat, and the hall knows which" 
 
 test "however a game is deserted, it knows when it last had someone in it" (seed: u32) {
   var hall = Hall { turn_time: 1h }, tx = Tx.for_test(), rng = random.new(seed)
-  var clients = List.filled_by(2, _ => hall.connect()), lines = copy some_lines
+  var clients = List.filled_by(2, _ => hall.connect(home)), lines = copy some_lines
   for seat, client in clients { lines.push(hall.join_tor(client, "p{seat}")) }
   hall.say(clients[0], "start")
 
@@ -110,7 +140,7 @@ test "however a game is deserted, it knows when it last had someone in it" (seed
     edit client = clients[rng.below(clients.size)]
     if rng.chance(0.1) {
       hall.disconnect(edit tx, client)
-      client = hall.connect()
+      client = hall.connect(home)
     } else {
       _ = hall.refusal(client, lines[rng.below(lines.size)])
     }
@@ -130,7 +160,7 @@ fn Hall.join_tor(edit self, client: ClientId, name: Str) -> Text {
 
 test "a rival who keeps changing connections can't get a slow reader dropped" {
   var hall = Hall { turn_time: 1m }
-  (ann, rival) = (hall.connect(), [hall.connect(), hall.connect()])
+  (ann, rival) = (hall.connect(home), [hall.connect(home), hall.connect(home)])
   hall.say(ann, "join tor ann")
   resume = hall.join_tor(rival[1], "a".repeat(16))
   hall.say(ann, "start")
@@ -147,9 +177,9 @@ test "whatever others do in a moment, a player who does nothing is told only a l
   has_begun: Bool,
 ) {
   var hall = Hall { turn_time: 1m }, tx = Tx.for_test(), rng = random.new(seed)
-  ann = hall.connect()
+  ann = hall.connect(home)
   _ = hall.join_tor(ann, "ann")
-  var others = List.filled_by(3, _ => hall.connect())
+  var others = List.filled_by(3, _ => hall.connect(home))
 
   // Each run repeats a few commands, since some of them put an end to others.
   var lines = rng.sample(some_lines, 4) + ["join tor cy", hall.join_tor(others[0], "bob")]
@@ -158,7 +188,7 @@ test "whatever others do in a moment, a player who does nothing is told only a l
     edit other = others[rng.below(others.size)]
     if rng.chance(0.2) {
       hall.disconnect(edit tx, other)
-      other = hall.connect()
+      other = hall.connect(home)
     } else {
       _ = hall.refusal(other, lines[rng.below(lines.size)])
       _ = hall.take_outbox(other)
@@ -170,7 +200,7 @@ test "whatever others do in a moment, a player who does nothing is told only a l
 
 test "a flood hides nothing from the one who comes, and notices return when it's over" {
   var hall = Hall { turn_time: 1m }
-  (ann, eve) = (hall.connect(), hall.connect())
+  (ann, eve) = (hall.connect(home), hall.connect(home))
   _ = hall.join_tor(ann, "ann")
   for _ in 0..30 { hall.say(eve, "join tor eve\nleave") }
   expect hall.take_outbox(eve).text.count("eve leaves.") == 30
@@ -200,7 +230,7 @@ const prying: List<Text> = [
 
 test "however a player plans, the others are told just the same" (seed: u32) {
   var hall = Hall { turn_time: 1m }, tx = Tx.for_test(), rng = random.new(seed)
-  var others = List.filled_by(4, _ => hall.connect())  // The last of them gets no seat.
+  var others = List.filled_by(4, _ => hall.connect(home))  // The last of them gets no seat.
   for seat, name in ["ann", "bob", "cy"] { hall.say(others[seat], "join tor {name}") }
   hall.say(others[0], "bot\nstart")
   planner = others.remove(rng.below(3))
@@ -232,7 +262,7 @@ test "however a player plans, the others are told just the same" (seed: u32) {
 
 test "what `auto` plans for one player doesn't show whether another has used it" {
   var hall = Hall { turn_time: 1m }
-  (ann, bob) = (hall.connect(), hall.connect())
+  (ann, bob) = (hall.connect(home), hall.connect(home))
   hall.say(ann, "join tor ann")
   hall.say(bob, "join tor bob\nstart")
   var undisturbed = copy hall
@@ -244,8 +274,8 @@ test "what `auto` plans for one player doesn't show whether another has used it"
 
 // ## The clock
 
-fn Hall.start_against_a_bot(edit self, game: Name) -> ClientId {
-  client = @connect()
+fn Hall.start_against_a_bot(edit self, game: Name, address: Address = home) -> ClientId {
+  client = @connect(address)
   @say(client, "join {game} ann\nbot\nstart")
   _ = @take_outbox(client)
   client
@@ -255,7 +285,7 @@ test "a panic in the clock ends that game, and the others go on" {
   sim.allow_panics(1)
   var hall = Hall { turn_time: 1m }
   earlier = hall.start_against_a_bot("crag")
-  (ann, bob) = (hall.connect(), hall.connect())
+  (ann, bob) = (hall.connect(home), hall.connect(home))
   hall.say(ann, "join tor ann")
   hall.say(bob, "join tor bob\nstart")
   later = hall.start_against_a_bot("wall")

@@ -18,6 +18,9 @@ import ./plan
 
 pub type ClientId = distinct Int
 
+// Where a client connects from. Clients behind one router share it.
+pub type Address = distinct u64
+
 // How long the players have to plan each decade.
 pub type TurnTime = Duration where it >= 1s, "has to be at least 1s"
 

@@ -6,7 +6,7 @@ import server/listener
 import ./command
 import ./hall { Shared, doorbell }
 import ./manual
-import ./room { ClientId }
+import ./room { Address, ClientId }
 
 const max_line_size = 1024
 
@@ -26,7 +26,8 @@ fn disconnect(client: ClientId) {
 }
 
 pub fn handle_connection(edit connection: listener.Connection) {
-  visit = Visit { client: shared_state.change(Shared, (hall, _) => hall.connect()) }
+  address = Address(connection.source())
+  visit = Visit { client: shared_state.change(Shared, (hall, _) => hall.connect(address)) }
   connection.send("{manual.welcome}\n")
   loop {
     outbox = shared_state.change(Shared, (hall, _) => hall.take_outbox(visit.client))
