@@ -18,6 +18,7 @@ SPEC.md is a short brief. These are the readings that the game takes.
 6. I lose a cell only when it's old and touches no bare rock, and then anyone may colonize it.
 7. Nobody else can see or change my plan.
 8. Nobody else can flood my screen, or get me disconnected.
+9. If I'm cut off, a flood of games from another address doesn't cost me mine.
 
 ## Other rules
 - Each face is 6 cells by 6. Top, west and south are sunny, and the others are damp.
@@ -34,7 +35,7 @@ SPEC.md is a short brief. These are the readings that the game takes.
 - When time runs out, plans are carried out as they stand.
 - A player who quits or is cut off in a game keeps their seat, and their colonies save their growth. The others wait for them for one turn's time in all. Before the start, they lose the seat.
 - After `leave`, a bot plays that player's lichen, and their key no longer works. A game with only bots is dropped.
-- A game with nobody connected goes on by the clock. Once there are 1,000 games, a new one replaces the one that has been deserted longest, if any is.
+- A game with nobody connected goes on by the clock. Once 1,000 games are deserted, a new game replaces one of them: of those made from the address that made the most, the one that has been deserted longest.
 - If a fault in the server stops the clock from ending a decade, that game ends with no winner, and its players are told. Other games go on.
 - Commands and names ignore case. A name is 1 to 16 letters or digits.
 - A connection is closed for a line over 1,024 bytes, an hour's silence, or falling 64 KB behind. A mistyped command or key is only refused.

@@ -19,7 +19,7 @@ pub shared port Shared = SharedState<Hall>
 
 pub type Hall {
   turn_time: TurnTime,
-  crowded_games: Size = 1000,
+  max_deserted: Size = 1000,
   addresses: Table<ClientId, Address> = Table(),
   outboxes: Table<ClientId, Outbox> = Table(),
   rooms: Table<Name, Room> = Table(),
@@ -114,7 +114,7 @@ fn Hall.open_games(self) -> Text {
 
 fn Hall.join(edit self, edit tx: Tx, client: ClientId, game: Name, name: Name) {
   if @seating.has(client) { fail Refusal.already_seated }
-  if not @rooms.has(game) { @add_room(game) }
+  if not @rooms.has(game) { @add_room(game, @addresses.at(client)) }
   key = codec.hex(Random.bytes(16))
   @in_room(edit tx, game, room => room.join(client, name, key, Clock.monotonic()))
   @tell(
@@ -125,17 +125,24 @@ fn Hall.join(edit self, edit tx: Tx, client: ClientId, game: Name, name: Name) {
   @tell(edit tx, client, "  resume {game} {key}")
 }
 
-// The listener's limit on connections bounds the games that have someone in them. A deserted one
-// holds no connection, so in a crowded hall it gives way to a new one.
-fn Hall.add_room(edit self, game: Name) {
-  if @rooms.size() >= @crowded_games {
-    deserted = @rooms.keys_where((_, room) => room.is_deserted())
-    if deserted.min_by(each => @rooms.at(each).last_departure) is some(stalest) {
-      @rooms.remove(stalest)
-    }
-  }
+fn Hall.add_room(edit self, game: Name, maker: Address) {
+  if @game_to_drop() is some(dropped) { @rooms.remove(dropped) }
+  @rooms.put(game, Room(@turn_time, maker, Random.bytes(8).load_le64(0), Clock.monotonic()))
+}
 
-  @rooms.put(game, Room(@turn_time, Random.bytes(8).load_le64(0), Clock.monotonic()))
+// The listener's limit on connections bounds the games that have someone in them, but a deserted
+// one holds no connection. Whoever made the most of those loses one, so that a flood of them
+// pushes out only the flooder's.
+fn Hall.game_to_drop(self) -> Name? {
+  deserted = @rooms.keys_where((_, room) => room.is_deserted())
+  if deserted.size < @max_deserted { return none }
+
+  var made = Map<Address, Int>()
+  for game in deserted { made.increment(@rooms.at(game).maker) }
+  deserted.min_by(game => {
+    room = @rooms.at(game)
+    (-(made.get(room.maker) else panic("each maker was counted")), room.last_departure)
+  })
 }
 
 fn Hall.resume(edit self, edit tx: Tx, client: ClientId, game: Name, key: Str) {

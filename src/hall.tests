@@ -11,8 +11,8 @@ fn Hall.say(edit self, client: ClientId, lines: Str) {
 }
 
 test "in a crowded hall, a new game replaces the one that has been deserted longest" {
-  var hall = Hall { turn_time: 1h }, tx = Tx.for_test()
-  for number in 0..=hall.crowded_games {
+  var hall = Hall { turn_time: 1h, max_deserted: 2 }, tx = Tx.for_test()
+  for number in 0..=1000 {
     client = hall.connect(home)
     hall.say(client, "join g{number} ann")
     if number is 5 | 7 {
@@ -22,7 +22,7 @@ test "in a crowded hall, a new game replaces the one that has been deserted long
     }
   }
 
-  expect hall.rooms.size() == hall.crowded_games
+  expect hall.rooms.size() == 1000
   expect not hall.rooms.has("g5")
   expect hall.open_games().ends_with("\nand 949 more")
 }
@@ -33,7 +33,7 @@ test "a game is deserted from when its last player leaves, and not from when ano
   hall.say(ann, "join tor ann")
   hall.say(bob, "join tor bob\nstart")
   hall.disconnect(edit tx, ann)
-  for number in 1..hall.crowded_games {
+  for number in 1..hall.max_deserted {
     _ = tasks.sleep(1s)
     hall.disconnect(edit tx, hall.start_against_a_bot("g{number}"))
   }
@@ -45,7 +45,7 @@ test "a game is deserted from when its last player leaves, and not from when ano
 test "a deserted game gives way only to a crowd of them, at the cost of whoever has the most" (
   seed: u32,
 ) {
-  var hall = Hall { turn_time: 1h, crowded_games: 4 }, tx = Tx.for_test(), rng = random.new(seed)
+  var hall = Hall { turn_time: 1h, max_deserted: 4 }, tx = Tx.for_test(), rng = random.new(seed)
   var playing = List<(Name, Address, ClientId)>(), deserted = List<(Name, Address)>()
   for number in 0..30 {
     (game, address) = ("g{number}", Address(u64(rng.below(3))))
@@ -124,6 +124,7 @@ test "whatever clients do, each has at most one seat, and the hall knows which" 
       hall.rooms.keys().flat_map(game => hall.rooms.at(game).clients().map(each => (each, game)))
     expect seated.sorted()
       == hall.seating.keys().map(each => (each, copy hall.seating.at(each))).sorted()
+    expect hall.addresses.size() == clients.size and hall.outboxes.size() == clients.size
   }
 }
 

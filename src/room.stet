@@ -38,6 +38,7 @@ data Seat { name: Text, tender: Tender, key: Text? = none, is_done: Bool = false
 spec fn Seat.is_opened_by(self, key: Str) -> Bool { @key is some(own) and own == key }
 
 pub type Room {
+  pub readonly maker: Address,
   seats: List<Seat> = [],
   game: Game? = none,  // This is none while the players gather.
   turn_time: TurnTime,
@@ -56,11 +57,12 @@ pub type Room {
     if seat.tender is :wild { seat.key is none }
   }
 
-pub fn Room.new(turn_time: TurnTime, seed: u64, now: MonotonicTime) -> Room {
+pub fn Room.new(turn_time: TurnTime, maker: Address, seed: u64, now: MonotonicTime) -> Room {
   spore_rng = random.new(seed)
   var player_rngs = [spore_rng; max_players]
   for player in 0..max_players { player_rngs[player] = random.stream(seed, player + 1) }
   Room {
+    maker,
     turn_time,
     last_departure: now,
     spore_rng,
