@@ -2,8 +2,10 @@
 import tasks
 import server/scenarios { checkpoint, close, send_sigterm, wait, write_bytes }
 
-fn with_server(scenario: fn()) {
-  scenarios.run(main, settings: ["--listen", "127.0.0.1:8090", "--turn", "60s"], scenario)
+fn with_server(scenario: fn()) { with_turns_of(60s, scenario) }
+
+fn with_turns_of(turn: Duration, scenario: fn()) {
+  scenarios.run(main, settings: ["--listen", "127.0.0.1:8090", "--turn", "{turn}"], scenario)
 }
 
 // Sends a line on the named connection, which stays open, and returns what arrives.
@@ -184,6 +186,15 @@ test "when time runs out, plans are carried out as they stand" with scenarios {
     expect news.contains("Area: ann (A) 4, bob (B) 3\n")
     expect news.contains("Decade 2 of 10. You are A. You have 60s")
     expect receive("ann") == ""
+  })
+}
+
+test "a player who is given two hours may think for more than one" with scenarios {
+  with_turns_of(2h, () => {
+    expect start_game().contains("You have 7200s")
+    wait(61m)
+    expect receive("ann") == ""
+    expect send("ann", "grow 1").starts_with("Colony at ")
   })
 }
 
