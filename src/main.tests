@@ -198,6 +198,19 @@ test "a player who is given two hours may think for more than one" with scenario
   })
 }
 
+test "whatever the turn's length, a player who moves in every decade stays connected"
+    with scenarios {
+  turn = each(1m, 20m, 31m, 1h, 5h)
+  with_turns_of(turn, () => {
+    // The longest silence is from the start of one decade to the end of the next.
+    _ = start_game()
+    _ = send("ann", "rest")
+    wait(turn * 2 - 5s)
+    expect receive("ann").contains("Decade 2 of 10.")
+    expect send("ann", "grow 1").starts_with("Colony at ")
+  })
+}
+
 // ## Coming back
 
 fn resume_line(told: Str) -> Text {
