@@ -38,4 +38,4 @@ SPEC.md is a short brief. These are the readings that the game takes.
 - A game with nobody connected goes on by the clock. Once 1,000 games are deserted, a new game replaces one of them: of those made from the address that made the most, the one that has been deserted longest.
 - If a fault in the server stops the clock from ending a decade, that game ends with no winner, and its players are told. Other games go on.
 - Commands and names ignore case. A name is 1 to 16 letters or digits.
-- A connection is closed for a line over 1,024 bytes, an hour's silence, or falling 64 KB behind. A mistyped command or key is only refused.
+- A connection is closed for a line over 1,024 bytes, silence for an hour or three turns (whichever is longer), or falling 64 KB behind. A mistyped command or key is only refused.

@@ -211,6 +211,18 @@ test "whatever the turn's length, a player who moves in every decade stays conne
   })
 }
 
+test "silence for an hour, or for three turns if that's longer, closes a connection"
+    with scenarios {
+  (turn, patience) = each((1m, 1h), (2h, 6h))
+  with_turns_of(turn, () => {
+    _ = send("ann", "map")
+    wait(patience - 5s)
+    expect receive("ann") == ""
+    wait(5s)
+    expect receive("ann") == "You have been silent for too long. Goodbye.\n"
+  })
+}
+
 // ## Coming back
 
 fn resume_line(told: Str) -> Text {

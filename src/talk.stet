@@ -6,16 +6,19 @@ import server/listener
 import ./command
 import ./hall { Shared, doorbell }
 import ./manual
-import ./room { Address, ClientId }
+import ./room { Address, ClientId, TurnTime }
 
 const max_line_size = 1024
 
-pub const options: listener.Options = listener.Options {
-  idle_timeout: 1h,
-  shutdown_timeout: 4s,
-  files_per_connection: 0,
-  memory_per_connection: 192 << 10,  // an outbox, and a game of its own
-  limits: tasks.Limits { cpu: :per_slice(10s), memory: 8 << 20 },
+pub fn options(turn_time: TurnTime) -> listener.Options {
+  listener.Options {
+    // A player who moves in every decade may still be silent for two whole turns.
+    idle_timeout: max(1h, turn_time * 3),
+    shutdown_timeout: 4s,
+    files_per_connection: 0,
+    memory_per_connection: 192 << 10,  // an outbox, and a game of its own
+    limits: tasks.Limits { cpu: :per_slice(10s), memory: 8 << 20 },
+  }
 }
 
 // However a connection ends, even in a panic, its Visit is dropped, which tells the hall.
