@@ -131,6 +131,14 @@ test "a decade passes when everyone is done" with scenarios {
   })
 }
 
+test "a `rest` after `done` shows that it took the plan back" with scenarios {
+  with_server(() => {
+    _ = start_game()
+    _ = send("ann", "grow 1 2\ndone")
+    expect send("ann", "rest").contains("0 saved + 12 earned - 0 planned = 12 left")
+  })
+}
+
 test "nobody else can see or change a plan" with scenarios {
   with_server(() => {
     _ = start_game()
