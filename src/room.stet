@@ -258,6 +258,15 @@ fn Room.make_move(edit self, player: Player, move: Move, now: MonotonicTime) {
         }
   }
 
+  // Whatever the move, nobody's plan changes without their being shown it.
+  claim if succeeds
+      and old @game is some(before)
+      and @game is some(after)
+      and not identical(after.plans_of(player), before.plans_of(player))
+      and (old @seats)[player].tender is :present(to) {
+    @mail.get(old @mail.size) == Letter { to, text: report.plans(after.view(player)) }
+  }
+
   match move {
     :bot => @add_bot()
     :start => @start(now)
