@@ -285,18 +285,29 @@ fn Room.make_move(edit self, player: Player, move: Move, now: MonotonicTime) {
       @finish_turn(player)
     }
     :rest => {
-      @started_game().clear(player)
+      if not is_blank(@started_game().plans_of(player)) { @take_back_plans(player) }
       @finish_turn(player)
     }
     :leave => @leave(player, now)
   }
 
-  if move is :grow(_) | :auto | :clear { @tell(player, report.plans(@started_game().view(player))) }
+  if move is :grow(_) | :auto | :clear { @show_plans(player) }
 }
+
+fn Room.show_plans(edit self, player: Player) {
+  @tell(player, report.plans(@started_game().view(player)))
+}
+
+fn Room.take_back_plans(edit self, player: Player) {
+  @started_game().clear(player)
+  @show_plans(player)
+}
+
+fn is_blank(plans: [plan.Plan]) -> Bool { plans.all(plan => plan.spent() == 0) }
 
 // A `done` that comes twice, or just after its decade has ended, mustn't throw away the next one.
 fn has_yet_to_plan(plans: [plan.Plan]) -> Bool {
-  plans.all(plan => plan.spent() == 0) and plans.any(plan => plan.can_grow())
+  is_blank(plans) and plans.any(plan => plan.can_grow())
 }
 
 fn Room.start(edit self, now: MonotonicTime) {

@@ -78,7 +78,29 @@ fn Worlds.rest(edit self, player: Player, now: MonotonicTime) -> ProofOnly<Bool>
   proved require @keep_the_secret()
   claim result
 
-  @move_in_both(player, :rest, now)
+  // Comparing the rooms halfway through the move keeps the search short.
+  game = @one.game else return @move_in_both(player, :rest, now)
+  other = @other.game else return @move_in_both(player, :rest, now)
+  var halfway = copy self
+  if not is_blank(game.plans_of(player)) { _ = refusal(() => halfway.one.take_back_plans(player)) }
+  if not is_blank(other.plans_of(player)) {
+    _ = refusal(() => halfway.other.take_back_plans(player))
+  }
+
+  prove player == @hidden or identical(game.plans_of(player), other.plans_of(player))
+  prove games_look_alike(halfway.one.game, halfway.other.game, @hidden)
+  proof halfway.views_agree()
+  prove told(@spy, halfway.one.mail) == told(@spy, halfway.other.mail)
+  prove halfway.look_alike()
+  halfway.one.finish_turn(player)
+  halfway.other.finish_turn(player)
+  prove halfway.look_alike()
+  is_kept = @move_in_both(player, :rest, now)
+  prove identical(@one.seats, halfway.one.seats)
+  prove identical(@one.game, halfway.one.game)
+  prove identical(@one.mail, halfway.one.mail)
+  prove identical(self, halfway)
+  is_kept
 }
 
 fn Worlds.auto(edit self, player: Player, now: MonotonicTime) -> ProofOnly<Bool> {
