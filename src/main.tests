@@ -258,6 +258,15 @@ test "a player who is cut off gets their seat and plan back, with their key alon
   })
 }
 
+test "a player who comes back is told who is done, even if that's them" with scenarios {
+  with_server(() => {
+    resume = resume_line(start_game())
+    _ = send("ann", "grow 1\ndone")
+    close("ann")
+    expect send("ann", resume).ends_with("then be `done`.\nann is done.\n")
+  })
+}
+
 test "a key unseats a stale connection, and stops working once its player leaves" with scenarios {
   with_server(() => {
     resume = resume_line(start_game())
