@@ -151,6 +151,36 @@ test "however a game is deserted, it knows when it last had someone in it" (seed
   }
 }
 
+test "everyone in a game has been told just who is done" (seed: u32) {
+  var hall = Hall { turn_time: 1h }, tx = Tx.for_test(), rng = random.new(seed)
+  var clients = List.filled_by(3, _ => hall.connect(home))
+  var lines: List<Text> = ["grow 1", "clear", "done", "rest"]
+  for seat, client in clients { lines.push(hall.join_tor(client, "p{seat}")) }
+  hall.say(clients[0], "start")
+
+  var heard = Map<ClientId, Set<Text>>()
+  for _ in 0..60 {
+    edit actor = clients[rng.below(clients.size)]
+    if rng.chance(0.1) {
+      hall.disconnect(edit tx, actor)
+      actor = hall.connect(home)
+    } else {
+      _ = hall.refusal(actor, lines[rng.below(lines.size)])
+    }
+
+    room = copy (hall.rooms.get("tor") else return)
+    for client in room.clients() {
+      edit done = heard.get_or_insert(client, Set())
+      for line in hall.take_outbox(client).text.lines() {
+        if line.starts_with("Decade ") { done = Set() }
+        if line.strip_suffix(" is done.") is some(name) { done.add(name) }
+      }
+
+      expect done == Set.of(room.who_is_done())
+    }
+  }
+}
+
 // ## Floods
 
 // Returns the `resume` line that the client is given.

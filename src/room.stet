@@ -109,6 +109,10 @@ pub fn Room.map(self) -> Text? { @game.map(game => report.map(game.colonies(), @
 
 pub fn Room.roster(self) -> Text { @names().join(", ") }
 
+pub fn Room.who_is_done(self) -> List<Text> {
+  @seats.filter(seat => seat.is_done).map(seat => seat.name)
+}
+
 // ## Mail
 
 pub fn Room.take_mail(edit self) -> List<Letter> { replace(edit @mail, []) }
