@@ -110,6 +110,8 @@ pub fn Room.map(self) -> Text? { @game.map(game => report.map(game.colonies(), @
 pub fn Room.roster(self) -> Text { @names().join(", ") }
 
 pub fn Room.who_is_done(self) -> List<Text> {
+  claim result == done_names_of(@seats)
+
   @seats.filter(seat => seat.is_done).map(seat => seat.name)
 }
 
@@ -168,9 +170,7 @@ pub fn Room.resume(edit self, client: ClientId, key: Str, now: MonotonicTime) {
 
   player = seat_opened_by(key, @seats) else fail Refusal.no_such_seat
   @reseat(player, client, now)
-  if @game is some(game) {
-    @tell(player, briefing(game.view(player), game.decade, @names(), @deadline - now))
-  }
+  @catch_up(player, now)
 }
 
 fn Room.reseat(edit self, player: Player, client: ClientId, now: MonotonicTime) {
@@ -185,6 +185,20 @@ fn Room.reseat(edit self, player: Player, client: ClientId, now: MonotonicTime) 
   @tell(player, "Another connection has taken over your seat.")
   @seats[player].tender = :present(client)
   @give_notice(player, "{@seats[player].name} is back.", now)
+}
+
+// Tells a player who has come back where the decade stands.
+fn Room.catch_up(edit self, player: Player, now: MonotonicTime) {
+  claim identical(self, Room { ..old self, mail: @mail })
+
+  game = @game else return
+  @tell(player, recap(game.view(player), game.decade, @names(), @who_is_done(), @deadline - now))
+}
+
+fn recap(view: View, decade: Int, names: [Text], done: [Text], time_left: Duration) -> Text {
+  var text = briefing(view, decade, names, time_left)
+  for name in done { text.add("\n{name} is done.") }
+  text
 }
 
 fn seat_opened_by(key: Str, seats: [Seat]) -> Size? {

@@ -114,21 +114,28 @@ pub fn Worlds.resume(edit self, client: ClientId, key: Str, now: MonotonicTime) 
   claim result
 
   prove seat_opened_by(key, @one.seats) == seat_opened_by(key, @other.seats)
-  proof @views_agree()
+
+  // Comparing the rooms at each step of `resume` keeps the search short.
+  var stepwise = copy self
   if seat_opened_by(key, @one.seats) is some(player) {
-    // Comparing the rooms halfway through `resume` keeps the search short.
-    var halfway = copy self
-    halfway.one.reseat(player, client, now)
-    halfway.other.reseat(player, client, now)
-    prove told(@spy, halfway.one.mail) == told(@spy, halfway.other.mail)
+    stepwise.one.reseat(player, client, now)
+    stepwise.other.reseat(player, client, now)
+    prove told(@spy, stepwise.one.mail) == told(@spy, stepwise.other.mail)
+    prove stepwise.keep_the_secret()
+    proof stepwise.views_agree()
+    prove stepwise.one.names() == stepwise.other.names()
+    prove stepwise.one.who_is_done() == stepwise.other.who_is_done()
+    stepwise.one.catch_up(player, now)
+    stepwise.other.catch_up(player, now)
+    prove told(@spy, stepwise.one.mail) == told(@spy, stepwise.other.mail)
+    prove stepwise.look_alike()
   }
 
-  answer = refusal(() => @one.resume(client, key, now))
-  if answer != refusal(() => @other.resume(client, key, now)) { return proof_only(false) }
-  if answer is not none { return proof_only(@look_alike()) }
-  prove @one.names() == @other.names() and @one.tenders() == @other.tenders()
-  prove told(@spy, @one.mail) == told(@spy, @other.mail)
-  proof_only(@look_alike())
+  is_answered_alike =
+    refusal(() => @one.resume(client, key, now)) == refusal(() => @other.resume(client, key, now))
+  prove identical(@one, stepwise.one)
+  prove identical(@other, stepwise.other)
+  proof_only(is_answered_alike and @look_alike())
 }
 
 pub fn Worlds.disconnect(edit self, client: ClientId, now: MonotonicTime) -> ProofOnly<Bool>

@@ -6,6 +6,11 @@ spec fn names_of(seats: [Seat]) -> [Text] {
   seats.map(seat => seat.name)
 }
 
+spec fn done_names_of(seats: [Seat]) -> [Text] {
+  opaque
+  seats.filter(seat => seat.is_done).map(seat => seat.name)
+}
+
 spec fn tenders_of(seats: [Seat]) -> [Tender] {
   opaque
   seats.map(seat => seat.tender)
@@ -14,6 +19,15 @@ spec fn tenders_of(seats: [Seat]) -> [Tender] {
 proof fn names_ignore_keys(seats: [Seat], others: [Seat]) {
   about names_of(seats), names_of(others)
   claim if seats_look_alike(seats, others) { names_of(seats) == names_of(others) }
+}
+
+proof fn done_names_ignore_keys(seats: [Seat], others: [Seat]) {
+  about done_names_of(seats), done_names_of(others)
+  claim if seats_look_alike(seats, others) { done_names_of(seats) == done_names_of(others) }
+
+  if seats_look_alike(seats, others) and not seats.is_empty() {
+    done_names_ignore_keys(seats[..seats.size - 1], others[..others.size - 1])
+  }
 }
 
 proof fn tenders_ignore_keys(seats: [Seat], others: [Seat]) {
