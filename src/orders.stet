@@ -121,7 +121,7 @@ spec fn obeys(after: [Plan], before: [Plan], orders: [Order]) -> Bool {
 
 spec fn is_valid(order: Order, plans: [Plan]) -> Bool {
   1 <= order.stretch <= stretch_count(plans)
-    and not (order.growth is some(growth) and 0 < growth < cell_cost)
+    and not (order.growth is some(growth) and 0 < growth < 6)
 }
 
 // What the plan at this index would spend after the orders.

@@ -10,7 +10,7 @@ import ./colony { Colony, Player, max_players }
 import ./command { Move, Name, Refusal }
 import ./decade { Forces }
 import ./game { Game, View, decades }
-import ./orders { Order }
+import ./orders { Order, revised }
 import ./report
 import ./spores { PlayerCount }
 import ./wild
@@ -266,6 +266,16 @@ fn Room.make_move(edit self, player: Player, move: Move, now: MonotonicTime) {
     @game is some(after) and after.differs_only_in_plans_of(player, before)
   }
 
+  // The game gets just the orders that were given, and its answer is the room's.
+  claim if move is :grow(orders) and old @game is some(before) {
+    @game is some(after)
+      and if revised(before.plans_of(player), orders) fails _ {
+        fails and identical(after, before)
+      } else {
+        succeeds and identical(after.plans_of(player), revised(before.plans_of(player), orders))
+      }
+  }
+
   // A change of plan is shown to its player alone.
   claim if succeeds and move is :grow(_) | :auto | :clear {
     @game is some(game)
@@ -406,6 +416,13 @@ pub fn Room.advance_if_due(edit self, now: MonotonicTime) {
       }
     }
   }
+
+  // The room goes on with just what the decade left.
+  claim if (old self).is_due(now) and old @game is some(planned) {
+    @game is some(next) and next.decade == planned.decade + 1
+  }
+
+  claim every Game.advance(advanced) returned _ { identical(@game, advanced) }
 
   if not @is_due(now) { return }
   var game = @game else return
