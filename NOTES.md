@@ -8,6 +8,11 @@ SPEC.md is a short brief. These are the readings that the game takes.
 - **What happens when a player's own colonies meet?** They fuse, and pool their savings.
 - **Which face pays for an edge that lies between two faces?** The one that the lichen is on.
 - **Should games outlast the server?** They don't. A game is one sitting, and is kept in memory.
+- **Should an absent player hold up the game for longer?** They're waited for until one turn's time after they went. Then a rival can play out the whole century in a second, even if they had used up that time themselves. Waiting out every decade's clock would suit slow games, but make quick ones drag.
+- **Should a move name its decade?** It doesn't, so one that arrives just after the clock runs out counts for the next. A late `rest` wastes that decade, and a late `grow` goes to renumbered stretches. Naming it would mean more typing.
+- **Should a player who was away be told what they missed?** They get the boulder as it stands, but not past contests, nor the result if the game has ended. That would mean keeping finished games.
+- **Should games be private?** They aren't. A stranger can join one that's gathering, fill it with bots or start it, and anyone who can watch the network can read plans and keys. A password and TLS would prevent that, but `nc` can't speak TLS.
+- **May a `grow` name a stretch twice?** The last amount stands, but each has to be affordable when it's reached. So with 12 to spend, `grow 1=12 2=6 1=6` is refused. It could refuse every repeat, or look only at the last.
 
 ## Rules that must always hold
 1. My colony earns only from its own edges that touch bare rock.
@@ -18,7 +23,7 @@ SPEC.md is a short brief. These are the readings that the game takes.
 6. I lose a cell only when it's old and touches no bare rock, and then anyone may colonize it.
 7. Nobody else can see or change my plan.
 8. Nobody else can flood my screen, or get me disconnected.
-9. If I'm cut off, a flood of games from another address doesn't cost me mine.
+9. If I'm cut off from a game that I made, a flood of games from another address doesn't cost me it.
 
 ## Other rules
 - Each face is 6 cells by 6. Top, west and south are sunny, and the others are damp.
@@ -30,10 +35,10 @@ SPEC.md is a short brief. These are the readings that the game takes.
 - Players with equal areas share the win.
 - Anyone may join a game that hasn't begun, and anyone in it may add a bot or start it.
 - A game announces 20 comings and goings at once, and after that one every 10 seconds. The others aren't told of any more than that.
-- `done` is refused if nothing is planned though something could be, so that a late or repeated one doesn't waste a decade. A plan can still be changed after `done`, until the decade passes.
+- `done` is refused if nothing is planned though something could be, so that a late or repeated one doesn't waste a decade. A plan can still be changed after `done`, until the decade passes, and `rest` then takes it back.
 - Everyone sees who is done, and after a decade, how hard each player pushed into each contested cell.
 - When time runs out, plans are carried out as they stand.
-- A player who quits or is cut off in a game keeps their seat, and their colonies save their growth. The others wait for them for one turn's time in all. Before the start, they lose the seat.
+- A player who quits or is cut off in a game keeps their seat, and their colonies save their growth. The others wait for them until one turn's time after they went. Before the start, they lose the seat.
 - After `leave`, a bot plays that player's lichen, and their key no longer works. A game with only bots is dropped.
 - A game with nobody connected goes on by the clock. Once 1,000 games are deserted, a new game replaces one of them: of those made from the address that made the most, the one that has been deserted longest.
 - If a fault in the server stops the clock from ending a decade, that game ends with no winner, and its players are told. Other games go on.
