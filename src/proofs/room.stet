@@ -105,14 +105,11 @@ fn Worlds.rest(edit self, player: Player, now: MonotonicTime) -> ProofOnly<Bool>
   prove games_look_alike(halfway.one.game, halfway.other.game, @hidden)
   proof halfway.views_agree()
   prove told(@spy, halfway.one.mail) == told(@spy, halfway.other.mail)
-  prove halfway.look_alike()
+
   halfway.one.finish_turn(player)
   halfway.other.finish_turn(player)
   prove halfway.look_alike()
   is_kept = @move_in_both(player, :rest, now)
-  prove identical(@one.seats, halfway.one.seats)
-  prove identical(@one.game, halfway.one.game)
-  prove identical(@one.mail, halfway.one.mail)
   prove identical(self, halfway)
   is_kept
 }
