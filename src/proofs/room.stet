@@ -105,6 +105,7 @@ fn Worlds.rest(edit self, player: Player, now: MonotonicTime) -> ProofOnly<Bool>
   prove games_look_alike(halfway.one.game, halfway.other.game, @hidden)
   proof halfway.views_agree()
   prove told(@spy, halfway.one.mail) == told(@spy, halfway.other.mail)
+  prove halfway.look_alike()  // Without this, the step below needs the longer search.
 
   halfway.one.finish_turn(player)
   halfway.other.finish_turn(player)
