@@ -294,6 +294,48 @@ test "someone who is away is waited for one turn's time, even across decades" wi
   })
 }
 
+// Starts a game in which ann sends these lines at 2s, and bob does nothing until 70s. Returns the
+// line that resumes her seat.
+fn quit_in_decade_1(lines: Str) -> Text {
+  resume = resume_line(start_game())
+  wait(2s)
+  expect send("ann", lines).ends_with("Goodbye.\n")
+  close("ann")
+  wait(68s)
+  expect receive("bob").contains("Decade 2 of 10.")
+  resume
+}
+
+test "someone who was done when they went finds the next decade waiting" with scenarios {
+  with_server(() => {
+    resume = quit_in_decade_1("auto\ndone\nquit")
+    expect send("bob", "rest") == "bob is done.\n"
+    wait(40s)
+    back = send("ann", resume)
+    expect back.contains("Decade 2 of 10.") and back.ends_with("be `done`.\nbob is done.\n")
+  })
+}
+
+test "someone who was done when they went holds up only the next decade" with scenarios {
+  with_server(() => {
+    _ = quit_in_decade_1("auto\ndone\nquit")
+    _ = send("bob", "rest")
+    wait(47s)
+    expect receive("bob") == ""
+    wait(11s)
+    expect receive("bob").contains("Decade 3 of 10.")
+    expect send("bob", "rest").contains("Decade 4 of 10.")
+  })
+}
+
+test "someone who wasn't done is waited for from when they went" with scenarios {
+  with_server(() => {
+    _ = quit_in_decade_1("quit")
+    expect send("bob", "rest").contains("Decade 3 of 10.")
+    expect send("bob", "rest").contains("Decade 4 of 10.")
+  })
+}
+
 test "a deserted game goes by the clock, and ends by itself" with scenarios {
   with_server(() => {
     resume = resume_line(send("ann", "join tor ann\nbot\nstart"))
