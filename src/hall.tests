@@ -312,6 +312,52 @@ fn Hall.start_against_a_bot(edit self, game: Name, address: Address = home) -> C
   client
 }
 
+test "a decade passes just when its time is up, or nobody is left to wait for" (seed: u32) {
+  var hall = Hall { turn_time: 1m }, tx = Tx.for_test(), rng = random.new(seed)
+  var clients = List.filled_by(3, _ => hall.connect(home))
+  resumes = List.filled_by(3, player => hall.join_tor(clients[player], "p{player}"))
+  hall.say(clients[0], "start")
+
+  var waited_until = Map<Int, MonotonicTime>()  // This has the players who are away.
+  for _ in 0..9 {
+    deadline = Clock.monotonic() + 1m
+    var done = Set<Int>()
+    loop {
+      _ = tasks.sleep(5s * (1 + rng.below(2)))
+      (player, now) = (rng.below(3), Clock.monotonic())
+      if waited_until.has(player) {
+        if rng.chance(0.3) {
+          clients[player] = hall.connect(home)
+          hall.say(clients[player], resumes[player])
+          _ = waited_until.swap_remove(player)
+        }
+      } else {
+        if rng.chance(0.6) {
+          hall.say(clients[player], "rest")
+          done.add(player)
+        }
+
+        if player > 0 and rng.chance(0.4) {  // The first player stays, to watch.
+          hall.disconnect(edit tx, clients[player])
+          waited_until[player] = now + 1m
+        }
+      }
+
+      hall.time_out(edit tx, "tor")
+      has_passed = hall.take_outbox(clients[0]).text.contains("Ten years pass.")
+      is_everyone_ready = [0, 1, 2].all(
+        each => done.has(each) or (waited_until.get(each) is some(end) and now >= end)
+      )
+      expect has_passed == (now >= deadline or is_everyone_ready)
+      if has_passed { break }
+    }
+
+    for player in done {
+      if waited_until.has(player) { waited_until[player] = Clock.monotonic() + 1m }
+    }
+  }
+}
+
 test "a panic in the clock ends that game, and the others go on" {
   sim.allow_panics(1)
   var hall = Hall { turn_time: 1m }

@@ -1,6 +1,6 @@
 // One game and the people around it. Nothing here waits or writes: what a room has to say collects
 // in its mail.
-part secrecy, proofs/room
+part absence, secrecy, proofs/room
 
 import random { Rng }
 import rate_limit { Bucket, BucketLimit }
@@ -264,6 +264,12 @@ fn Room.make_move(edit self, player: Player, move: Move, now: MonotonicTime) {
   // No move changes the boulder, or another player's plan.
   claim if old @game is some(before) {
     @game is some(after) and after.differs_only_in_plans_of(player, before)
+  }
+
+  // Nor does it change the time that's left, or another player's seat.
+  claim if old @game is not none {
+    @deadline == old @deadline
+      and every other, seat in old @seats { other == player or @seats.get(other) == seat }
   }
 
   // The game gets just the orders that were given, and its answer is the room's.
