@@ -37,7 +37,7 @@ None.
 - Everyone sees who is done, and after a decade, how hard each player pushed into each contested cell.
 - When time runs out, plans are carried out as they stand. The clock may be up to a second late, and a move that gets in before it counts for the old decade.
 - A decade that passes at or after its deadline is followed by a pause: 3 seconds, or a tenth of the turn if that's shorter. It refuses `auto`, `done`, `rest` and any readable `grow`, and adds no time to the decade.
-- A player who quits or is cut off in a game keeps their seat, and their colonies save their growth. The others wait for them until one turn's time after they went. Before the start, they lose the seat.
+- A player who quits or is cut off in a game keeps their seat, and their colonies save their growth. The others wait for them for one turn's time, from the start of the next decade if they were done, and otherwise from when they went. Before the start, they lose the seat.
 - After `leave`, a bot plays that player's lichen, and their key no longer works. A game with only bots is dropped.
 - A game with nobody connected goes on by the clock. Once 1,000 games are deserted, a new game replaces one of them: of those made from the address that made the most, the one that has been deserted longest.
 - After the century, `resume` shows the result for any key that was good at the end, even if a new game has that name. It tells nobody else, and is refused to someone who's seated. A game that was dropped, or ended by a fault, has no result.

@@ -34,6 +34,10 @@ Letters are lichen, in lower case if it's old. Bare rock is `.` in the sun and `
 4. **Crumble.** Lichen is old at 3 decades in the sun, and 5 in the damp. Old cells that touch no bare rock become bare rock. If that would kill a colony, its youngest cell survives.
 5. **Split.** The pieces of a broken colony share its savings by area.
 
+## Being away or late
+
+If you `quit` or are cut off, the `resume` line that you were given gets your seat back. The others wait for you for one turn's time. If you were done when you went, that starts when the next decade begins, so you have all of that decade to come back. Otherwise it starts when you went. After that, they can play the rest of the century as fast as they like.
+
 ## What's proved
 
 These hold in every decade of every game. They go by the numbers of the rules in NOTES.md.

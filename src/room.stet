@@ -30,7 +30,7 @@ const notice_limit = BucketLimit { n: 1, per: 10s, burst: 20 }
 pub data Letter { to: ClientId, text: Text }
 
 // Who looks after a seat's lichen.
-type Tender = present(ClientId) | away(since: MonotonicTime) | wild
+type Tender = present(ClientId) | away(awaited_since: MonotonicTime) | wild
 
 // Whoever has the `key` may take the seat over. A wild seat has none.
 data Seat { name: Text, tender: Tender, key: Text? = none, is_done: Bool = false }
@@ -367,14 +367,20 @@ fn Room.begin_decade(edit self, take game: Game, now: MonotonicTime) {
     mail: @mail,
   })
 
-  claim @seats == (old @seats).map(seat => Seat { ..seat, is_done: false })
+  claim @seats == (old @seats).map(seat => seat.in_new_decade(now))
   claim @mail
     == old @mail + briefings((old self).tenders(), (old self).names(), old game, @deadline - now)
 
   @deadline = now + @turn_time
   @mail.append(briefings(@tenders(), @names(), game, @deadline - now))
-  for edit seat in @seats { seat.is_done = false }
+  @seats = @seats.map(seat => seat.in_new_decade(now))
   @game = game
+}
+
+// Nobody had to wait for a player who was done when they went, so that wait only starts now.
+fn Seat.in_new_decade(self, now: MonotonicTime) -> Seat {
+  tender: Tender = if @is_done and @tender is :away(_) { :away(now) } else { @tender }
+  Seat { ..self, tender, is_done: false }
 }
 
 fn briefings(tenders: [Tender], names: [Text], game: Game, time_left: Duration) -> List<Letter> {
