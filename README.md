@@ -38,6 +38,8 @@ Letters are lichen, in lower case if it's old. Bare rock is `.` in the sun and `
 
 If you `quit` or are cut off, the `resume` line that you were given gets your seat back. The others wait for you for one turn's time. If you were done when you went, that starts when the next decade begins, so you have all of that decade to come back. Otherwise it starts when you went. After that, they can play the rest of the century as fast as they like.
 
+When a decade's time runs out, the next begins with a pause of 3 seconds, or a tenth of the turn if that's shorter. During it, `grow`, `auto`, `done` and `rest` are refused, since they were probably meant for the old decade. A move that comes later still counts for the new decade.
+
 ## What's proved
 
 These hold in every decade of every game. They go by the numbers of the rules in NOTES.md.

@@ -32,6 +32,7 @@ pub type Refusal =
   | too_few_players
   | not_started
   | already_started
+  | too_late
   | nothing_planned
   | unreadable_order
   | bad_order(BadOrder)
@@ -48,6 +49,7 @@ pub fn Refusal.explanation(self) -> Text {
     :too_few_players => "a game takes two. Wait for someone, or add a `bot`."
     :not_started => "the game hasn't begun. `start` begins it."
     :already_started => "that game has begun."
+    :too_late => "time ran out, and a new decade has just begun. Look, and try again."
     :nothing_planned => "you have planned nothing this decade. To save it all, `rest`."
     :unreadable_order => "give stretches by number, with or without amounts: `grow 1 3=14`."
     :bad_order(:no_such_stretch(number)) => "you have no stretch {number}."

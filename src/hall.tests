@@ -268,7 +268,8 @@ test "however a player plans, the others are told just the same" (seed: u32) {
 
   var worlds = [copy hall, hall]
   for _ in 0..3 {
-    for _ in 0..20 {
+    for _ in 0..22 {
+      _ = tasks.sleep(1s)  // After a time-out, the first two steps fall in the pause.
       for edit world in worlds {
         _ = world.refusal(planner, planning[rng.below(planning.size)])
         _ = world.take_outbox(planner)
@@ -283,11 +284,9 @@ test "however a player plans, the others are told just the same" (seed: u32) {
     }
 
     // The plan that's carried out is no secret, but the drafts before it stay so.
+    for edit world in worlds { world.say(planner, "clear\ngrow 1=6") }
     _ = tasks.sleep(1m)
-    for edit world in worlds {
-      world.say(planner, "clear\ngrow 1=6")
-      world.time_out(edit tx, "tor")
-    }
+    for edit world in worlds { world.time_out(edit tx, "tor") }
   }
 }
 
@@ -356,6 +355,15 @@ test "a decade passes just when its time is up, or nobody is left to wait for" (
       if waited_until.has(player) { waited_until[player] = Clock.monotonic() + 1m }
     }
   }
+}
+
+test "a move that beats a late clock counts for the old decade, and the pause still follows" {
+  var hall = Hall { turn_time: 1m }
+  ann = hall.start_against_a_bot("tor")
+  _ = tasks.sleep(60.5s)
+  hall.say(ann, "grow 1")
+  expect hall.take_outbox(ann).text.contains("ann: 1 grown")
+  expect hall.refusal(ann, "rest") == :too_late
 }
 
 test "a panic in the clock ends that game, and the others go on" {

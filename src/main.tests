@@ -197,6 +197,56 @@ test "when time runs out, plans are carried out as they stand" with scenarios {
   })
 }
 
+const too_late = "Sorry, time ran out, and a new decade has just begun. Look, and try again.\n"
+
+// Returns 200 ms into decade 2, since each read takes 100 ms.
+fn let_decade_1_run_out() {
+  _ = start_game()
+  for name in ["ann", "bob"] {
+    expect write_bytes(name, "", 62s).bytes().contains("Decade 2 of 10.")
+  }
+}
+
+test "a move that comes just after time ran out is refused, and changes nothing" with scenarios {
+  with_server(() => {
+    let_decade_1_run_out()
+    plan = send("ann", "plan")
+    wait(1.7s)
+    expect send("ann", "grow 1\nauto\ndone\nrest") == too_late.repeat(4)
+    expect send("ann", "plan") == plan and plan.count(" 0 planned") == 3
+    expect send("bob", "rest") == too_late
+    expect receive("bob") == ""
+    wait(700ms)
+    expect send("ann", "grow 1").contains(" 6 planned")
+    expect send("ann", "done") == "ann is done.\n"
+  })
+}
+
+test "the pause lasts 3 seconds, or a tenth of the turn if that's shorter" with scenarios {
+  (turn, inside, outside) = each((60s, 2.9s, 3.1s), (10s, 0.5s, 1.5s), (10s, 0.9s, 1.1s))
+  with_turns_of(turn, () => {
+    let_decade_1_run_out()
+    wait(inside - 200ms)
+    expect send("ann", "grow 1") == too_late
+    wait(outside - inside - 100ms)
+    expect send("ann", "grow 1").contains(" 6 planned")
+  })
+}
+
+test "the pause leaves other commands alone, and gives the decade no extra time" with scenarios {
+  with_server(() => {
+    let_decade_1_run_out()
+    expect send("ann", "grow h8").starts_with("Sorry, give stretches by number")
+    expect send("ann", "grow 99") == too_late
+    expect send("ann", "clear").starts_with("Colony at ")
+    expect send("ann", "map").ends_with("Area: ann (A) 3, bob (B) 3\n")
+    expect send("ann", "start\nbot") == "Sorry, that game has begun.\n".repeat(2)
+    expect send("bob", "leave").starts_with("bob leaves.")
+    wait(60.3s)
+    expect receive("ann").contains("Decade 3 of 10.")
+  })
+}
+
 test "a player who is given two hours may think for more than one" with scenarios {
   with_turns_of(2h, () => {
     expect start_game().contains("You have 7200s")

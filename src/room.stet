@@ -27,6 +27,9 @@ pub type TurnTime = Duration where it >= 1s, "has to be at least 1s"
 // How often a room announces that someone has come or gone. Honest players stay well under this.
 const notice_limit = BucketLimit { n: 1, per: 10s, burst: 20 }
 
+// When time runs out, a move may still be on its way. The next decade refuses moves for a moment.
+const max_pause = 3s
+
 pub data Letter { to: ClientId, text: Text }
 
 // Who looks after a seat's lichen.
@@ -43,6 +46,7 @@ pub type Room {
   game: Game? = none,  // This is none while the players gather.
   turn_time: TurnTime,
   deadline: MonotonicTime = MonotonicTime.distant_future(),
+  paused_until: MonotonicTime = MonotonicTime.distant_past(),
   pub readonly last_departure: MonotonicTime,  // when a player last left, or went away
   spore_rng: Rng,
 
@@ -256,8 +260,19 @@ pub fn Room.play(edit self, client: ClientId, move: Move, now: MonotonicTime) {
     (old @seats).get(player) is some(seat) and seat.tender == :present(client)
   }
 
+  // A move that's refused changes nothing.
+  claim if fails { identical(self, old self) }
+
+  // The pause refuses just the moves that may have been meant for the decade before.
+  claim (fails :too_late) == (now < old @paused_until and move is :grow(_) | :auto | :done | :rest)
+
+  if @is_too_late(move, now) { fail Refusal.too_late }
   @make_move(@player(client), move, now)
   @advance_if_due(now)
+}
+
+fn Room.is_too_late(self, move: Move, now: MonotonicTime) -> Bool {
+  now < @paused_until and move is :grow(_) | :auto | :done | :rest
 }
 
 fn Room.make_move(edit self, player: Player, move: Move, now: MonotonicTime) {
@@ -436,12 +451,18 @@ pub fn Room.advance_if_due(edit self, now: MonotonicTime) {
 
   claim every Game.advance(advanced) returned _ { identical(@game, advanced) }
 
+  // A pause follows a decade whose time ran out, and no other.
+  claim if (old self).is_due(now) and old @game is not none {
+    @paused_until == if now >= old @deadline { now + min(3s, @turn_time / 10) } else { now }
+  }
+
   if not @is_due(now) { return }
   var game = @game else return
   for player, seat in @seats {
     if seat.tender is :wild { wild.tend(edit game, player, edit @player_rngs[player]) }
   }
 
+  @paused_until = if now >= @deadline { now + min(max_pause, @turn_time / 10) } else { now }
   before = game.colonies()
   pushed = game.advance()
   @announce(before, game, pushed, now)

@@ -15,6 +15,7 @@ spec fn Worlds.look_alike(self) -> Bool {
     and games_look_alike(@one.game, @other.game, @hidden)
     and @one.turn_time == @other.turn_time
     and @one.deadline == @other.deadline
+    and @one.paused_until == @other.paused_until
     and identical(@one.spore_rng, @other.spore_rng)
     and identical(@one.notices, @other.notices)
     and told(@spy, @one.mail) == told(@spy, @other.mail)
@@ -166,8 +167,8 @@ pub fn Worlds.announce(
   proof_only(@look_alike())
 }
 
-// Nor does the map, the list of games, or the moment when the decade ends.
-pub proof fn questions_get_the_same_answers(worlds: Worlds, now: MonotonicTime) {
+// Nor does the map, the list of games, the pause, or the moment when the decade ends.
+pub proof fn questions_get_the_same_answers(worlds: Worlds, move: Move, now: MonotonicTime) {
   require worlds.look_alike()
   claim worlds.one.map() == worlds.other.map()
   claim worlds.one.roster() == worlds.other.roster()
@@ -175,5 +176,6 @@ pub proof fn questions_get_the_same_answers(worlds: Worlds, now: MonotonicTime) 
   claim worlds.one.clients() == worlds.other.clients()
   claim worlds.one.is_open() == worlds.other.is_open()
   claim worlds.one.is_finished() == worlds.other.is_finished()
+  claim worlds.one.is_too_late(move, now) == worlds.other.is_too_late(move, now)
   claim worlds.one.is_due(now) == worlds.other.is_due(now)
 }
