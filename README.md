@@ -47,7 +47,7 @@ These hold in every decade of every game. They go by the numbers of the rules in
 1. **Earning.** A colony's allowance is the pay for its own edges that touch bare rock, on the boulder as it then stands with every player's lichen. A colony that's closed in earns nothing. The two rates, and which faces are sunny, are only tested.
 2. **Neighbors.** A cell's neighbors are exactly the four cells that touch it on the solid boulder, whichever faces they're on. Earning, growing, fusing, crumbling and splitting all go by those.
 3. **Savings.** Each player keeps exactly what they didn't spend, and none of it moves between colonies that haven't grown together. The pieces of a broken colony share its savings by area, and what rounding leaves goes to a largest piece. Which of several largest is only tested.
-4. **Spending.** No colony plans to spend more than it has. A `grow` that names no stretch twice is taken exactly when its stretches exist, each amount is 0 or at least 6, and each colony can pay. A `grow` that's taken sets the stretches that it names and no others, and one that's refused changes nothing. No move changes your plan without showing it to you. Reading the command, and showing players the same numbers that it uses, are only tested.
+4. **Spending.** No colony plans to spend more than it has. A `grow` outside a pause is taken exactly when it names no stretch twice, its stretches exist, each amount is 0 or at least 6, and each colony can pay. A `grow` that's taken sets the stretches that it names and no others, and one that's refused changes nothing. No move changes your plan without showing it to you. Reading the command, which of several repeats is reported, and showing players the same numbers that it uses, are only tested.
 5. **Growing.** A colony's stretches hold just the bare cells beside it. The growth on a stretch is spread evenly over the cells that it pays for. A player gets lichen on a bare cell exactly when they put more on it than anyone else did. Where the rim is cut into stretches is only tested.
 6. **Crumbling.** The cells that crumble are exactly the old ones that touch no bare rock once everyone has grown, except the youngest of a colony that would otherwise die. No cell has two owners, each colony is one connected patch, and no decade leaves two colonies of one player touching.
 7. **Secrecy.**

@@ -52,6 +52,7 @@ pub fn Refusal.explanation(self) -> Text {
     :too_late => "time ran out, and a new decade has just begun. Look, and try again."
     :nothing_planned => "you have planned nothing this decade. To save it all, `rest`."
     :unreadable_order => "give stretches by number, with or without amounts: `grow 1 3=14`."
+    :bad_order(:named_twice(number)) => "stretch {number} is named twice."
     :bad_order(:no_such_stretch(number)) => "you have no stretch {number}."
     :bad_order(:bad_amount(number, :too_little)) =>
       "stretch {number} needs at least {cell_cost} to grow."

@@ -131,6 +131,38 @@ test "a decade passes when everyone is done" with scenarios {
   })
 }
 
+test "a `grow` that names a stretch twice is refused whole" with scenarios {
+  with_server(() => {
+    _ = start_game()
+    plan = send("ann", "grow 3")
+    for (orders, number) in [
+      ("1=12 2=6 1=6", 1),
+      ("1 1", 1),
+      ("1=7 01=0", 1),
+      ("1 2 2 1", 2),
+      ("99 99", 99),
+      ("99 2=5 3=0 3=0", 3),
+    ] {
+      expect send("ann", "grow {orders}") == "Sorry, stretch {number} is named twice.\n"
+    }
+
+    expect send("ann", "plan").ends_with(plan)
+    expect send("ann", "grow 3=0\ngrow 1=7").contains(" 7 planned")
+    expect send("ann", "grow 1=6").contains(" 6 planned")
+  })
+}
+
+test "a repeat is reported only if the `grow` could otherwise be tried" with scenarios {
+  with_server(() => {
+    expect send("cy", "grow 1 1").contains("Sorry, you aren't in a game.")
+    expect send("cy", "join crag cy\ngrow 1 1").contains("Sorry, the game hasn't begun.")
+    let_decade_1_run_out()
+    expect send("ann", "grow 1 1") == too_late
+    wait(3s)
+    expect send("ann", "grow 1 1 h8").starts_with("Sorry, give stretches by number")
+  })
+}
+
 test "a `rest` after `done` shows that it took the plan back" with scenarios {
   with_server(() => {
     _ = start_game()

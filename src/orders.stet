@@ -8,7 +8,10 @@ import ./plan { BadAmount, Plan, Stretch, cell_cost }
 // of growth asks for just enough to cover its stretch.
 pub data Order { stretch: Int, growth: Size? = none }
 
-pub type BadOrder = no_such_stretch(Int) | bad_amount(stretch: Int, reason: BadAmount)
+pub type BadOrder =
+  | named_twice(Int)
+  | no_such_stretch(Int)
+  | bad_amount(stretch: Int, reason: BadAmount)
 
 pub spec fn are_revisions(after: [Plan], before: [Plan]) -> Bool {
   after.size == before.size and every index, plan in after { plan.is_revision_of(before[index]) }
@@ -22,11 +25,16 @@ pub fn cleared(take plans: List<Plan>) -> List<Plan> {
 }
 
 pub fn revised(take plans: List<Plan>, orders: [Order]) -> List<Plan> {
-  // A stretch that's named gets what was last asked for it, and any other keeps what it had.
+  // A stretch that's named gets what was asked for it, and any other keeps what it had.
   claim if succeeds { obeys(result, old plans, orders) }
 
-  // Orders that name each stretch once are taken exactly when they're valid and can be paid for.
-  claim if orders.all_distinct(order => order.stretch) { succeeds == can_be_met(orders, old plans) }
+  // Orders are taken exactly when they name each stretch once, are valid and can be paid for.
+  claim succeeds == (orders.all_distinct(order => order.stretch) and can_be_met(orders, old plans))
+
+  // A repeat is reported ahead of anything else that's wrong.
+  claim if first_repeat(orders) is some(repeat) { fails :named_twice(number) and number == repeat }
+
+  if first_repeat(orders) is some(number) { fail BadOrder.named_twice(number) }
 
   // The stretches are emptied first, so that one command can move growth from any to any other.
   for done, order in orders {
@@ -56,7 +64,7 @@ pub fn revised(take plans: List<Plan>, orders: [Order]) -> List<Plan> {
     }
 
     proof numbers_stay(plans, old plans)
-    proof if orders.all_distinct(each => each.stretch) and can_be_met(orders, old plans) {
+    proof if can_be_met(orders, old plans) {
       prove every i, plan in old plans {
         every j, stretch in plan.stretches {
           plans[i].stretches[j].growth <= asked(stretch, number_of(i, j, old plans), orders)
@@ -75,6 +83,18 @@ pub fn revised(take plans: List<Plan>, orders: [Order]) -> List<Plan> {
   }
 
   plans
+}
+
+// The first number that comes a second time, reading from the left.
+fn first_repeat(orders: [Order]) -> Int? {
+  claim (result is none) == orders.all_distinct(order => order.stretch)
+
+  var seen = Set<Int>()
+  for order in orders {
+    if not seen.add(order.stretch) { return order.stretch }
+  }
+
+  none
 }
 
 spec fn stretch_count(plans: [Plan]) -> Int { plans.sum(plan => plan.stretches.size) }

@@ -65,6 +65,8 @@ def keeps_a_connection_through_many_games():
 def takes_the_longest_line():
     client = Client()
     client.send("join long ann\nbot\nstart\ngrow" + " 1" * 510)
+    assert client.read_until("Sorry").endswith("Sorry, stretch 1 is named twice.\n")
+    client.send("grow " + "1".zfill(1019))
     assert "Sorry" not in client.read_until("6 planned")
 
 
