@@ -4,6 +4,7 @@ import codec
 import shared_state { SharedState, Table, Tx, Visitor }
 import tasks
 import ./command { Command, Name, Refusal }
+import ./crowding
 import ./manual
 import ./room { Address, ClientId, Room, TurnTime }
 import ./unfolded
@@ -131,18 +132,13 @@ fn Hall.add_room(edit self, game: Name, maker: Address) {
 }
 
 // The listener's limit on connections bounds the games that have someone in them, but a deserted
-// one holds no connection. Whoever made the most of those loses one, so that a flood of them
-// pushes out only the flooder's.
+// one holds no connection.
 fn Hall.game_to_drop(self) -> Name? {
   deserted = @rooms.keys_where((_, room) => room.is_deserted())
   if deserted.size < @max_deserted { return none }
 
-  var made = Map<Address, Int>()
-  for game in deserted { made.increment(@rooms.at(game).maker) }
-  deserted.min_by(game => {
-    room = @rooms.at(game)
-    (-(made.get(room.maker) else panic("each maker was counted")), room.last_departure)
-  })
+  departures = deserted.map(game => (@rooms.at(game).maker, @rooms.at(game).last_departure))
+  deserted[try crowding.first_to_go(departures)]
 }
 
 fn Hall.resume(edit self, edit tx: Tx, client: ClientId, game: Name, key: Str) {
