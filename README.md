@@ -14,7 +14,7 @@ A territory game for two to four players, served over TCP. You tend colonies of 
     auto
     done
 
-Friends join by naming the same game before it starts. `help` lists the commands, and `rules` explains the game. Games are kept in memory, and the connection isn't encrypted.
+Friends join by naming the same game before it starts. `help` lists the commands, and `rules` explains the game. Games and results are kept in memory, and the connection isn't encrypted.
 
 ## The rules
 
@@ -37,6 +37,8 @@ Letters are lichen, in lower case if it's old. Bare rock is `.` in the sun and `
 ## Being away or late
 
 If you `quit` or are cut off, the `resume` line that you were given gets your seat back. The others wait for you for one turn's time. If you were done when you went, that starts when the next decade begins, so you have all of that decade to come back. Otherwise it starts when you went. After that, they can play the rest of the century as fast as they like.
+
+Once the century is over, the same line shows the final map, the areas and the verdict, as often as you like. The server keeps 1,000 results, and then drops the oldest of the address that made the most.
 
 When a decade's time runs out, the next begins with a pause of 3 seconds, or a tenth of the turn if that's shorter. During it, `grow`, `auto`, `done` and `rest` are refused, since they were probably meant for the old decade. A move that comes later still counts for the new decade.
 

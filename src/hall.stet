@@ -1,16 +1,18 @@
-// All that the connections share: the rooms, and an outbox for each client. A change runs on a
-// draft, so a command that's refused partway leaves nothing behind.
+// All that the connections share: the rooms, the results, and an outbox for each client. A change
+// runs on a draft, so a command that's refused partway leaves nothing behind.
 import codec
 import shared_state { SharedState, Table, Tx, Visitor }
 import tasks
 import ./command { Command, Name, Refusal }
 import ./crowding
 import ./manual
+import ./results { Results }
 import ./room { Address, ClientId, Room, TurnTime }
 import ./unfolded
 
 const max_outbox_size = 64 << 10
 const max_games_listed = 50
+const max_results = 1000
 const output_added = tasks.Notify.new()
 
 // What a client has yet to be sent. If `is_last` is set, its connection ends after that.
@@ -25,6 +27,7 @@ pub type Hall {
   outboxes: Table<ClientId, Outbox> = Table(),
   rooms: Table<Name, Room> = Table(),
   seating: Table<ClientId, Name> = Table(),  // `in_room` keeps this in step with the rooms' seats.
+  results: Results = Results(max_results),
   connections_seen: Int = 0,
 }
 
@@ -33,6 +36,7 @@ fn Hall.visit_tables(edit self, edit visitor: Visitor) {
   @outboxes.visit(edit visitor)
   @rooms.visit(edit visitor)
   @seating.visit(edit visitor)
+  @results.visit_tables(edit visitor)
 }
 
 pub fn new(turn_time: TurnTime) -> SharedState<Hall> {
@@ -142,13 +146,19 @@ fn Hall.game_to_drop(self) -> Name? {
 }
 
 fn Hall.resume(edit self, edit tx: Tx, client: ClientId, game: Name, key: Str) {
+  // A finished game's key opens no seat, even in a new game of the same name.
+  claim if (old @results).find(game, key) is not none {
+    identical(self, Hall { ..old self, outboxes: @outboxes })
+  }
+
   if @seating.has(client) { fail Refusal.already_seated }
+  if @results.find(game, key) is some(text) { return @tell(edit tx, client, text) }
   if not @rooms.has(game) { fail Refusal.no_such_seat }
   @in_room(edit tx, game, room => room.resume(client, key, Clock.monotonic()))
 }
 
 // Every change to a room goes through here, which then sends its mail, records who sits there, and
-// removes it if it's finished.
+// removes it if it's finished, keeping any result.
 fn Hall.in_room<E>(edit self, edit tx: Tx, game: Name, change: fn(edit Room) fails E) fails E {
   edit room = @rooms.at_to_edit(game)
   for client in room.clients() { @seating.remove(client) }
@@ -156,6 +166,7 @@ fn Hall.in_room<E>(edit self, edit tx: Tx, game: Name, change: fn(edit Room) fai
 
   mail = room.take_mail()
   if room.is_finished() {
+    if room.ending() is some(ending) { @results.add(game, ending) }
     @rooms.remove(game)
   } else {
     for client in room.clients() { @seating.put(client, game) }

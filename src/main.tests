@@ -426,7 +426,8 @@ test "a deserted game goes by the clock, and ends by itself" with scenarios {
     expect send("ann", resume).contains("Decade 3 of 10.")
     close("ann")
     wait(8m)
-    expect send("ann", resume).contains("Sorry, that key fits no seat.")
+    expect send("ann", resume).contains("The century is over. wild-1 wins with ")
+    expect send("ann", "plan") == not_seated
   })
 }
 
@@ -449,5 +450,72 @@ test "each key is told to one player, and opens their seat even after the seats 
       expect back.contains("You are {"ABC"[joined - 1..joined]}.")
       expect send("{name}'s phone", "plan").ends_with(plan)
     }
+  })
+}
+
+// ## Results
+
+const not_seated = "Sorry, you aren't in a game. Try `join GAME NAME`.\n"
+const no_such_seat = "Sorry, that key fits no seat. The game may be over.\n"
+
+// Returns the last map, and all that came after it.
+fn result_in(told: Str) -> Text {
+  expect told.contains("The century is over.")
+  heading = "    a  b  c "
+  heading + (told.split_text(heading).last() else panic("there was no map"))
+}
+
+// Plays a game whose end ann misses. Returns her `resume` line, bob's, and the result that he got.
+fn end_game_without_ann() -> (Text, Text, Text) {
+  ann = resume_line(send("ann", "join tor ann"))
+  bob = resume_line(send("bob", "join tor bob\nstart"))
+  for _ in 1..10 {
+    _ = send("ann", "auto\ndone")
+    _ = send("bob", "rest")
+  }
+
+  _ = send("ann", "rest\nquit")
+  close("ann")
+  _ = receive("ann")
+  (ann, bob, result_in(send("bob", "rest")))
+}
+
+test "after the century, each player's key shows the result, and gives no seat" with scenarios {
+  with_server(() => {
+    (ann, bob, result) = end_game_without_ann()
+    expect result.contains("\nArea: ann (A) ")
+    for _ in 0..2 { expect send("ann", ann) == result }
+    expect send("ann", "plan") == not_seated
+    expect send("bob", bob) == result
+    expect send("ann", "resume tor " + "0".repeat(32)) == no_such_seat
+    expect send("ann", ann.replace("tor", "crag")) == no_such_seat
+  })
+}
+
+test "a key shows its own game's result, even if another game has had that name" with scenarios {
+  with_server(() => {
+    (ann, _, result) = end_game_without_ann()
+    cy = resume_line(send("cy", "join tor cy\nbot\nstart"))
+    expect send("ann", ann) == result
+    expect send("ann", "plan") == not_seated
+    expect receive("cy") == ""
+    expect send("cy", ann) == "Sorry, you're in a game already. `leave` it first.\n"
+
+    new_result = result_in(send("cy", "rest\n".repeat(10)))
+    expect new_result.contains("Area: cy (A) 3, ")
+    expect send("cy", cy) == new_result
+    expect send("ann", ann) == result
+  })
+}
+
+test "a player who left has no result, and nor has a game that was dropped" with scenarios {
+  with_server(() => {
+    ann = resume_line(start_game())
+    _ = send("ann", "leave")
+    expect send("bob", "rest\n".repeat(10)).contains("The century is over.")
+    expect send("ann", ann) == no_such_seat
+
+    bob = resume_line(send("bob", "join crag bob\nbot\nstart\nleave"))
+    expect send("bob", bob) == no_such_seat
   })
 }

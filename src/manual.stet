@@ -24,7 +24,7 @@ pub const help = """
   rest              be done, and save all of this decade's growth
 
   leave             give up your seat for good
-  resume GAME KEY   get your seat back on a new connection
+  resume GAME KEY   get your seat back on a new connection, or the game's result
   rules             explain the game
   quit              close the connection
   """

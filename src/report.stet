@@ -74,7 +74,11 @@ fn contest(cell: Cell, forces: Forces) -> Text? {
   text
 }
 
-pub fn verdict(colonies: [Colony], names: [Text]) -> Text {
+pub fn ending(colonies: [Colony], names: [Text]) -> Text {
+  map(colonies, names) + "\n" + verdict(colonies, names)
+}
+
+fn verdict(colonies: [Colony], names: [Text]) -> Text {
   players = List.filled_by(names.size, player => player)
   best = players.map(player => area(colonies, player)).max() else panic("a game has players")
   winners = players.filter(player => area(colonies, player) == best).map(player => names[player])

@@ -104,8 +104,10 @@ pub fn Room.clients(self) -> List<ClientId> {
 pub fn Room.is_deserted(self) -> Bool { @clients().is_empty() }
 
 pub fn Room.is_finished(self) -> Bool {
-  (@game is some(game) and game.is_over()) or @seats.all(seat => seat.tender is :wild)
+  (@game is some(game) and game.is_over()) or @has_only_bots()
 }
+
+fn Room.has_only_bots(self) -> Bool { @seats.all(seat => seat.tender is :wild) }
 
 pub fn Room.is_open(self) -> Bool { @game is none and @seats.size < max_players }
 
@@ -476,10 +478,36 @@ fn Room.announce(
   pushed: Map<Cell, Forces>,
   now: MonotonicTime,
 ) {
+  // The ending that's kept is the last thing that the players were told.
+  claim if @ending() is some(ending) {
+    letters = circular(@tenders(), ending.text)
+    @mail.last_items(letters.size) == letters
+  }
+
   after = game.colonies()
   @tell_everyone("\n" + report.summary(before, after, pushed, @names()))
   if not game.is_over() { return @begin_decade(game, now) }
 
-  @tell_everyone(report.map(after, @names()) + "\n" + report.verdict(after, @names()))
+  @tell_everyone(report.ending(after, @names()))
   @game = game
+}
+
+// ## After the century
+
+// What the players were told at the end, and the seats as they then stood.
+pub type Ending { pub readonly maker: Address, pub readonly text: Text, seats: List<Seat> }
+
+pub fn Ending.is_shown_by(self, key: Str) -> Bool { seat_opened_by(key, @seats) is not none }
+
+// A game that everyone left has no ending, even if its time ran out as the last of them did.
+pub fn Room.ending(self) -> Ending? {
+  // Just the keys that are good at the end will show it.
+  claim every key: Text {
+    (result is some(ending) and ending.is_shown_by(key))
+      == (@game is some(game) and game.is_over() and @seats.any(seat => seat.is_opened_by(key)))
+  }
+
+  game = try @game
+  if not game.is_over() or @has_only_bots() { return none }
+  Ending { maker: @maker, text: report.ending(game.colonies(), @names()), seats: @seats }
 }

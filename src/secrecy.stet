@@ -167,7 +167,7 @@ pub fn Worlds.announce(
   proof_only(@look_alike())
 }
 
-// Nor does the map, the list of games, the pause, or the moment when the decade ends.
+// Nor does the map, the list of games, the pause, the moment when the decade ends, or the result.
 pub proof fn questions_get_the_same_answers(worlds: Worlds, move: Move, now: MonotonicTime) {
   require worlds.look_alike()
   claim worlds.one.map() == worlds.other.map()
@@ -178,4 +178,8 @@ pub proof fn questions_get_the_same_answers(worlds: Worlds, move: Move, now: Mon
   claim worlds.one.is_finished() == worlds.other.is_finished()
   claim worlds.one.is_too_late(move, now) == worlds.other.is_too_late(move, now)
   claim worlds.one.is_due(now) == worlds.other.is_due(now)
+  claim worlds.one.ending()?.text == worlds.other.ending()?.text
+
+  prove worlds.one.has_only_bots() == worlds.other.has_only_bots()
+  prove worlds.one.names() == worlds.other.names()
 }
