@@ -394,3 +394,73 @@ test "a panic in the clock ends that game, and the others go on" {
   expect hall.seating.keys().sorted() == [earlier, later]
   expect hall.refusal(ann, "join tor ann") is none
 }
+
+// ## Results
+
+// Plays a whole game, and returns its `resume` line.
+fn Hall.finish_a_game(edit self, name: Str, address: Address) -> Text {
+  var tx = Tx.for_test()
+  client = @connect(address)
+  resume = @join_tor(client, name)
+  @say(client, "bot\nstart" + "\nrest".repeat(10))
+  @disconnect(edit tx, client)
+  resume
+}
+
+// What a newcomer is shown for this `resume` line, or none if it's refused.
+fn Hall.result(take self, resume: Str) -> Text? {
+  client = @connect(home)
+  @say(client, resume) catch :no_such_seat { return none }
+  @take_outbox(client).text
+}
+
+test "a result gives way only when there's no room, at the cost of whoever has the most" (
+  seed: u32,
+) {
+  var hall = Hall { turn_time: 1h, results: Results(4) }, rng = random.new(seed)
+  var resumes = List<Text>(), kept = List<(Int, Address)>()
+  for number in 0..10 {
+    address = Address(u64(rng.below(3)))
+    resumes.push(hall.finish_a_game("p{number}", address))
+    if kept.size == 4 {
+      shares = kept.map(each => kept.count(other => other.1 == each.1))
+      _ = kept.remove(shares.find_where(share => share == shares.max()) else panic("four are kept"))
+    }
+
+    kept.push((number, address))
+    for asked, resume in resumes {
+      if kept.any(each => each.0 == asked) {
+        expect hall.result(resume) is some(text) and text.contains("Area: p{asked} (A) 3, ")
+      } else {
+        expect hall.result(resume) is none
+      }
+    }
+  }
+}
+
+test "a game whose last player leaves as the century runs out takes no result's place" {
+  var hall = Hall { turn_time: 1m, results: Results(1) }
+  resume = hall.finish_a_game("bob", home)
+  ann = hall.start_against_a_bot("crag")
+  hall.say(ann, "rest\n".repeat(9))
+  _ = tasks.sleep(1m)
+  hall.say(ann, "leave")
+  expect not hall.rooms.has("crag") and hall.result(resume) is not none
+}
+
+test "a game that a fault ends in its last decade has no result, and takes no other's place" {
+  sim.allow_panics(1)
+  var hall = Hall { turn_time: 1m, results: Results(1) }
+  earlier = hall.finish_a_game("bob", home)
+  ann = hall.connect(home)
+  resume = hall.join_tor(ann, "ann")
+  hall.say(ann, "bot\nstart" + "\nrest".repeat(9))
+
+  hall.outboxes.remove(ann)  // The clock panics once it has added the result.
+  with Shared = shared_state.new(hall, Hall.visit_tables) {
+    _ = tasks.cancel_when(() => tasks.sleep(90s), keep_time)
+    hall = shared_state.read(Shared, after => copy after)
+  }
+
+  expect hall.result(resume) is none and hall.result(earlier) is not none
+}

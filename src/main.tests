@@ -508,6 +508,23 @@ test "a key shows its own game's result, even if another game has had that name"
   })
 }
 
+test "a player who comes back just as the century ends gets the result once" with scenarios {
+  with_server(() => {
+    resume = resume_line(start_game())
+    for _ in 1..10 { _ = send("ann", "rest") + send("bob", "rest") }
+    _ = send("ann", "rest\nquit")
+    replies = simulate(
+      only: [],
+      () => tasks.map(
+        [("phone", resume[..]), ("bob", "rest")],
+        ((name, line)) => send(name, line) + receive(name),
+      ),
+    )
+    expect replies[0].count("The century is over.") == 1
+    expect result_in(replies[0]) == result_in(replies[1])
+  })
+}
+
 test "a player who left has no result, and nor has a game that was dropped" with scenarios {
   with_server(() => {
     ann = resume_line(start_game())

@@ -77,10 +77,14 @@ def desert_a_game(name, address):
     return re.search(r"resume .*", client.read_until("Goodbye."))[0]
 
 
-def can_resume(line):
+def answer_to(line):
     client = Client()
     client.send(f"{line}\nquit")
-    return "ann is back." in client.read_until("Goodbye.")
+    return client.read_until("Goodbye.")
+
+
+def can_resume(line):
+    return "ann is back." in answer_to(line)
 
 
 def keeps_a_players_game_through_a_flood_of_deserted_ones():
@@ -90,12 +94,34 @@ def keeps_a_players_game_through_a_flood_of_deserted_ones():
     assert can_resume(own), "a stranger's games pushed out a player's"
 
 
+def finish_a_game(client):
+    """Returns the line that shows its result."""
+    client.send("join tor ann\nbot\nstart" + "\nrest" * 10)
+    return re.search(r"resume .*", client.read_until("The century is over."))[0]
+
+
+def has_result(line):
+    return "The century is over." in answer_to(line)
+
+
+def keeps_a_players_result_through_a_flood_of_finished_games():
+    own = finish_a_game(Client("127.0.0.2"))
+    deserted = desert_a_game("waiting", "127.0.0.1")
+    flooder = Client()
+    flood = [finish_a_game(flooder) for _ in range(1000)]
+    assert "Sorry, that key fits no seat." in answer_to(flood[0])
+    assert has_result(flood[1]) and has_result(flood[-1])
+    assert has_result(own), "a stranger's results pushed out a player's"
+    assert can_resume(deserted), "results pushed out a deserted game"
+
+
 command = [os.environ["PROGRAM"], "--listen", f"127.0.0.1:{PORT}"]
 with subprocess.Popen(command, stdout=subprocess.PIPE) as server:
     try:
         assert server.stdout.readline().startswith(b"listening on")
         draws_the_boulder()
         takes_the_longest_line()
+        keeps_a_players_result_through_a_flood_of_finished_games()
         keeps_a_connection_through_many_games()
         keeps_a_players_game_through_a_flood_of_deserted_ones()
         plays_many_full_games_at_once()
