@@ -61,13 +61,18 @@ These hold in every decade of every game. They go by the numbers of the rules in
 
 Rules 8 and 9 are only tested, and so are counting the areas and naming the winner.
 
+10. **Being away.** If you're done when you go, the next decade has a whole turn, and can't pass early unless your key is used. src/absence.stet has this proof. When the wait ends, and the wait for someone who wasn't done, are only tested.
+11. **Refusals.** A move that a game refuses changes nothing in it. A pause of the right length follows a decade whose time ran out, and none follows one that passed early. It refuses just `grow`, `auto`, `done` and `rest`. That a game starts without one is only tested.
+12. **Results.** A result answers to exactly the keys that were good at the end, and its text is what the players were told. A `resume` that finds one changes no game and no seat. Keeping and finding results, and which one gives way, are only tested. Keys are 16 random bytes, and nothing else stops two games from sharing one.
+
 The proofs don't rule out a panic. A panic in a command ends that connection, and one in the clock ends that game.
 
 ## What's tested
 
 - Random whole games are compared with a separate model in three dimensions.
 - Pairs of games that differ only in one player's planning have to tell everyone else just the same.
-- The server runs on a simulated network, for whole games, simultaneous moves, timeouts, keys and lost connections.
-- Random floods of commands, drops and games mustn't bury another player's screen or push out their game.
+- The server runs on a simulated network, for whole games, simultaneous moves, timeouts, late moves, keys, results and lost connections.
+- Under random moves, drops and returns, each decade has to pass just when it should.
+- Random floods of commands, drops and games mustn't bury another player's screen or push out their game or result.
 - The clock is made to panic in one game, and the others have to go on.
-- test/serve.py plays 100 games at once on the real build.
+- test/serve.py plays 100 games at once on the real build, and overflows its 1,000 results.
