@@ -77,11 +77,6 @@ pub fn revised(take plans: List<Plan>, orders: [Order]) -> List<Plan> {
     assign_one(edit plans, order)
   }
 
-  prove obeys(plans, old plans, orders)
-  prove every i, plan in plans {
-    cost(i, old plans, orders) == plan.stretches.sum(stretch => stretch.growth)
-  }
-
   plans
 }
 

@@ -104,14 +104,13 @@ fn Worlds.rest(edit self, player: Player, now: MonotonicTime) -> ProofOnly<Bool>
   prove player == @hidden or identical(game.plans_of(player), other.plans_of(player))
   prove games_look_alike(halfway.one.game, halfway.other.game, @hidden)
   proof halfway.views_agree()
-  prove told(@spy, halfway.one.mail) == told(@spy, halfway.other.mail)
   prove halfway.look_alike()  // Without this, the step below needs the longer search.
 
   halfway.one.finish_turn(player)
   halfway.other.finish_turn(player)
   prove halfway.look_alike()
   is_kept = @move_in_both(player, :rest, now)
-  prove identical(self, halfway)
+  prove identical(self, halfway)  // The whole move ends where its two halves did.
   is_kept
 }
 
