@@ -54,7 +54,7 @@ These hold in every decade of every game. They go by the numbers of the rules in
 6. **Crumbling.** The cells that crumble are exactly the old ones that touch no bare rock once everyone has grown, except the youngest of a colony that would otherwise die. No cell has two owners, each colony is one connected patch, and no decade leaves two colonies of one player touching.
 7. **Secrecy.**
    - A client moves only for a seat that they hold, no move changes another player's plan, and a person's plan is carried out as they left it.
-   - `resume` works exactly when a seat has that key, and changes no seat with another key. No key opens a bot's seat.
+   - A game takes a `resume` exactly when one of its seats has that key, and changes no seat with another key. No key opens a bot's seat.
    - While a decade is being planned, nothing that a game tells a client depends on another player's plan, and that includes refusals, the map and what `auto` chooses. They do learn who is done. Nor does it depend on anyone's key, except that trying a key shows whether it's right. src/secrecy.stet has these proofs.
    - At a decade's end, players are told only what follows from its outcome. How much of that outcome is shown is only tested.
    - The proofs stop at one game's room, and say nothing of how long a reply takes. Making each key and telling it to its owner, finding a connection's game, and delivering mail to the right connection are only tested.

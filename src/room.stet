@@ -396,6 +396,10 @@ fn Room.begin_decade(edit self, take game: Game, now: MonotonicTime) {
 
 // Nobody had to wait for a player who was done when they went, so that wait only starts now.
 fn Seat.in_new_decade(self, now: MonotonicTime) -> Seat {
+  // Nobody starts a decade done, or gains or loses a seat by it.
+  claim result == Seat { ..self, tender: result.tender, is_done: false }
+  claim result.tender == @tender or (@is_done and @tender is :away(_) and result.tender is :away(_))
+
   tender: Tender = if @is_done and @tender is :away(_) { :away(now) } else { @tender }
   Seat { ..self, tender, is_done: false }
 }

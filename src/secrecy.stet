@@ -182,4 +182,10 @@ pub proof fn questions_get_the_same_answers(worlds: Worlds, move: Move, now: Mon
 
   prove worlds.one.has_only_bots() == worlds.other.has_only_bots()
   prove worlds.one.names() == worlds.other.names()
+
+  if worlds.one.game is some(game) and worlds.other.game is some(other) {
+    prove game.decade == other.decade and identical(game.colonies(), other.colonies())
+  }
+
+  prove (worlds.one.ending() is none) == (worlds.other.ending() is none)
 }
