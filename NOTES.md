@@ -16,6 +16,9 @@ None.
 10. If I'm done when I go, no rival can end the next decade before its time while I'm away.
 11. A move that's refused changes nothing.
 12. A finished game's key shows that game's result, and opens no seat in any game.
+13. If I keep the previewed plan and every rival rests, the decade ends just as previewed.
+14. If I keep the previewed plan, every cell that I was sure of is mine when the decade ends, whatever my rivals plan.
+15. A preview changes nothing, not even what `auto` or a bot does later, and gives away nothing of a rival's plan.
 
 ## Other rules
 - Each face is 6 cells by 6. Top, west and south are sunny, and the others are damp.
@@ -37,6 +40,8 @@ None.
 - Everyone sees who is done, and after a decade, how hard each player pushed into each contested cell.
 - When time runs out, plans are carried out as they stand. The clock may be up to a second late, and a move that gets in before it counts for the old decade.
 - A decade that passes at or after its deadline is followed by a pause: 3 seconds, or a tenth of the turn if that's shorter. It refuses `auto`, `done`, `rest` and any readable `grow`, and adds no time to the decade.
+- `preview` works whenever `plan` does, and is otherwise refused as `plan` is. A trial's orders are refused as `grow`'s would be outside a pause. A preview isn't a move, so unlike `plan` it never ends a decade that the clock is late for.
+- A preview lists my colonies as the next decade would, except in decade 10. Even with 100 stretches, it answers within about 50 ms.
 - A player who quits or is cut off in a game keeps their seat, and their colonies save their growth. The others wait for them for one turn's time, from the start of the next decade if they were done, and otherwise from when they went. Before the start, they lose the seat.
 - After `leave`, a bot plays that player's lichen, and their key no longer works. A game with only bots is dropped.
 - A game with nobody connected goes on by the clock. Once 1,000 games are deserted, a new game replaces one of them: of those made from the address that made the most, the one that has been deserted longest.
