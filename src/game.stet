@@ -1,6 +1,6 @@
 // One century on one boulder: its colonies, and their plans for the decade in play.
 import ./boulder { Cell }
-import ./colony { Colony, Lichen, Player, are_patches, covered_by, is_bare }
+import ./colony { Colony, Lichen, Player, are_patches, covered_by, is_bare, max_players }
 import ./decade { Forces, is_safe, planners }
 import ./orders { Order, are_revisions, cleared, revised }
 import ./plan { Plan }
@@ -128,6 +128,14 @@ pub fn Game.clear(edit self, player: Player) {
   claim identical(@plans_of(player), cleared((old self).plans_of(player)))
 
   @revise(player, cleared(@plans_of(player)))
+}
+
+pub fn Game.with_rivals_resting(take self, player: Player) -> Game {
+  for rival in 0..max_players {
+    if rival != player { @clear(rival) }
+  }
+
+  self
 }
 
 // Whether two games agree in all that the player may know: the decade, the boulder and their plans.
