@@ -15,10 +15,11 @@ pub type Command =
   | join(game: Name, name: Name)
   | resume(game: Name, key: Text)
   | map
+  | preview
   | quit
   | move(Move)
 
-// The commands that need a seat in a game.
+// The commands that a player makes from their seat, any of which may end a decade that's due.
 pub type Move = bot | start | plan | grow(List<Order>) | auto | clear | done | rest | leave
 
 pub type Refusal =
@@ -71,6 +72,7 @@ pub fn parse(line: [u8]) -> Command {
     ["join", game, name] => :join(parse_name(game), parse_name(name))
     ["resume", game, key] => :resume(parse_name(game), key)
     ["map"] => :map
+    ["preview"] => :preview
     ["quit"] => :quit
     ["bot"] => :move(:bot)
     ["start"] => :move(:start)

@@ -94,6 +94,7 @@ pub fn Hall.run(edit self, edit tx: Tx, client: ClientId, command: Command) {
     :rules => @tell(edit tx, client, manual.rules())
     :games => @tell(edit tx, client, @open_games())
     :map => @tell(edit tx, client, @map(client) else unfolded.draw(unfolded.bare_mark))
+    :preview => @tell(edit tx, client, @preview(client))
     :quit => @dismiss(edit tx, client, "Goodbye.")
     :join(game, name) => @join(edit tx, client, game, name)
     :resume(game, key) => @resume(edit tx, client, game, key)
@@ -105,6 +106,11 @@ pub fn Hall.run(edit self, edit tx: Tx, client: ClientId, command: Command) {
 }
 
 fn Hall.map(self, client: ClientId) -> Text? { @rooms.at(try @seating.get(client)).map() }
+
+fn Hall.preview(self, client: ClientId) -> Text {
+  game = @seating.get(client) else fail Refusal.not_seated
+  @rooms.at(game).preview(client)
+}
 
 fn Hall.open_games(self) -> Text {
   open = @rooms.keys_where((_, room) => room.is_open()).sorted()

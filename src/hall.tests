@@ -366,6 +366,16 @@ test "a move that beats a late clock counts for the old decade, and the pause st
   expect hall.refusal(ann, "rest") == :too_late
 }
 
+test "a preview doesn't end a decade that the clock is late for" {
+  var hall = Hall { turn_time: 1m }
+  ann = hall.start_against_a_bot("tor")
+  _ = tasks.sleep(60.5s)
+  hall.say(ann, "preview")
+  expect not hall.take_outbox(ann).text.contains("Ten years pass.")
+  hall.say(ann, "grow 1")
+  expect hall.take_outbox(ann).text.contains("ann: 1 grown")
+}
+
 test "a panic in the clock ends that game, and the others go on" {
   sim.allow_panics(1)
   var hall = Hall { turn_time: 1m }

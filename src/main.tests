@@ -107,7 +107,7 @@ test "a game needs two players, and takes no more once it has begun" with scenar
   with_server(() => {
     _ = send("ann", "join tor ann")
     expect send("ann", "start").starts_with("Sorry, a game takes two.")
-    for move in ["plan", "grow 1", "auto", "clear", "done", "rest"] {
+    for move in ["plan", "preview", "grow 1", "auto", "clear", "done", "rest"] {
       expect send("ann", move).starts_with("Sorry, the game hasn't begun.")
     }
 
@@ -310,6 +310,29 @@ test "silence for an hour, or for three turns if that's longer, closes a connect
     expect receive("ann") == ""
     wait(5s)
     expect receive("ann") == "You have been silent for too long. Goodbye.\n"
+  })
+}
+
+// ## Previews
+
+const preview_key = "\n+ new, ! contestable, * crumbles, ? may crumble, - a rival's crumbles\n"
+
+test "a preview works whenever `plan` does, and is shown to its player alone" with scenarios {
+  with_server(() => {
+    expect send("cy", "preview").ends_with(not_seated)
+    _ = send("cy", "join crag cy")
+    expect send("cy", "preview") == "Sorry, the game hasn't begun. `start` begins it.\n"
+
+    let_decade_1_run_out()
+    expect send("ann", "preview").contains(preview_key)
+    expect send("ann", "grow 1=0") == too_late
+    expect receive("bob") == ""
+
+    wait(3s)
+    _ = send("ann", "grow 1\ndone")
+    expect send("ann", "preview").contains("1 grown, 0 crumbled. You're sure of 4 cells.")
+    expect send("ann", "done") == "You're done already.\n"
+    expect receive("bob") == "ann is done.\n"
   })
 }
 

@@ -6,6 +6,7 @@ import ./decade { Forces }
 import ./decay
 import ./game { View }
 import ./plan { Plan, Stretch }
+import ./preview { Fate, Preview }
 import ./unfolded
 
 const entries_per_line = 3
@@ -118,10 +119,13 @@ pub fn plans(view: View) -> Text {
 }
 
 fn heading(plan: Plan) -> Text {
+  "{holdings(plan)} - {plan.spent()} planned = {plan.unspent()} left"
+}
+
+fn holdings(plan: Plan) -> Text {
   home = plan.colony.cells().min_by(cell => cell.index()) else panic("a colony has cells")
   size = plan.colony.crust.size.with_noun("cell", "cells")
-  budget = "{plan.colony.saved} saved + {plan.allowance} earned - {plan.spent()} planned"
-  "Colony at {unfolded.name(home)}, {size}: {budget} = {plan.unspent()} left"
+  "Colony at {unfolded.name(home)}, {size}: {plan.colony.saved} saved + {plan.allowance} earned"
 }
 
 fn entry(number: Int, stretch: Stretch, rivals: Set<Cell>) -> Text {
@@ -134,4 +138,36 @@ fn in_columns(entries: [Text]) -> List<Text> {
   entries.chunks(entries_per_line).map(row => {
     "  " + row.map(entry => entry.pad_end(entry_width)).join(" ").trim_end()
   })
+}
+
+// ## A player's preview
+
+const preview_key = "+ new, ! contestable, * crumbles, ? may crumble, - a rival's crumbles"
+
+table fate_mark(fate: Fate) -> Str? {
+  :grows          => "+"
+  :contestable    => "!"
+  :stays          => none
+  :may_crumble    => "?"
+  :crumbles       => "*"
+  :rival_crumbles => "-"
+}
+
+pub fn preview(outlook: Preview, names: [Text]) -> Text {
+  colonies = outlook.next.colonies
+  picture = unfolded.draw(cell => {
+    if outlook.fates.get(cell) is some(fate) and fate_mark(fate) is some(shown) { return shown }
+    mark(colonies, cell)
+  })
+
+  var lines: List<Text> = [picture, areas(colonies, names), preview_key, tally(outlook.fates)]
+  if not outlook.ends_the_century { lines.append(outlook.next.plans.map(holdings)) }
+  lines.join("\n")
+}
+
+fn tally(fates: Map<Cell, Fate>) -> Text {
+  grown = fates.count((_, fate) => fate is :grows | :contestable)
+  crumbled = fates.count((_, fate) => fate is :crumbles)
+  sure = fates.count((_, fate) => fate.is_sure()).with_noun("cell", "cells")
+  "If the others rest: {grown} grown, {crumbled} crumbled. You're sure of {sure}."
 }

@@ -11,6 +11,7 @@ import ./command { Move, Name, Refusal }
 import ./decade { Forces }
 import ./game { Game, View, decades }
 import ./orders { Order, revised }
+import ./preview { Preview }
 import ./report
 import ./spores { PlayerCount }
 import ./wild
@@ -112,6 +113,11 @@ fn Room.has_only_bots(self) -> Bool { @seats.all(seat => seat.tender is :wild) }
 pub fn Room.is_open(self) -> Bool { @game is none and @seats.size < max_players }
 
 pub fn Room.map(self) -> Text? { @game.map(game => report.map(game.colonies(), @names())) }
+
+// This isn't a move, since a move would end a decade that the clock is late for.
+pub fn Room.preview(self, client: ClientId) -> Text {
+  report.preview(Preview(@started_game(), @player(client)), @names())
+}
 
 pub fn Room.roster(self) -> Text { @names().join(", ") }
 
