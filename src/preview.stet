@@ -4,6 +4,7 @@ import ./colony { Player, covered_by, is_within_reach, rival_cover }
 import ./decade { Forces }
 import ./decay { is_old }
 import ./game { Game, View }
+import ./plan { Stretch }
 
 // What would become of a cell. All but the last are the player's own, or would be.
 pub type Fate = grows | contestable | stays | may_crumble | crumbles | rival_crumbles
@@ -11,10 +12,14 @@ pub type Fate = grows | contestable | stays | may_crumble | crumbles | rival_cru
 // Whether the cell ends up as the player's, whatever the rivals plan.
 pub fn Fate.is_sure(self) -> Bool { self is :grows | :stays }
 
+// The area that a stretch's growth adds, with the rest of the plan unchanged.
+pub data Worth { stretch: Int, area: Int }
+
 pub data Preview {
   next: View,  // what the player would see when the decade had passed
   ends_the_century: Bool,
   fates: Map<Cell, Fate>,
+  worths: List<Worth>,
 }
 
 pub fn Preview.new(game: Game, player: Player) -> Preview {
@@ -22,10 +27,16 @@ pub fn Preview.new(game: Game, player: Player) -> Preview {
   var imagined = game.with_rivals_resting(player)
   pushed = imagined.advance()
   next = imagined.view(player)
-  Preview { next, ends_the_century: imagined.is_over(), fates: fates(today, pushed, next) }
+  fates = find_fates(today, pushed, next)
+  Preview {
+    next,
+    ends_the_century: imagined.is_over(),
+    fates,
+    worths: worths(today, pushed, fates),
+  }
 }
 
-fn fates(today: View, pushed: Map<Cell, Forces>, next: View) -> Map<Cell, Fate> {
+fn find_fates(today: View, pushed: Map<Cell, Forces>, next: View) -> Map<Cell, Fate> {
   rivals = rival_cover(today.colonies, today.player)
   grown = pushed.keys()
   covered = covered_by(today.colonies).union(Set.of(grown))
@@ -55,4 +66,29 @@ fn fates(today: View, pushed: Map<Cell, Forces>, next: View) -> Map<Cell, Fate> 
 fn could_be_closed_in(cell: Cell, covered: Set<Cell>, rivals: Set<Cell>) -> Bool {
   bare = neighbors(cell).filter(next => not covered.has(next))
   not bare.is_empty() and bare.all(next => is_within_reach([next], rivals))
+}
+
+fn worths(today: View, pushed: Map<Cell, Forces>, fates: Map<Cell, Fate>) -> List<Worth> {
+  var found = List<Worth>()
+  for index, stretch in today.plans.flat_map(plan => plan.stretches) {
+    if stretch.growth == 0 { continue }
+    area = net_gain(reached_only_by(stretch, today.player, pushed), fates)
+    found.push(Worth { stretch: index + 1, area })
+  }
+
+  found
+}
+
+fn reached_only_by(stretch: Stretch, player: Player, pushed: Map<Cell, Forces>) -> List<Cell> {
+  stretch.pushes()
+    .filter(push => pushed.get(push.cell) is some(forces) and forces[player] == push.force)
+    .map(push => push.cell)
+}
+
+// Resolving the decade again for each stretch would be too slow. Without these new cells, the ones
+// that crumble beside them would touch bare rock, and nothing else would differ: a colony is only
+// left with just its youngest cell if it had no room to grow.
+fn net_gain(new: [Cell], fates: Map<Cell, Fate>) -> Int {
+  beside = Set.of(new.flat_map(cell => copy neighbors(cell)[..]))
+  new.size - beside.count(cell => fates.get(cell) is some(:crumbles))
 }

@@ -1,3 +1,6 @@
+import random { Rng }
+import ./colony { Colony, area }
+import ./fusion
 import ./helpers { cell_named, names_of, patch }
 import ./orders { Order }
 
@@ -37,4 +40,58 @@ test "the youngest cell of a colony that's closed in stays, and the others crumb
     0,
   )
   expect (cells_with(:stays, preview), cells_with(:crumbles, preview)) == ("i9", "j9")
+}
+
+// ## Random boulders
+
+// Anything from a few spores to a full boulder, in patches or in specks, young or old.
+fn random_game(edit rng: Rng) -> Game {
+  (cover, players, max_age) = (rng.float(), 2 + rng.below(3), 1 + rng.below(12))
+  var specks = List<Colony>(), owner: Player = 0
+  mixing = rng.float().powi(3)
+  for cell in boulder.cells {
+    if rng.chance(mixing) { owner = rng.below(players) }
+    if rng.chance(cover) {
+      specks.push(Colony {
+        ..Colony.of_one_cell(owner, cell, 1 + rng.below(max_age)),
+        saved: rng.below(12),
+      })
+    }
+  }
+
+  var game = Game(fusion.fuse(specks))
+  for player in 0..players { plan_at_random(edit game, player, edit rng) }
+  game
+}
+
+fn plan_at_random(edit game: Game, player: Player, edit rng: Rng) {
+  game.clear(player)
+  zeal = rng.float()
+  for stretch in 1..=game.plans_of(player).sum(plan => plan.stretches.size) {
+    if rng.chance(zeal) {
+      game.assign(player, [Order { stretch, growth: 6 + rng.below(20) }]) catch _ {}
+    }
+  }
+}
+
+fn after_rivals_rest(take game: Game) -> Game {
+  for rival in 1..4 { game.clear(rival) }
+  _ = game.advance()
+  game
+}
+
+test "a stretch is worth the area that the decade would lack without it" (seed: u32) {
+  var rng = random.new(seed)
+  game = random_game(edit rng)
+  whole = area(after_rivals_rest(game).colonies(), 0)
+  var expected = List<Worth>()
+  for index, stretch in game.plans_of(0).flat_map(plan => plan.stretches) {
+    if stretch.growth == 0 { continue }
+    var without = copy game
+    without.assign(0, [Order { stretch: index + 1, growth: 0 }])
+    lost = whole - area(after_rivals_rest(without).colonies(), 0)
+    expected.push(Worth { stretch: index + 1, area: lost })
+  }
+
+  expect Preview(game, 0).worths == expected
 }

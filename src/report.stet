@@ -6,11 +6,12 @@ import ./decade { Forces }
 import ./decay
 import ./game { View }
 import ./plan { Plan, Stretch }
-import ./preview { Fate, Preview }
+import ./preview { Fate, Preview, Worth }
 import ./unfolded
 
 const entries_per_line = 3
 const entry_width = 25
+const worths_per_line = 8
 
 pub fn letter(player: Player) -> Text { "ABCD"[player..player + 1] }
 
@@ -162,6 +163,10 @@ pub fn preview(outlook: Preview, names: [Text]) -> Text {
 
   var lines: List<Text> = [picture, areas(colonies, names), preview_key, tally(outlook.fates)]
   if not outlook.ends_the_century { lines.append(outlook.next.plans.map(holdings)) }
+  for row in outlook.worths.chunks(worths_per_line) {
+    lines.push("Worth: " + row.map(worth_entry).join(" "))
+  }
+
   lines.join("\n")
 }
 
@@ -170,4 +175,9 @@ fn tally(fates: Map<Cell, Fate>) -> Text {
   crumbled = fates.count((_, fate) => fate is :crumbles)
   sure = fates.count((_, fate) => fate.is_sure()).with_noun("cell", "cells")
   "If the others rest: {grown} grown, {crumbled} crumbled. You're sure of {sure}."
+}
+
+fn worth_entry(worth: Worth) -> Text {
+  sign = if worth.area > 0 { "+" } else { "" }
+  "{worth.stretch}:{sign}{worth.area}"
 }

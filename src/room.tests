@@ -79,6 +79,7 @@ test "a preview shows new cells, and the colonies that they'd make" {
     Colony at i5, 3 cells: 0 saved + 24 earned
     Colony at i12, 2 cells: 2 saved + 15 earned
     Colony at v10, 1 cell: 8 saved + 8 earned
+    Worth: 1:+1 4:+1 5:+1
     """
 }
 
@@ -112,6 +113,7 @@ test "a preview shows what a player's own growth would close in" {
     Colony at h6, 9 cells: 54 saved + 60 earned
     Colony at i5, 1 cell: 6 saved + 12 earned
     Colony at i9, 1 cell: 6 saved + 12 earned
+    Worth: {stretch}:-1
     """
 
   _ = room.say(bob, "rest")
@@ -145,6 +147,7 @@ test "a preview shows what a rival could contest or close in, and what they'd lo
     If the others rest: 1 grown, 1 crumbled. You're sure of 9 cells.
     Colony at h6, 9 cells: 49 saved + 60 earned
     Colony at i9, 1 cell: 5 saved + 12 earned
+    Worth: {stretch}:0
     """
 }
 
@@ -178,6 +181,7 @@ test "a preview fuses colonies across an edge, and spares a lone cell that's clo
     If the others rest: 1 grown, 0 crumbled. You're sure of 4 cells.
     Colony at a9, 3 cells: 8 saved + 21 earned
     Colony at i3, 1 cell: 0 saved + 0 earned
+    Worth: {stretches[0]}:0 {stretches[1]}:0
     """
 }
 
@@ -187,7 +191,7 @@ test "a preview ages lichen as the decade would" {
   expect marked("ab", shown) == "i9 u9" and shown.contains("You're sure of 1 cell.\n")
 }
 
-test "the last decade's preview lists no colonies" {
+test "the last decade's preview lists no colonies, and worths go eight to a line" {
   var room = spores_with_a_plan()
   for _ in 1..10 {
     expect colony_lines(room.say(ann, "preview")).size == 3
@@ -198,5 +202,7 @@ test "the last decade's preview lists no colonies" {
   expect under_map(room.say(ann, "preview")) == """
     Area: ann (A) 11, bob (B) 3
     If the others rest: 9 grown, 1 crumbled. You're sure of 11 cells.
+    Worth: 1:0 2:0 3:0 4:0 5:+1 6:+1 7:+1 9:+1
+    Worth: 10:+1
     """
 }
