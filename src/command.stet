@@ -15,7 +15,7 @@ pub type Command =
   | join(game: Name, name: Name)
   | resume(game: Name, key: Text)
   | map
-  | preview
+  | preview(trial: List<Order>)
   | quit
   | move(Move)
 
@@ -72,7 +72,8 @@ pub fn parse(line: [u8]) -> Command {
     ["join", game, name] => :join(parse_name(game), parse_name(name))
     ["resume", game, key] => :resume(parse_name(game), key)
     ["map"] => :map
-    ["preview"] => :preview
+    ["preview"] => :preview([])
+    ["preview", ..] => :preview(parse_orders(words[1..]))
     ["quit"] => :quit
     ["bot"] => :move(:bot)
     ["start"] => :move(:start)

@@ -6,6 +6,7 @@ import tasks
 import ./command { Command, Name, Refusal }
 import ./crowding
 import ./manual
+import ./orders { Order }
 import ./results { Results }
 import ./room { Address, ClientId, Room, TurnTime }
 import ./unfolded
@@ -94,7 +95,7 @@ pub fn Hall.run(edit self, edit tx: Tx, client: ClientId, command: Command) {
     :rules => @tell(edit tx, client, manual.rules())
     :games => @tell(edit tx, client, @open_games())
     :map => @tell(edit tx, client, @map(client) else unfolded.draw(unfolded.bare_mark))
-    :preview => @tell(edit tx, client, @preview(client))
+    :preview(trial) => @tell(edit tx, client, @preview(client, trial))
     :quit => @dismiss(edit tx, client, "Goodbye.")
     :join(game, name) => @join(edit tx, client, game, name)
     :resume(game, key) => @resume(edit tx, client, game, key)
@@ -107,9 +108,9 @@ pub fn Hall.run(edit self, edit tx: Tx, client: ClientId, command: Command) {
 
 fn Hall.map(self, client: ClientId) -> Text? { @rooms.at(try @seating.get(client)).map() }
 
-fn Hall.preview(self, client: ClientId) -> Text {
+fn Hall.preview(self, client: ClientId, trial: [Order]) -> Text {
   game = @seating.get(client) else fail Refusal.not_seated
-  @rooms.at(game).preview(client)
+  @rooms.at(game).preview(client, trial)
 }
 
 fn Hall.open_games(self) -> Text {

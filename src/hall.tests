@@ -88,6 +88,8 @@ const some_lines: List<Text> = [
   "map",
   "plan",
   "games",
+  "preview",
+  "preview 1 2=7",
   "grow 1 2=7",
   "grow 9223372036854775807",
   "grow -9223372036854775808",
@@ -256,7 +258,8 @@ const planning: List<Text> = [
 ]
 
 const prying: List<Text> = [
-  "map", "games", "done", "rest", "grow 13", "join tor ann", "resume tor 00",
+  "map", "games", "done", "rest", "grow 13", "join tor ann", "resume tor 00", "preview",
+  "preview 1=0 3",
 ]
 
 test "however a player plans, the others are told just the same" (seed: u32) {
@@ -300,6 +303,28 @@ test "what `auto` plans for one player doesn't show whether another has used it"
   hall.say(bob, "auto")
   undisturbed.say(bob, "auto")
   expect hall.take_outbox(bob) == undisturbed.take_outbox(bob)
+}
+
+test "a game goes just the same with previews as without them" (seed: u32) {
+  var hall = Hall { turn_time: 1h }, rng = random.new(seed)
+  clients = [hall.connect(home), hall.connect(home)]
+  for seat, client in clients { hall.say(client, "join tor p{seat}") }
+  hall.say(clients[0], "bot\nstart")
+  for client in clients { _ = hall.take_outbox(client) }
+
+  var undisturbed = copy hall
+  lines: List<Text> = planning + ["auto\ndone", "auto\ndone", "auto\ndone", "rest"]
+  for _ in 0..40 {
+    viewer = clients[rng.below(2)]
+    _ = hall.refusal(viewer, if rng.chance(0.5) { "preview" } else { "preview {rng.below(9)}" })
+    _ = hall.take_outbox(viewer)
+
+    (mover, line) = (clients[rng.below(2)], lines[rng.below(lines.size)])
+    expect hall.refusal(mover, line) == undisturbed.refusal(mover, line)
+    for client in clients {
+      expect hall.take_outbox(client) == undisturbed.take_outbox(client)
+    }
+  }
 }
 
 // ## The clock
@@ -370,7 +395,7 @@ test "a preview doesn't end a decade that the clock is late for" {
   var hall = Hall { turn_time: 1m }
   ann = hall.start_against_a_bot("tor")
   _ = tasks.sleep(60.5s)
-  hall.say(ann, "preview")
+  hall.say(ann, each("preview", "preview 2"))
   expect not hall.take_outbox(ann).text.contains("Ten years pass.")
   hall.say(ann, "grow 1")
   expect hall.take_outbox(ann).text.contains("ann: 1 grown")

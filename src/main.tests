@@ -319,18 +319,22 @@ const preview_key = "\n+ new, ! contestable, * crumbles, ? may crumble, - a riva
 
 test "a preview works whenever `plan` does, and is shown to its player alone" with scenarios {
   with_server(() => {
-    expect send("cy", "preview").ends_with(not_seated)
+    line = each("preview", "preview 1=0")
+    expect send("cy", line).ends_with(not_seated)
+    expect send("cy", "preview auto").starts_with("Sorry, give stretches by number")
     _ = send("cy", "join crag cy")
-    expect send("cy", "preview") == "Sorry, the game hasn't begun. `start` begins it.\n"
+    expect send("cy", line) == "Sorry, the game hasn't begun. `start` begins it.\n"
 
     let_decade_1_run_out()
-    expect send("ann", "preview").contains(preview_key)
+    expect send("ann", line).contains(preview_key)
+    expect send("ann", "preview 99") == "Sorry, you have no stretch 99.\n"
     expect send("ann", "grow 1=0") == too_late
     expect receive("bob") == ""
 
     wait(3s)
     _ = send("ann", "grow 1\ndone")
     expect send("ann", "preview").contains("1 grown, 0 crumbled. You're sure of 4 cells.")
+    expect send("ann", "preview 1=0").contains("0 grown, 0 crumbled. You're sure of 3 cells.")
     expect send("ann", "done") == "You're done already.\n"
     expect receive("bob") == "ann is done.\n"
   })

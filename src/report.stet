@@ -154,7 +154,7 @@ table fate_mark(fate: Fate) -> Str? {
   :rival_crumbles => "-"
 }
 
-pub fn preview(outlook: Preview, names: [Text]) -> Text {
+pub fn preview(outlook: Preview, names: [Text], is_trial: Bool) -> Text {
   colonies = outlook.next.colonies
   picture = unfolded.draw(cell => {
     if outlook.fates.get(cell) is some(fate) and fate_mark(fate) is some(shown) { return shown }
@@ -167,6 +167,7 @@ pub fn preview(outlook: Preview, names: [Text]) -> Text {
     lines.push("Worth: " + row.map(worth_entry).join(" "))
   }
 
+  if is_trial { lines.push("That was only a trial. Your plan is unchanged.") }
   lines.join("\n")
 }
 

@@ -115,8 +115,11 @@ pub fn Room.is_open(self) -> Bool { @game is none and @seats.size < max_players 
 pub fn Room.map(self) -> Text? { @game.map(game => report.map(game.colonies(), @names())) }
 
 // This isn't a move, since a move would end a decade that the clock is late for.
-pub fn Room.preview(self, client: ClientId) -> Text {
-  report.preview(Preview(@started_game(), @player(client)), @names())
+pub fn Room.preview(self, client: ClientId, trial: [Order]) -> Text {
+  player = @player(client)
+  var game = copy @started_game()
+  game.assign(player, trial) catch reason { fail Refusal.bad_order(reason) }
+  report.preview(Preview(game, player), @names(), is_trial: not trial.is_empty())
 }
 
 pub fn Room.roster(self) -> Text { @names().join(", ") }

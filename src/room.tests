@@ -21,7 +21,7 @@ fn room_with(colonies: [Colony]) -> Room {
 fn Room.say(edit self, client: ClientId, line: Str) -> Text {
   {
     match command.parse(line) {
-      :preview => return @preview(client)
+      :preview(trial) => return @preview(client, trial)
       :move(move) => @play(client, move, Clock.monotonic())
       else => panic("that isn't for a room")
     }
@@ -81,6 +81,30 @@ test "a preview shows new cells, and the colonies that they'd make" {
     Colony at v10, 1 cell: 8 saved + 8 earned
     Worth: 1:+1 4:+1 5:+1
     """
+}
+
+test "a trial shows what `grow` would lead to, and leaves the plan alone" {
+  var room = spores_with_a_plan()
+  plan = room.say(ann, "plan")
+  shown = room.say(ann, "preview 2 4=0")
+  expect marked("+", shown) == "i5 h6 i12" and marked(".", shown).words().has("i7")
+  expect under_map(shown) == """
+    Area: ann (A) 6, bob (B) 3
+    If the others rest: 3 grown, 0 crumbled. You're sure of 6 cells.
+    Colony at i5, 3 cells: 0 saved + 24 earned
+    Colony at i12, 2 cells: 2 saved + 15 earned
+    Colony at v10, 1 cell: 8 saved + 8 earned
+    Worth: 1:+1 2:+1 5:+1
+    That was only a trial. Your plan is unchanged.
+    """
+
+  expect room.say(ann, "preview 2") == "Sorry, stretch 2's colony has only 0 for it."
+  for orders in ["1 1", "99", "1=5", "auto"] {
+    refused = room.say(ann, "preview {orders}")
+    expect refused.starts_with("Sorry, ") and refused == room.say(ann, "grow {orders}")
+  }
+
+  expect room.say(ann, "plan") == plan
 }
 
 // A patch in which i6 and i8, if it has them, are old.
