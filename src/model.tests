@@ -2,8 +2,12 @@
 // cell is a spot in space. It takes only the stretches and their growth from the real game.
 import random
 import ./boulder { Cell }
+import ./colony { Player }
 import ./game { Game }
+import ./helpers { marks_on }
 import ./orders { Order }
+import ./preview { Preview }
+import ./report
 import ./spores { PlayerCount }
 import ./wild
 
@@ -90,11 +94,12 @@ fn new_lichen(game: Game) -> List<Lichen> {
   })
 }
 
-fn broken(whole: Patch, all: [Lichen]) -> List<Patch> {
-  var living = whole.lichen.filter(each => {
-    bare_sides(each.spot, all) > 0 or each.age < if is_sunny(each.spot) { 3 } else { 5 }
-  })
+fn Lichen.is_old(self) -> Bool {
+  @age >= if is_sunny(@spot) { 3 } else { 5 }
+}
 
+fn broken(whole: Patch, all: [Lichen]) -> List<Patch> {
+  var living = whole.lichen.filter(each => bare_sides(each.spot, all) > 0 or not each.is_old())
   if living.is_empty() { living.push(whole.lichen.sorted_by(each => each.age)[0]) }
 
   var pieces =
@@ -152,5 +157,61 @@ test "whole games agree with the model" (players: PlayerCount, seed: u32) {
     actual = patches(game)
     expect actual.sorted_by(patch => patch.lichen[0].spot)
       == expected.sorted_by(patch => patch.lichen[0].spot)
+  }
+}
+
+// ## Previews
+
+fn lichen_at(at: Spot, all: [Lichen]) -> Lichen? { all.first_where(each => each.spot == at) }
+
+// The map of a preview, for a game in which only this player has planned anything.
+fn previewed_marks(game: Game, player: Player) -> List<u8> {
+  today = patches(game).flat_map(patch => patch.lichen)
+  grown = today + new_lichen(game)
+  after = predicted(game).flat_map(patch => patch.lichen)
+  near_rivals =
+    Set.of(today.filter(each => each.owner != player).flat_map(each => around(each.spot)))
+  spots.map(at => {
+    left = lichen_at(at, after)
+    now = lichen_at(at, today) else {
+      if left is none {
+        return if is_sunny(at) { '.' } else { '~' }
+      }
+
+      return if near_rivals.has(at) { '!' } else { '+' }
+    }
+
+    aged = left else return if now.owner == player { '*' } else { '-' }
+    bare = around(at).filter(next => lichen_at(next, grown) is none)
+    if now.owner == player
+        and now.is_old()
+        and bare.size > 0
+        and bare.all(next => near_rivals.has(next)) {
+      return '?'
+    }
+
+    (if aged.is_old() { "abcd" } else { "ABCD" })[aged.owner]
+  })
+}
+
+test "previews of whole games agree with the model" (players: PlayerCount, seed: u32) {
+  var rng = random.new(seed), game = Game(spores.scatter(players, edit rng))
+  names = List.filled_by(players, player => "p{player}")
+  while not game.is_over() {
+    viewer = rng.below(players)
+    wild.tend(edit game, viewer, edit rng)
+    expected = previewed_marks(game, viewer)
+    for player in 0..players {
+      if player != viewer { wild.tend(edit game, player, edit rng) }
+    }
+
+    shown = report.preview(Preview(game, viewer), names, is_trial: false)
+    expect marks_on(shown).values() == expected
+
+    (grown, crumbled) =
+      (expected.count(mark => mark is '+' | '!'), expected.count(mark => mark == '*'))
+    sure = expected.count(mark => mark == '+' or mark.lower_ascii() == "abcd"[viewer])
+    expect shown.contains("rest: {grown} grown, {crumbled} crumbled. You're sure of {sure} cell")
+    _ = game.advance()
   }
 }

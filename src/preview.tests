@@ -80,6 +80,26 @@ fn after_rivals_rest(take game: Game) -> Game {
   game
 }
 
+test "if the rivals rest, the decade ends as previewed" (seed: u32) {
+  var rng = random.new(seed)
+  game = random_game(edit rng)
+  expect Preview(game, 0).next == after_rivals_rest(game).view(0)
+}
+
+test "whatever the rivals plan, the preview is the same, and each sure cell is kept" (seed: u32) {
+  var rng = random.new(seed), game = random_game(edit rng)
+  preview = Preview(game, 0)
+  for _ in 0..5 {
+    for rival in 1..4 { plan_at_random(edit game, rival, edit rng) }
+    expect Preview(game, 0) == preview
+
+    var after = copy game
+    _ = after.advance()
+    own = covered_by(after.colonies().filter(colony => colony.owner == 0))
+    expect preview.fates.all((cell, fate) => own.has(cell) or not fate.is_sure())
+  }
+}
+
 test "a stretch is worth the area that the decade would lack without it" (seed: u32) {
   var rng = random.new(seed)
   game = random_game(edit rng)

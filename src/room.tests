@@ -1,7 +1,6 @@
 // Previews on boulders that are set up by hand.
-import ./boulder
 import ./command
-import ./helpers { cell_named, patch }
+import ./helpers { cell_named, marks_on, patch }
 import ./unfolded
 
 const ann = ClientId(1)
@@ -43,12 +42,8 @@ fn Room.stretches_at(self, client: ClientId, name: Str) -> List<Int> {
 
 // The cells that have one of these marks on a printed map.
 fn marked(marks: Str, printed: Str) -> Text {
-  lines = printed.lines()
-  helpers.names_of(boulder.cells.filter(cell => {
-    name = unfolded.name(cell)
-    (column, row) = (Int(name[0] - 'a'), (name[1..].to_int() else panic("a row is a number")) - 1)
-    marks.has(lines[2 + row + row / 6][4 + 3 * column + column / 6])
-  }))
+  helpers.names_of(marks_on(printed)
+    .filter_map((cell, mark) => if marks.has(mark) { cell } else { none }))
 }
 
 // What's under the map, apart from the key.
