@@ -12,6 +12,7 @@ A territory game for two to four players, served over TCP. You tend colonies of 
     start
     grow 1 4 7=8
     auto
+    preview
     done
 
 Friends join by naming the same game before it starts. `help` lists the commands, and `rules` explains the game. Games and results are kept in memory, and the connection isn't encrypted.
@@ -33,6 +34,22 @@ Letters are lichen, in lower case if it's old. Bare rock is `.` in the sun and `
 3. **Contest.** Whoever put the most on a cell gets it. A tie leaves it bare, and nobody gets a refund. A player's colonies fuse if they touch, and pool their savings.
 4. **Crumble.** Lichen is old at 3 decades in the sun, and 5 in the damp. Old cells that touch no bare rock become bare rock. If that would kill a colony, its youngest cell survives.
 5. **Split.** The pieces of a broken colony share its savings by area.
+
+## Previewing a decade
+
+`preview` shows you alone how the decade would end if your plan were carried out and every rival, bots included, rested. `preview 1 4=0 7=20` shows what it would after `grow 1 4=0 7=20`, but leaves your plan as it is. Its map has five more marks:
+
+- `+` is a cell that you'd grow, with no rival's lichen beside it today.
+- `!` is a cell that you'd grow, with a rival's lichen beside it today.
+- `*` is a cell of yours that would crumble.
+- `-` is a rival's cell that would crumble.
+- `?` is a cell of yours that a rival might close in. It's old today, and still touches bare rock after your growth, but each of those bare cells has a rival's lichen beside it today.
+
+What a rival can afford doesn't matter. You're sure of the cells shown as `+` or as your letter. Under the map are the areas, a summary, your colonies as the next decade would list them, and a worth for each stretch that has growth:
+
+    Worth: 1:+1 4:0 7:-2
+
+A stretch's worth is your previewed area, less what it would be with nothing on that stretch and the rest of the plan unchanged. Two stretches that reach the same cell may each be worth 0, though you'd lose the cell if you took the growth off both.
 
 ## Being away or late
 

@@ -20,6 +20,8 @@ test "a newcomer is told how to play, in lines that fit a terminal" with scenari
     expect receive("ann").contains("`join GAME NAME`")
     told = send("ann", "help\nrules")
     expect told.contains("grow 1 4 7=20") and told.contains("3 from a sunny cell, 2 from a damp")
+    expect told.contains("\npreview  ") and told.contains("\npreview 1 4=0  ")
+    expect told.contains("may each be worth 0")
     expect told.lines().all(line => line.size < 80)
   })
 }

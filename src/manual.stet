@@ -18,6 +18,8 @@ pub const help = """
   map               show the boulder, and each player's area
   plan              show your numbered stretches, on the map and in a list
   grow 1 4 7=20     cover stretches 1 and 4, and put 20 on 7 (7=0 takes it off)
+  preview           show how the decade would end if the others rested
+  preview 1 4=0     show that as if after `grow 1 4=0`, but change nothing
   auto              spend what you have left, as wild lichen would
   clear             take back your whole plan
   done              let the decade pass, once everyone is done
@@ -53,5 +55,14 @@ pub fn rules() -> Text {
 
     SPLIT. The pieces of a broken colony share its savings by area. Your colonies
     fuse when they touch, and pool theirs.
+
+    PREVIEW. `preview` shows the decade's end if all your rivals rested. You'd
+    grow each + and !, but a rival can reach a !. Your * cells would crumble, and
+    so would a rival's - cells. A ? is an old cell of yours that rivals might
+    close in. You're sure of each + and each cell with your letter.
+
+    WORTH. A stretch is worth your previewed area, less what that would be with
+    nothing on it. Two stretches that reach the same cell may each be worth 0,
+    though you'd lose the cell if you took the growth off both.
     """
 }
