@@ -2,6 +2,7 @@
 import ./command
 import ./helpers { cell_named, marks_on, patch }
 import ./unfolded
+import ./fusion
 
 const ann = ClientId(1)
 const bob = ClientId(2)
@@ -224,4 +225,15 @@ test "the last decade's preview lists no colonies, and worths go eight to a line
     Worth: 1:0 2:0 3:0 4:0 5:+1 6:+1 7:+1 9:+1
     Worth: 10:+1
     """
+}
+
+test "a preview of hundreds of stretches keeps its lines under 80 columns" {
+  specks = boulder.cells
+    .filter(cell => (cell.row + cell.column) % 2 == 0)
+    .map(cell => Colony { ..Colony.of_one_cell(0, cell, 5), saved: 100 })
+  var room = room_with(fusion.fuse(specks))
+  _ = room.say(ann, "auto")
+  lines = room.say(ann, "preview").lines()
+  expect lines.filter(line => line.starts_with("Worth: ")).sum(line => line.count(":") - 1) > 300
+  expect lines.all(line => line.size < 80)
 }

@@ -43,8 +43,9 @@ def plays_many_full_games_at_once(count=100):
     everyone = [client for table in tables for client in table]
     for decade in range(1, 11):
         for client in everyone:
-            assert "Sorry" not in client.read_until(f"Decade {decade} of 10.")
-            client.send("auto\ndone")
+            told = client.read_until(f"Decade {decade} of 10.")
+            assert "Sorry" not in told and told.count("You're sure of") == (decade > 1)
+            client.send("auto\npreview\ndone")
 
     for table in tables:
         endings = {client.read_until("The century is over.").split("Ten years")[1] for client in table}
@@ -68,6 +69,10 @@ def takes_the_longest_line():
     assert client.read_until("Sorry").endswith("Sorry, stretch 1 is named twice.\n")
     client.send("grow " + "1".zfill(1019))
     assert "Sorry" not in client.read_until("6 planned")
+    client.send("preview" + " 1" * 508)
+    assert client.read_until("Sorry").endswith("Sorry, stretch 1 is named twice.\n")
+    client.send("preview " + "2".zfill(1016))
+    assert "Worth: 1:+1 2:+1\n" in client.read_until("only a trial")
 
 
 def desert_a_game(name, address):
