@@ -4,6 +4,7 @@ import ./colony { Colony, Lichen, Player, are_patches, covered_by, is_bare, max_
 import ./decade { Forces, is_safe, planners }
 import ./orders { Order, are_revisions, cleared, revised }
 import ./plan { Plan }
+import ./rim
 
 pub const decades = 10
 
@@ -13,6 +14,14 @@ pub type Game { pub readonly decade: Int = 1, pub readonly plans: List<Plan> }
 
   // Each plan is made for the boulder as it now stands, with every player's lichen on it.
   claim every plan in @plans { is_made_for(plan, planners(@plans)) }
+
+  // Where the stretches lie follows from the boulder alone.
+  claim every plan in @plans { is_laid_out_for(plan, planners(@plans)) }
+
+spec fn is_laid_out_for(plan: Plan, everyone: [Colony]) -> Bool {
+  opaque
+  plan.stretches.map(stretch => stretch.cells) == rim.stretches(plan.colony, covered_by(everyone))
+}
 
 spec fn is_made_for(plan: Plan, everyone: [Colony]) -> Bool {
   plan.allowance == plan.colony.earnings_among(everyone) and every cell: Cell {
@@ -32,6 +41,7 @@ fn empty_plans(colonies: [Colony]) -> List<Plan> {
 
   claim is_permutation(planners(result), colonies) and are_patches(planners(result))
   claim every plan in result { is_made_for(plan, planners(result)) }
+  claim every plan in result { is_laid_out_for(plan, planners(result)) }
   claim every plan in result { plan.is_empty() }
 
   ranked = colonies.sorted_by(colony => -colony.crust.size)
@@ -131,11 +141,45 @@ pub fn Game.clear(edit self, player: Player) {
 }
 
 pub fn Game.with_rivals_resting(take self, player: Player) -> Game {
+  claim result.looks_the_same_to(player, old self) and result.has_resting_rivals(player)
+
   for rival in 0..max_players {
+    invariant @looks_the_same_to(player, old self)
+    invariant every each: Player {
+      each == player or each >= rival or owned_by(each, @plans).all(plan => plan.is_empty())
+    }
+
     if rival != player { @clear(rival) }
   }
 
   self
+}
+
+pub spec fn Game.has_resting_rivals(self, player: Player) -> Bool {
+  every plan in @plans { plan.colony.owner == player or plan.is_empty() }
+}
+
+// Once the rivals rest, nothing is left of a game but what the player may know.
+pub proof fn rest_leaves_no_secrets(one: Game, other: Game, player: Player) {
+  require one.looks_the_same_to(player, other)
+  require one.has_resting_rivals(player), other.has_resting_rivals(player)
+  claim identical(one, other)
+
+  own_plans_line_up(player, one.plans, other.plans)
+  prove every index, plan in one.plans { plan.is_revision_of(other.plans[index]) }
+  prove every index, plan in one.plans { identical(plan, other.plans[index]) }
+}
+
+pub proof fn own_plans_line_up(player: Player, plans: [Plan], others: [Plan]) {
+  require identical(planners(plans), planners(others))
+  require identical(owned_by(player, plans), owned_by(player, others))
+  claim every index, plan in plans {
+    plan.colony.owner != player or identical(plan, others[index])
+  }
+
+  if not plans.is_empty() {
+    own_plans_line_up(player, plans[..plans.size - 1], others[..others.size - 1])
+  }
 }
 
 // Whether two games agree in all that the player may know: the decade, the boulder and their plans.
@@ -185,6 +229,10 @@ proof fn revisions_keep_the_boulder(player: Player, before: [Plan], after: [Plan
   require every plan in before { is_made_for(plan, planners(before)) }
   claim identical(planners(after), planners(before))
   claim every plan in after { is_made_for(plan, planners(before)) }
+  claim if every plan in before { is_laid_out_for(plan, planners(before)) } {
+    every plan in after { is_laid_out_for(plan, planners(before)) }
+  }
+
   claim every rival: Player {
     rival == player or identical(owned_by(rival, after), owned_by(rival, before))
   }

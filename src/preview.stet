@@ -1,9 +1,11 @@
 // How a decade would end for one player if their plan were carried out, and every rival rested.
+part promises
+
 import ./boulder { Cell, neighbors }
 import ./colony { Player, covered_by, is_within_reach, rival_cover }
 import ./decade { Forces }
 import ./decay { is_old }
-import ./game { Game, View }
+import ./game { Game, View, rest_leaves_no_secrets }
 import ./plan { Stretch }
 
 // What would become of a cell. All but the last are the player's own, or would be.
@@ -23,8 +25,8 @@ pub data Preview {
 }
 
 pub fn Preview.new(game: Game, player: Player) -> Preview {
-  today = game.view(player)
   var imagined = game.with_rivals_resting(player)
+  today = imagined.view(player)
   pushed = imagined.advance()
   next = imagined.view(player)
   fates = find_fates(today, pushed, next)

@@ -189,3 +189,24 @@ pub proof fn questions_get_the_same_answers(worlds: Worlds, move: Move, now: Mon
 
   prove (worlds.one.ending() is none) == (worlds.other.ending() is none)
 }
+
+// Nor does a preview, or a trial's refusal. Neither can change a room, since it's only read.
+pub fn Worlds.preview(self, trial: [Order]) -> ProofOnly<Bool> fails nothing {
+  proved require @keep_the_secret()
+  claim result
+
+  player = @one.player(@spy)
+  prove player == @other.player(@spy)
+  prove @one.names() == @other.names()
+  if @one.game is some(game) and @other.game is some(other_game) {
+    var one = copy game, other = copy other_game
+    one.assign(player, trial) catch _ {}
+    other.assign(player, trial) catch _ {}
+    proof preview.hides_rivals_plans(one, other, player)
+  }
+
+  var shown = "", other_shown = ""
+  is_answered_alike = refusal(() => { shown = @one.preview(@spy, trial) })
+    == refusal(() => { other_shown = @other.preview(@spy, trial) })
+  proof_only(is_answered_alike and shown == other_shown)
+}
