@@ -47,6 +47,7 @@ pub fn resolve(plans: [Plan]) -> Outcome {
   }
 
   claim are_patches(result.grown) and are_fused(result.grown)
+  claim covered_by(result.grown) returns _
 
   // Just the lichen that survives the crumbling is left, a decade older.
   claim every lichen: Lichen {
@@ -237,6 +238,7 @@ fn crumble_all(colonies: [Colony]) -> List<Colony> {
 
   claim are_patches(result) and are_fused(result)
   claim keeps_savings(colonies, result, colonies)
+  claim covered_by(colonies) returns _
   claim every whole in colonies {
     every piece in decay.crumble(whole, covered_by(colonies)) { has_piece(result, piece) }
   }

@@ -24,21 +24,21 @@ spec fn recorded(pushed: Map<Cell, Forces>, player: Player, cell: Cell) -> Int {
   if pushed.get(cell) is some(forces) { forces[player] } else { 0 }
 }
 
-spec fn records(pushed: Map<Cell, Forces>, plans: [Plan]) -> Bool {
+pub spec fn records(pushed: Map<Cell, Forces>, plans: [Plan]) -> Bool {
   every player: Player {
     every cell: Cell { recorded(pushed, player, cell) == force(plans, player, cell) }
   }
 }
 
 // New lichen, on a cell where its owner put more growth than anyone else did.
-spec fn is_won(lichen: Lichen, plans: [Plan]) -> Bool {
+pub spec fn is_won(lichen: Lichen, plans: [Plan]) -> Bool {
   lichen.age == 0 and every rival: Player {
     rival == lichen.owner
       or force(plans, rival, lichen.cell) < force(plans, lichen.owner, lichen.cell)
   }
 }
 
-spec fn outlasts(lichen: Lichen, colonies: [Colony], covered: Set<Cell>) -> Bool {
+pub spec fn outlasts(lichen: Lichen, colonies: [Colony], covered: Set<Cell>) -> Bool {
   colonies.any(whole => whole.has(lichen) and survives(lichen.cell, whole, covered))
 }
 

@@ -1,7 +1,7 @@
 // How a decade would end for one player if their plan were carried out, and every rival rested.
-part promises
+part promises, proofs/preview
 
-import ./boulder { Cell, neighbors }
+import ./boulder { Cell, adjoin, neighbors }
 import ./colony { Player, covered_by, is_within_reach, rival_cover }
 import ./decade { Forces }
 import ./decay { is_old }
@@ -39,18 +39,40 @@ pub fn Preview.new(game: Game, player: Player) -> Preview {
 }
 
 fn find_fates(today: View, pushed: Map<Cell, Forces>, next: View) -> Map<Cell, Fate> {
+  claim has_grounds(result, today, pushed, next)
+
   rivals = rival_cover(today.colonies, today.player)
-  grown = pushed.keys()
+  grown = pushed.filter_map((cell, forces) => if decade.winner(forces) == today.player {
+    cell
+  } else {
+    none
+  })
+
   covered = covered_by(today.colonies).union(Set.of(grown))
   left = covered_by(next.colonies)
+
+  prove every cell: Cell { grown.has(cell) == is_grown(cell, today.player, pushed) }
+  prove every cell: Cell { covered.has(cell) != is_left_bare(cell, today, pushed) }
+  prove every cell: Cell {
+    is_within_reach([cell], rivals) == is_beside_a_rival(cell, today.player, today.colonies)
+  }
 
   var found = Map.of(
     grown,
     cell => (cell, if is_within_reach([cell], rivals) { Fate.contestable } else { Fate.grows }),
   )
-  for cell in rivals.difference(left) { found[cell] = :rival_crumbles }
+  for cell in rivals.difference(left) {
+    invariant has_grounds(found, today, pushed, next)
+
+    found[cell] = :rival_crumbles
+  }
+
   for plan in today.plans {
+    invariant has_grounds(found, today, pushed, next)
+
     for cell, age in plan.colony.crust {
+      invariant has_grounds(found, today, pushed, next)
+
       found[cell] = if not left.has(cell) {
         :crumbles
       } else if is_old(cell, age) and could_be_closed_in(cell, covered, rivals) {
@@ -66,6 +88,11 @@ fn find_fates(today: View, pushed: Map<Cell, Forces>, next: View) -> Map<Cell, F
 
 // Whether the cell still touches bare rock, but only rock that a rival can reach.
 fn could_be_closed_in(cell: Cell, covered: Set<Cell>, rivals: Set<Cell>) -> Bool {
+  claim result
+    == ((any next: Cell { adjoin(cell, next) and not covered.has(next) }) and every next: Cell {
+      if adjoin(cell, next) and not covered.has(next) { is_within_reach([next], rivals) }
+    })
+
   bare = neighbors(cell).filter(next => not covered.has(next))
   not bare.is_empty() and bare.all(next => is_within_reach([next], rivals))
 }

@@ -16,6 +16,65 @@ pub fn ends_as_previewed(game: Game, player: Player, take later: Game) -> ProofO
   )
 }
 
+// Whatever the rivals plan, the player ends up with each cell that they were sure of.
+pub fn keeps_sure_cells(game: Game, player: Player, take later: Game) -> ProofOnly<Bool> {
+  proved require later.looks_the_same_to(player, game)
+  claim result
+
+  preview = Preview(game, player)
+  var imagined = game.with_rivals_resting(player)
+  proof compare_pushes(imagined, later, player)
+  today = imagined.view(player)
+  (hoped, outcome) = (resolve(imagined.plans), resolve(later.plans))
+  spec rested = Run {
+    plans: imagined.plans,
+    pushed: hoped.pushed,
+    grown: hoped.grown,
+    covered: covered_by(hoped.grown),
+    left: hoped.colonies,
+  }
+
+  spec real = Run {
+    plans: later.plans,
+    pushed: outcome.pushed,
+    grown: outcome.grown,
+    covered: covered_by(outcome.grown),
+    left: outcome.colonies,
+  }
+
+  prove rested.obeys_the_rules()
+  prove real.obeys_the_rules()
+  _ = imagined.advance()
+  _ = later.advance()
+  next = imagined.view(player)
+  prove differ_in_rivals_pushes(rested.plans, real.plans, today.player)
+  prove identical(today.colonies, planners(rested.plans))
+  prove every plan in today.plans { rested.plans.any(each => identical(each, plan)) }
+  prove every plan in today.plans {
+    plan.colony.owner == today.player
+      and today.colonies.any(colony => identical(colony, plan.colony))
+  }
+
+  prove has_grounds(preview.fates, today, rested.pushed, next)
+  prove every cell: Cell { is_bare(cell, next.colonies) == is_bare(cell, rested.left) }
+  prove every cell: Cell {
+    if is_beyond_rivals(cell, today, rested.pushed, next) { is_held_by(player, cell, real.left) }
+  } by {
+    stays_beyond_rivals(cell, today, next, rested, real)
+  }
+
+  proof_only(
+    every cell,
+    fate in preview.fates {
+      if fate.is_sure() { is_held_by(player, cell, planners(later.plans)) }
+    },
+  )
+}
+
+spec fn is_held_by(player: Player, cell: Cell, colonies: [Colony]) -> Bool {
+  colonies.any(colony => colony.owner == player and colony.crust.has(cell))
+}
+
 // No part of a preview depends on a rival's plan.
 pub proof fn hides_rivals_plans(one: Game, other: Game, player: Player) {
   require one.looks_the_same_to(player, other)

@@ -2,7 +2,7 @@
 part of decade
 
 // A player can only win a cell that's in a stretch of theirs.
-proof fn is_won_from_a_stretch(lichen: Lichen, plans: [Plan]) {
+pub proof fn is_won_from_a_stretch(lichen: Lichen, plans: [Plan]) {
   require is_won(lichen, plans)
   claim force(plans, lichen.owner, lichen.cell) > 0
   claim plans.any(plan => plan.colony.owner == lichen.owner and plan.offers(lichen.cell))
