@@ -47,7 +47,7 @@ pub fn resolve(plans: [Plan]) -> Outcome {
   }
 
   claim are_patches(result.grown) and are_fused(result.grown)
-  claim covered_by(result.grown) returns _
+  claim covered_by(result.grown) returns _  // This lets other proofs name that set.
 
   // Just the lichen that survives the crumbling is left, a decade older.
   claim every lichen: Lichen {

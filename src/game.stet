@@ -144,7 +144,6 @@ pub fn Game.with_rivals_resting(take self, player: Player) -> Game {
   claim result.looks_the_same_to(player, old self) and result.has_resting_rivals(player)
 
   for rival in 0..max_players {
-    invariant @looks_the_same_to(player, old self)
     invariant every each: Player {
       each == player or each >= rival or owned_by(each, @plans).all(plan => plan.is_empty())
     }
@@ -166,8 +165,6 @@ pub proof fn rest_leaves_no_secrets(one: Game, other: Game, player: Player) {
   claim identical(one, other)
 
   own_plans_line_up(player, one.plans, other.plans)
-  prove every index, plan in one.plans { plan.is_revision_of(other.plans[index]) }
-  prove every index, plan in one.plans { identical(plan, other.plans[index]) }
 }
 
 pub proof fn own_plans_line_up(player: Player, plans: [Plan], others: [Plan]) {

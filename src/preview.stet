@@ -42,12 +42,7 @@ fn find_fates(today: View, pushed: Map<Cell, Forces>, next: View) -> Map<Cell, F
   claim has_grounds(result, today, pushed, next)
 
   rivals = rival_cover(today.colonies, today.player)
-  grown = pushed.filter_map((cell, forces) => if decade.winner(forces) == today.player {
-    cell
-  } else {
-    none
-  })
-
+  grown = pushed.filter((_, forces) => decade.winner(forces) == today.player).keys()
   covered = covered_by(today.colonies).union(Set.of(grown))
   left = covered_by(next.colonies)
 

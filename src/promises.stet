@@ -22,6 +22,8 @@ pub fn keeps_sure_cells(game: Game, player: Player, take later: Game) -> ProofOn
   claim result
 
   preview = Preview(game, player)
+
+  // The proof compares the decade that the preview imagined with the real one.
   var imagined = game.with_rivals_resting(player)
   proof compare_pushes(imagined, later, player)
   today = imagined.view(player)
@@ -63,12 +65,13 @@ pub fn keeps_sure_cells(game: Game, player: Player, take later: Game) -> ProofOn
     stays_beyond_rivals(cell, today, next, rested, real)
   }
 
-  proof_only(
-    every cell,
-    fate in preview.fates {
-      if fate.is_sure() { is_held_by(player, cell, planners(later.plans)) }
-    },
-  )
+  proof_only(holds_sure_cells(player, preview, planners(later.plans)))
+}
+
+spec fn holds_sure_cells(player: Player, preview: Preview, colonies: [Colony]) -> Bool {
+  every cell, fate in preview.fates {
+    if fate.is_sure() { is_held_by(player, cell, colonies) }
+  }
 }
 
 spec fn is_held_by(player: Player, cell: Cell, colonies: [Colony]) -> Bool {

@@ -78,10 +78,6 @@ proof fn compare_pushes(resting: Game, real: Game, player: Player) {
   claim differ_in_rivals_pushes(resting.plans, real.plans, player)
 
   game.own_plans_line_up(player, resting.plans, real.plans)
-  prove can_be_resolved(resting.plans) and can_be_resolved(real.plans)
-  prove every cell: Cell {
-    force(resting.plans, player, cell) == force(real.plans, player, cell)
-  }
 
   prove every cell: Cell {
     every rival: Player { rival == player or force(resting.plans, rival, cell) == 0 }
@@ -141,17 +137,9 @@ proof fn stays_beyond_rivals(cell: Cell, today: View, next: View, rested: Run, r
     is_grown(each, owner, rested.pushed) == (force(rested.plans, owner, each) > 0)
   }
 
-  prove every each: Cell {
-    is_won(Lichen { cell: each, owner, age: 0 }, rested.plans)
-      == (force(rested.plans, owner, each) > 0)
-  }
-
   if is_grown(cell, owner, rested.pushed) and not is_beside_a_rival(cell, owner, today.colonies) {
     sprout = Lichen { cell, owner, age: 0 }
-    prove is_won(sprout, real.plans)
-    prove sprout.is_in(real.grown)
     prove outlasts(sprout, real.grown, real.covered)
-    prove Lichen { cell, owner, age: 1 }.is_in(real.left)
     return
   }
 
@@ -163,6 +151,8 @@ proof fn stays_beyond_rivals(cell: Cell, today: View, next: View, rested: Run, r
   age = plan.colony.crust.get(cell) else return
   lichen = Lichen { cell, owner, age }
   prove lichen.is_in(today.colonies)
+
+  // If it's neither young nor beside rock that stays bare, it was closed in even in the preview.
   if not is_safe(lichen, real.plans) {
     prove every each: Cell {
       if is_left_bare(each, today, rested.pushed)
@@ -190,8 +180,6 @@ proof fn stays_beyond_rivals(cell: Cell, today: View, next: View, rested: Run, r
     prove outlasts(lichen, rested.grown, rested.covered)
     lone_survivor_stays(lichen, today.colonies, rested, real)
   }
-
-  prove Lichen { cell, owner, age: age + 1 }.is_in(real.left)
 }
 
 // A center that outlasts a decade is the youngest cell of a colony that was closed in before it.
@@ -258,6 +246,7 @@ proof fn lone_survivor_stays(lichen: Lichen, today: [Colony], rested: Run, real:
 
   prove every cell, age in whole.crust { is_old_center(cell, age, real.covered) }
 
+  // The real colony is connected, and can't reach outside the previewed one.
   prove lichen.is_in(real.grown)
   later = real.grown.first_where(colony => colony.has(lichen)) else return
   region = region_of(whole)
@@ -283,7 +272,6 @@ fn region_of(patch: Colony) -> Region {
   proof boulder.every_cell_is_listed()
   var cells = Set<Cell>()
   for done, cell in boulder.cells {
-    invariant cells.size <= done
     invariant every each: Cell {
       cells.has(each) == (boulder.cells[..done].has(each) and patch.crust.has(each))
     }
