@@ -121,7 +121,7 @@ fn add_up_pushes(plans: [Plan]) -> Map<Cell, Forces> {
 
   var pushed = Map<Cell, Forces>()
   for done, plan in plans {
-    invariant records(pushed, plans[..done])
+    invariant records(pushed, plans[..done])  // The pushes of the plans so far are added up.
 
     add_pushes(edit pushed, plan.colony.owner, plan.pushes())
   }

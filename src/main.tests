@@ -342,6 +342,24 @@ test "a preview works whenever `plan` does, and is shown to its player alone" wi
   })
 }
 
+test "a preview that races the decade's end shows one decade or the other" with scenarios {
+  with_server(() => {
+    _ = start_game()
+    _ = send("ann", "grow 1\ndone")
+    replies = simulate(
+      only: [],
+      () => tasks.map(
+        [("ann", "preview"), ("bob", "rest")],
+        ((name, line)) => send(name, line) + receive(name),
+      ),
+    )
+    (before, after) = replies[0].cut_text("Ten years pass.")
+    expect before.contains("rest: 1 grown") != (after else "").contains("rest: 0 grown")
+    expect replies[0].count(preview_key) == 1 and not replies[1].contains(preview_key)
+    expect replies[1].contains("Area: ann (A) 4, bob (B) 3\n")
+  })
+}
+
 // ## Coming back
 
 fn resume_line(told: Str) -> Text {
