@@ -72,7 +72,7 @@ These hold in every decade of every game. They go by the numbers of the rules in
 7. **Secrecy.**
    - A client moves only for a seat that they hold, no move changes another player's plan, and a person's plan is carried out as they left it.
    - A game takes a `resume` exactly when one of its seats has that key, and changes no seat with another key. No key opens a bot's seat.
-   - While a decade is being planned, nothing that a game tells a client depends on another player's plan, and that includes refusals, the map and what `auto` chooses. They do learn who is done. Nor does it depend on anyone's key, except that trying a key shows whether it's right. src/secrecy.stet has these proofs.
+   - While a decade is being planned, nothing that a game tells a client depends on another player's plan, and that includes refusals, the map, previews and what `auto` chooses. They do learn who is done. Nor does it depend on anyone's key, except that trying a key shows whether it's right. src/secrecy.stet has these proofs.
    - At a decade's end, players are told only what follows from its outcome. How much of that outcome is shown is only tested.
    - The proofs stop at one game's room, and say nothing of how long a reply takes. Making each key and telling it to its owner, finding a connection's game, and delivering mail to the right connection are only tested.
 
@@ -81,12 +81,16 @@ Rules 8 and 9 are only tested, and so are counting the areas and naming the winn
 10. **Being away.** If you're done when you go, the next decade has a whole turn, and can't pass early unless your key is used. src/absence.stet has this proof. When the wait ends, and the wait for someone who wasn't done, are only tested.
 11. **Refusals.** A move that a game refuses changes nothing in it. A pause of the right length follows a decade whose time ran out, and none follows one that passed early. It refuses just `grow`, `auto`, `done` and `rest`. That a game starts without one is only tested.
 12. **Results.** A result answers to exactly the keys that were good at the end, and its text is what the players were told. A `resume` that finds one changes no game and no seat. Keeping and finding results, and which one gives way, are only tested. Keys are 16 random bytes, and nothing else stops two games from sharing one.
+13. **Previews.** If you keep the previewed plan and every rival's is empty, the decade leaves just the boulder that the preview worked out, and just its colonies, in the same order and with the same savings and earnings.
+14. **Sure cells.** If you keep the previewed plan, each cell that the preview counts as sure is yours when the decade ends, whatever your rivals plan. src/promises.stet has this proof and the last. That each cell gets the right mark, so that no sure cell is left out, is only tested. So are each stretch's worth, putting a preview into words, and that a trial shows what `grow` would lead to.
+15. **A preview's secrecy.** Neither a preview nor a trial's refusal depends on a rival's plan. It's worked out from a room that it can only read, so it changes no plan, no seat and nothing that `auto` or a bot draws on.
 
 The proofs don't rule out a panic. A panic in a command ends that connection, and one in the clock ends that game.
 
 ## What's tested
 
-- Random whole games are compared with a separate model in three dimensions.
+- Random whole games are compared with a separate model in three dimensions, and so are their previews' marks and counts.
+- On random boulders, each stretch's worth is compared with a real decade that lacks its growth. Games with previews have to go just as they do without.
 - Pairs of games that differ only in one player's planning have to tell everyone else just the same.
 - The server runs on a simulated network, for whole games, simultaneous moves, timeouts, late moves, keys, results and lost connections.
 - Under random moves, drops and returns, each decade has to pass just when it should.
