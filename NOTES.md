@@ -1,7 +1,7 @@
 # Notes
 
 ## Open questions
-None.
+- Are the limits on talk right? The ticket gives none, but unlimited talk would break rule 8. So a `say` is refused if it comes too fast, or if a listener is too far behind. The numbers are under "Other rules", and they and the refusals' words were my choice.
 
 ## Rules that must always hold
 1. My colony earns only from its own edges that touch bare rock.
@@ -19,6 +19,9 @@ None.
 13. If I keep the previewed plan and every rival rests, the decade ends just as previewed.
 14. If I keep the previewed plan, every cell that I was sure of is mine when the decade ends, whatever my rivals plan.
 15. A preview changes nothing, not even what `auto` or a bot does later, and gives away nothing of a rival's plan.
+16. If I'm shown my own line, everyone else who's connected to my game is sent it too. If I'm refused, nobody is.
+17. What I say reaches only my own game, and always under my own name.
+18. Talking never changes how a game turns out.
 
 ## Other rules
 - Each face is 6 cells by 6. Top, west and south are sunny, and the others are damp.
@@ -35,6 +38,9 @@ None.
 - Games and results are kept in memory, and don't outlast the server.
 - Games are neither private nor encrypted. Anyone may join one that hasn't begun, and anyone in it may add a bot or start it.
 - A game announces 20 comings and goings at once, and after that one every 10 seconds. The others aren't told of any more than that.
+- I can `say` 1 to 200 printable ASCII characters whenever I have a seat, and nothing is kept for those who aren't connected. A tab isn't a space, so one anywhere after `say` is refused. Talking isn't a move, so it never ends a decade that the clock is late for.
+- Each seat may say 10 lines at once, and after that one every 5 seconds. More are refused, and lines that nobody else is connected to hear don't count. Resuming or rejoining doesn't renew a game's four allowances, so a newcomer may get one that's been used.
+- Talk doesn't count toward falling 64 KB behind. A `say` is refused while someone in the game has 32 KB of talk waiting to be sent.
 - A `grow` that repeats a stretch is refused whole, with the first number that comes a second time. That refusal comes before those about a stretch's existence or amount, and after all the others.
 - `done` is refused if nothing is planned though something could be, so that a late or repeated one doesn't waste a decade. A plan can still be changed after `done`, until the decade passes, and `rest` then takes it back.
 - Everyone sees who is done, and after a decade, how hard each player pushed into each contested cell.
@@ -49,4 +55,4 @@ None.
 - The server keeps 1,000 results, apart from its deserted games. When it has that many and another game ends, one of the 1,000 goes: of those made from the address that made the most, the one that ended first. If addresses tie, it's the earliest among them all.
 - If a fault in the server stops the clock from ending a decade, that game ends with no winner, and its players are told. Other games go on.
 - Commands and names ignore case. A name is 1 to 16 letters or digits.
-- A connection is closed for a line over 1,024 bytes, silence for an hour or three turns (whichever is longer), or falling 64 KB behind. A mistyped command or key is only refused.
+- A connection is closed for a line over 1,024 bytes, silence for an hour or three turns (whichever is longer), or falling 64 KB behind. It's also closed if its output is stuck for a minute, or, once it has been sent any talk, for as long as it may be silent. A mistyped command or key is only refused.
