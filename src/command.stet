@@ -3,10 +3,15 @@ import ./orders { BadOrder, Order }
 import ./plan { cell_cost }
 
 const max_name_size = 16
+const max_remark_size = 200
 
 // Other players see these, so they can't hold anything that would pass for the server's own words.
 pub type Name = Text
   where 1 <= it.size <= max_name_size and it.bytes.all(byte => byte is 'a'..='z' | '0'..='9')
+
+// What a player says. With a control character, it could pass for a line of someone else's.
+pub type Remark = Text
+  where 1 <= it.size <= max_remark_size and it.bytes.all(byte => byte is ' '..='~')
 
 pub type Command =
   | help
@@ -16,6 +21,7 @@ pub type Command =
   | resume(game: Name, key: Text)
   | map
   | preview(trial: List<Order>)
+  | say(Remark)
   | quit
   | move(Move)
 
@@ -25,6 +31,7 @@ pub type Move = bot | start | plan | grow(List<Order>) | auto | clear | done | r
 pub type Refusal =
   | unknown_command
   | bad_name
+  | bad_remark
   | not_seated
   | already_seated
   | name_taken
@@ -42,6 +49,7 @@ pub fn Refusal.explanation(self) -> Text {
   match self {
     :unknown_command => "that isn't a command. Try `help`."
     :bad_name => "a name is 1 to {max_name_size} letters or digits."
+    :bad_remark => "say 1 to {max_remark_size} plain characters: `say good luck`."
     :not_seated => "you aren't in a game. Try `join GAME NAME`."
     :already_seated => "you're in a game already. `leave` it first."
     :name_taken => "someone in that game has that name."
@@ -74,6 +82,7 @@ pub fn parse(line: [u8]) -> Command {
     ["map"] => :map
     ["preview"] => :preview([])
     ["preview", ..] => :preview(parse_orders(words[1..]))
+    ["say", ..] => :say(parse_remark(line.trim_start()["say".size..]))
     ["quit"] => :quit
     ["bot"] => :move(:bot)
     ["start"] => :move(:start)
@@ -89,6 +98,12 @@ pub fn parse(line: [u8]) -> Command {
 }
 
 fn parse_name(word: Str) -> Name { Name.of(word) else fail Refusal.bad_name }
+
+fn parse_remark(typed: [u8]) -> Remark {
+  text = typed.utf8_lossy()
+  words = text.split(' ').filter(word => not word.is_empty())
+  Remark.of(words.join(" ")) else fail Refusal.bad_remark
+}
 
 fn parse_orders(words: [Str]) -> List<Order> {
   if words.is_empty() { fail Refusal.unreadable_order }

@@ -16,3 +16,24 @@ test "an order is a stretch, with or without an amount" {
     "grow " + each("", "h8", "1=", "=6", "1=-6", "1=6=6", "1=9223372036854775807")
   ) fails :unreadable_order
 }
+
+test "a remark keeps its capitals and punctuation, and loses its spare spaces" {
+  expect parse(" \tSAY   Take   h8, NOT i8!  ") == :say("Take h8, NOT i8!")
+  expect parse("say say") == :say("say")
+  expect parse("say" + "   a".repeat(100) + "b   ") == :say("a ".repeat(99) + "ab")
+  expect parse("say" + " a".repeat(101)) fails :bad_remark
+  expect parse("sayhello") fails :unknown_command
+}
+
+test "a remark may hold any printable ASCII, and no other byte" {
+  for number in 0..256 {
+    byte = [u8(number)]
+    if 32 <= number <= 126 {
+      expect parse(concat(["say a", byte, "b"])) == :say("a{Char(byte[0])}b")
+    } else {
+      expect parse(concat(["say a", byte, "b"])) fails :bad_remark
+      expect parse(concat(["say ", byte, "b"])) fails :bad_remark
+      expect parse(concat(["say a", byte])) fails :bad_remark
+    }
+  }
+}

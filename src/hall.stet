@@ -3,7 +3,7 @@
 import codec
 import shared_state { SharedState, Table, Tx, Visitor }
 import tasks
-import ./command { Command, Name, Refusal }
+import ./command { Command, Name, Refusal, Remark }
 import ./crowding
 import ./manual
 import ./orders { Order }
@@ -96,6 +96,7 @@ pub fn Hall.run(edit self, edit tx: Tx, client: ClientId, command: Command) {
     :games => @tell(edit tx, client, @open_games())
     :map => @tell(edit tx, client, @map(client) else unfolded.draw(unfolded.bare_mark))
     :preview(trial) => @tell(edit tx, client, @preview(client, trial))
+    :say(remark) => @speak(edit tx, client, remark)
     :quit => @dismiss(edit tx, client, "Goodbye.")
     :join(game, name) => @join(edit tx, client, game, name)
     :resume(game, key) => @resume(edit tx, client, game, key)
@@ -111,6 +112,11 @@ fn Hall.map(self, client: ClientId) -> Text? { @rooms.at(try @seating.get(client
 fn Hall.preview(self, client: ClientId, trial: [Order]) -> Text {
   game = @seating.get(client) else fail Refusal.not_seated
   @rooms.at(game).preview(client, trial)
+}
+
+fn Hall.speak(edit self, edit tx: Tx, client: ClientId, remark: Remark) {
+  game = @seating.get(client) else fail Refusal.not_seated
+  @in_room(edit tx, game, room => room.speak(client, remark))
 }
 
 fn Hall.open_games(self) -> Text {

@@ -14,6 +14,7 @@ pub const help = """
   join GAME NAME    take a seat in a game, and make the game if it's new
   bot               add a wild lichen as a player
   start             begin the century
+  say WORDS         talk to everyone in your game, before the start or after
 
   map               show the boulder, and each player's area
   plan              show your numbered stretches, on the map and in a list

@@ -7,7 +7,7 @@ import rate_limit { Bucket, BucketLimit }
 import sha256
 import ./boulder { Cell }
 import ./colony { Colony, Player, max_players }
-import ./command { Move, Name, Refusal }
+import ./command { Move, Name, Refusal, Remark }
 import ./decade { Forces }
 import ./game { Game, View, decades }
 import ./orders { Order, revised }
@@ -152,6 +152,13 @@ fn Room.give_notice(edit self, player: Player, text: Str, now: MonotonicTime) {
 
 fn circular(tenders: [Tender], text: Str) -> List<Letter> {
   tenders.filter_map(tender => if tender is :present(to) { Letter { to, text } } else { none })
+}
+
+// ## Talking
+
+// This isn't a move, since a move would end a decade that the clock is late for.
+pub fn Room.speak(edit self, client: ClientId, remark: Remark) {
+  @tell_everyone("{@seats[@player(client)].name} says: {remark}")
 }
 
 // ## Coming and going
