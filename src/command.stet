@@ -32,6 +32,7 @@ pub type Refusal =
   | unknown_command
   | bad_name
   | bad_remark
+  | too_talkative
   | not_seated
   | already_seated
   | name_taken
@@ -50,6 +51,7 @@ pub fn Refusal.explanation(self) -> Text {
     :unknown_command => "that isn't a command. Try `help`."
     :bad_name => "a name is 1 to {max_name_size} letters or digits."
     :bad_remark => "say 1 to {max_remark_size} plain characters: `say good luck`."
+    :too_talkative => "you're talking too fast. Wait a few seconds, and say it again."
     :not_seated => "you aren't in a game. Try `join GAME NAME`."
     :already_seated => "you're in a game already. `leave` it first."
     :name_taken => "someone in that game has that name."

@@ -116,7 +116,7 @@ fn Hall.preview(self, client: ClientId, trial: [Order]) -> Text {
 
 fn Hall.speak(edit self, edit tx: Tx, client: ClientId, remark: Remark) {
   game = @seating.get(client) else fail Refusal.not_seated
-  @in_room(edit tx, game, room => room.speak(client, remark))
+  @in_room(edit tx, game, room => room.speak(client, remark, Clock.monotonic()))
 }
 
 fn Hall.open_games(self) -> Text {

@@ -88,6 +88,7 @@ const some_lines: List<Text> = [
   "map",
   "plan",
   "games",
+  "say hello",
   "preview",
   "preview 1 2=7",
   "grow 1 2=7",
@@ -228,7 +229,10 @@ test "whatever others do in a moment, a player who does nothing is told only a l
     }
   }
 
-  expect hall.take_outbox(ann).text.lines().size < 80  // The first briefing takes 34.
+  told = hall.take_outbox(ann).text
+  remarks = told.count(" says: hello\n")
+  expect told.lines().size - remarks < 80  // The first briefing takes 34.
+  expect remarks <= 30
 }
 
 test "a flood hides nothing from the one who comes, and notices return when it's over" {
@@ -243,6 +247,50 @@ test "a flood hides nothing from the one who comes, and notices return when it's
   hall.say(eve, "join tor eve\nbot")
   expect hall.take_outbox(ann).text
     == "eve joins. Players: ann, eve.\nwild-1 joins. Players: ann, eve, wild-1.\n"
+}
+
+test "a rival can't say more by changing connections" {
+  var hall = Hall { turn_time: 1m }
+  (ann, rival) = (hall.connect(home), [hall.connect(home), hall.connect(home)])
+  _ = hall.join_tor(ann, "ann")
+  resume = hall.join_tor(rival[1], "bob")
+  for turn in 0..50 {
+    hall.say(rival[turn % 2], resume)
+    _ = hall.refusal(rival[turn % 2], "say hello")
+  }
+
+  expect hall.take_outbox(ann).text.count(" says: ") == 10
+}
+
+test "a stranger who keeps rejoining can say no more than the free seats could" {
+  var hall = Hall { turn_time: 1m }
+  (ann, eve) = (hall.connect(home), hall.connect(home))
+  _ = hall.join_tor(ann, "ann")
+  for turn in 0..100 {
+    hall.say(eve, "join tor eve{turn}")
+    _ = hall.refusal(eve, "say hello")
+    hall.say(eve, "leave")
+  }
+
+  expect hall.take_outbox(ann).text.count(" says: ") == 30
+  expect hall.refusal(ann, "say hush\n".repeat(10)) is none
+}
+
+test "a chatterer who leaves silences neither the player who moves up, nor the next to join" {
+  var hall = Hall { turn_time: 1m }
+  (eve, ann, bob) = (hall.connect(home), hall.connect(home), hall.connect(home))
+  _ = hall.join_tor(eve, "eve") + hall.join_tor(ann, "ann")
+  hall.say(eve, "say hello\n".repeat(10) + "leave")
+  _ = hall.join_tor(bob, "bob")
+  expect hall.refusal(each(ann, bob), "say hello\n".repeat(10)) is none
+}
+
+test "talk that nobody else hears isn't limited, or counted" {
+  var hall = Hall { turn_time: 1m }
+  (ann, bob) = (hall.connect(home), hall.connect(home))
+  hall.say(ann, "join tor ann\nbot" + "\nsay Anyone?".repeat(20))
+  _ = hall.join_tor(bob, "bob")
+  expect hall.refusal(ann, "say hello\n".repeat(10)) is none
 }
 
 // ## Secrecy

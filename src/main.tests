@@ -444,6 +444,25 @@ test "someone who is away misses what's said, and can talk once they're back" wi
   })
 }
 
+const too_talkative = "Sorry, you're talking too fast. Wait a few seconds, and say it again.\n"
+
+test "a player may say ten lines at once and then one every 5 seconds, whatever others say"
+    with scenarios {
+  with_server(() => {
+    _ = start_game()
+    expect send("bob", "say hi\n".repeat(12))
+      == "bob says: hi\n".repeat(10) + too_talkative.repeat(2)
+    expect receive("ann") == "bob says: hi\n".repeat(10)
+    expect_both_get("ann", "say Hush", "ann says: Hush")
+    expect send("bob", "grow 1").starts_with("Colony at ")
+    wait(4s)
+    expect send("bob", "say hi") == too_talkative
+    wait(1s)
+    expect send("bob", "say one\nsay two") == "bob says: one\n" + too_talkative
+    expect receive("ann") == "bob says: one\n"
+  })
+}
+
 test "players who talk at once are all shown the same lines, in the same order" with scenarios {
   with_server(() => {
     for i in 0..4 { _ = send("p{i}", "join tor p{i}") }

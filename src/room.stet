@@ -28,6 +28,9 @@ pub type TurnTime = Duration where it >= 1s, "has to be at least 1s"
 // How often a room announces that someone has come or gone. Honest players stay well under this.
 const notice_limit = BucketLimit { n: 1, per: 10s, burst: 20 }
 
+// How fast each seat may talk. Without a limit, a rival could bury the others' screens.
+const talk_limit = BucketLimit { n: 1, per: 5s, burst: 10 }
+
 // When time runs out, a move may still be on its way. The next decade refuses moves for a moment.
 const max_pause = 3s
 
@@ -56,6 +59,10 @@ pub type Room {
   player_rngs: [Rng; max_players],
   mail: List<Letter> = [],
   notices: Bucket,
+
+  // How much each player may still say. These outlast the seats, or leaving and joining again would
+  // get around the limit.
+  voices: [Bucket; max_players],
 }
   // No key opens a bot's seat, or one that its player has left.
   claim every seat in @seats {
@@ -73,6 +80,7 @@ pub fn Room.new(turn_time: TurnTime, maker: Address, seed: u64, now: MonotonicTi
     spore_rng,
     player_rngs,
     notices: Bucket.full(notice_limit, now),
+    voices: [Bucket.full(talk_limit, now); max_players],
   }
 }
 
@@ -157,8 +165,14 @@ fn circular(tenders: [Tender], text: Str) -> List<Letter> {
 // ## Talking
 
 // This isn't a move, since a move would end a decade that the clock is late for.
-pub fn Room.speak(edit self, client: ClientId, remark: Remark) {
-  @tell_everyone("{@seats[@player(client)].name} says: {remark}")
+pub fn Room.speak(edit self, client: ClientId, remark: Remark, now: MonotonicTime) {
+  player = @player(client)
+  has_listeners = @clients().size > 1
+  if has_listeners and @voices[player].try_take(talk_limit, now) is :wait(_) {
+    fail Refusal.too_talkative
+  }
+
+  @tell_everyone("{@seats[player].name} says: {remark}")
 }
 
 // ## Coming and going
@@ -253,6 +267,9 @@ fn Room.leave(edit self, player: Player, now: MonotonicTime) {
   if @game is none {
     @give_notice(player, farewell, now)
     _ = @seats.remove(player)
+
+    // The players who move up keep their voices, and this one is the last to be given out again.
+    for later in player + 1..max_players { @voices.swap(later - 1, later) }
   } else {
     @tell_everyone(farewell)
     @seats[player] = Seat { name: @seats[player].name, tender: :wild }
