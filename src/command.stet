@@ -33,6 +33,7 @@ pub type Refusal =
   | bad_name
   | bad_remark
   | too_talkative
+  | listener_behind
   | not_seated
   | already_seated
   | name_taken
@@ -52,6 +53,7 @@ pub fn Refusal.explanation(self) -> Text {
     :bad_name => "a name is 1 to {max_name_size} letters or digits."
     :bad_remark => "say 1 to {max_remark_size} plain characters: `say good luck`."
     :too_talkative => "you're talking too fast. Wait a few seconds, and say it again."
+    :listener_behind => "someone in your game is too far behind to hear more. Try again later."
     :not_seated => "you aren't in a game. Try `join GAME NAME`."
     :already_seated => "you're in a game already. `leave` it first."
     :name_taken => "someone in that game has that name."

@@ -12,12 +12,29 @@ import ./room { Address, ClientId, Room, TurnTime }
 import ./unfolded
 
 const max_outbox_size = 64 << 10
+const max_unsent_talk = 32 << 10
 const max_games_listed = 50
 const max_results = 1000
 const output_added = tasks.Notify.new()
 
 // What a client has yet to be sent. If `is_last` is set, its connection ends after that.
-pub data Outbox { text: Text = "", is_last: Bool = false }
+pub data Outbox {
+  text: Text = "",
+  talk_size: Int = 0,  // how much of the text is what players said
+  is_last: Bool = false,
+}
+
+// Talk doesn't count toward falling behind, or a rival could get a slow reader dropped.
+fn Outbox.add(edit self, text: Str, is_talk: Bool) {
+  if @is_last { return }
+  if is_talk {
+    @talk_size += text.size + 1
+  } else {
+    @is_last = @text.size - @talk_size + text.size > max_outbox_size
+  }
+
+  @text.add(if @is_last { "You have fallen too far behind. Goodbye.\n" } else { "{text}\n" })
+}
 
 pub shared port Shared = SharedState<Hall>
 
@@ -72,13 +89,8 @@ pub fn Hall.take_outbox(edit self, client: ClientId) -> Outbox {
   replace(edit @outboxes.at_to_edit(client), Outbox {})
 }
 
-pub fn Hall.tell(edit self, edit tx: Tx, client: ClientId, text: Str) {
-  edit outbox = @outboxes.at_to_edit(client)
-  if outbox.is_last { return }
-  outbox.is_last = outbox.text.size + text.size > max_outbox_size
-  outbox.text.add(
-    if outbox.is_last { "You have fallen too far behind. Goodbye.\n" } else { "{text}\n" }
-  )
+pub fn Hall.tell(edit self, edit tx: Tx, client: ClientId, text: Str, is_talk: Bool = false) {
+  @outboxes.at_to_edit(client).add(text, is_talk)
   tx.wake_all(doorbell(client))
 }
 
@@ -116,6 +128,10 @@ fn Hall.preview(self, client: ClientId, trial: [Order]) -> Text {
 
 fn Hall.speak(edit self, edit tx: Tx, client: ClientId, remark: Remark) {
   game = @seating.get(client) else fail Refusal.not_seated
+  if @rooms.at(game).clients().any(each => @outboxes.at(each).talk_size >= max_unsent_talk) {
+    fail Refusal.listener_behind
+  }
+
   @in_room(edit tx, game, room => room.speak(client, remark, Clock.monotonic()))
 }
 
@@ -185,7 +201,7 @@ fn Hall.in_room<E>(edit self, edit tx: Tx, game: Name, change: fn(edit Room) fai
     for client in room.clients() { @seating.put(client, game) }
   }
 
-  for letter in mail { @tell(edit tx, letter.to, letter.text) }
+  for letter in mail { @tell(edit tx, letter.to, letter.text, letter.is_talk) }
 }
 
 // ## The clock

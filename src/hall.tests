@@ -293,6 +293,18 @@ test "talk that nobody else hears isn't limited, or counted" {
   expect hall.refusal(ann, "say hello\n".repeat(10)) is none
 }
 
+test "talk reaches a player who is nearly too far behind, and takes them no closer to it" {
+  var hall = Hall { turn_time: 1m }, tx = Tx.for_test()
+  (ann, bob) = (hall.connect(home), hall.connect(home))
+  _ = hall.join_tor(bob, "bob") + hall.join_tor(ann, "ann")
+  hall.tell(edit tx, ann, "x".repeat(max_outbox_size - 5))
+  hall.say(bob, "say hello")
+  hall.tell(edit tx, ann, "fits")
+  hall.tell(edit tx, ann, "doesn't")
+  expect hall.take_outbox(ann).text.lines()[1..]
+    == ["bob says: hello", "fits", "You have fallen too far behind. Goodbye."]
+}
+
 // ## Secrecy
 
 // Returns why the line was refused, if it was.

@@ -463,6 +463,24 @@ test "a player may say ten lines at once and then one every 5 seconds, whatever 
   })
 }
 
+test "steady talk can't disconnect a player who has stopped reading, and they miss none of it"
+    with scenarios {
+  with_server(() => {
+    _ = send("ann", "join tor ann") + send("bob", "join tor bob") + receive("ann")
+    var shown = "", reply = ""
+    for _ in 0..500 {
+      wait(5s)
+      reply = send("bob", "say " + "a".repeat(200))
+      if reply.starts_with("bob says: ") { shown.add(reply) }
+    }
+
+    expect reply == "Sorry, someone in your game is too far behind to hear more. Try again later.\n"
+    expect shown.size > 96 << 10  // The simulated network holds 64 KB.
+    expect receive("ann") == shown
+    expect_both_get("bob", "say Back?", "bob says: Back?")
+  })
+}
+
 test "players who talk at once are all shown the same lines, in the same order" with scenarios {
   with_server(() => {
     for i in 0..4 { _ = send("p{i}", "join tor p{i}") }

@@ -34,7 +34,7 @@ const talk_limit = BucketLimit { n: 1, per: 5s, burst: 10 }
 // When time runs out, a move may still be on its way. The next decade refuses moves for a moment.
 const max_pause = 3s
 
-pub data Letter { to: ClientId, text: Text }
+pub data Letter { to: ClientId, text: Text, is_talk: Bool = false }
 
 // Who looks after a seat's lichen.
 type Tender = present(ClientId) | away(awaited_since: MonotonicTime) | wild
@@ -167,12 +167,13 @@ fn circular(tenders: [Tender], text: Str) -> List<Letter> {
 // This isn't a move, since a move would end a decade that the clock is late for.
 pub fn Room.speak(edit self, client: ClientId, remark: Remark, now: MonotonicTime) {
   player = @player(client)
-  has_listeners = @clients().size > 1
-  if has_listeners and @voices[player].try_take(talk_limit, now) is :wait(_) {
+  audience = @clients()
+  if audience.size > 1 and @voices[player].try_take(talk_limit, now) is :wait(_) {
     fail Refusal.too_talkative
   }
 
-  @tell_everyone("{@seats[player].name} says: {remark}")
+  text = "{@seats[player].name} says: {remark}"
+  @mail.append(audience.map(to => Letter { to, text, is_talk: true }))
 }
 
 // ## Coming and going

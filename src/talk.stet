@@ -34,6 +34,10 @@ pub fn handle_connection(edit connection: listener.Connection) {
   connection.send("{manual.welcome}\n")
   loop {
     outbox = shared_state.change(Shared, (hall, _) => hall.take_outbox(visit.client))
+
+    // In time, talk can fill the socket of someone who isn't reading. That mustn't get them dropped
+    // any sooner than their silence would.
+    if outbox.talk_size > 0 { connection.write_timeout = connection.idle_timeout }
     connection.send(outbox.text)
     if outbox.is_last { return }
 
