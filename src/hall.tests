@@ -318,8 +318,16 @@ const planning: List<Text> = [
 ]
 
 const prying: List<Text> = [
-  "map", "games", "done", "rest", "grow 13", "join tor ann", "resume tor 00", "preview",
+  "map",
+  "games",
+  "done",
+  "rest",
+  "grow 13",
+  "join tor ann",
+  "resume tor 00",
+  "preview",
   "preview 1=0 3",
+  "say What's your plan?",
 ]
 
 test "however a player plans, the others are told just the same" (seed: u32) {
@@ -383,6 +391,52 @@ test "a game goes just the same with previews as without them" (seed: u32) {
     expect hall.refusal(mover, line) == undisturbed.refusal(mover, line)
     for client in clients {
       expect hall.take_outbox(client) == undisturbed.take_outbox(client)
+    }
+  }
+}
+
+// ## Talking
+
+test "talk reaches just the speaker's game, which goes the same as it would without" (seed: u32) {
+  var hall = Hall { turn_time: 1m }, tx = Tx.for_test(), rng = random.new(seed)
+  var clients = List.filled_by(4, _ => hall.connect(home))
+  resumes = List.filled_by(3, player => hall.join_tor(clients[player], "p{player}"))
+  hall.say(clients[0], "bot\nstart")
+  hall.say(clients[3], "join fell p0\nbot\nstart")
+  for client in clients { _ = hall.take_outbox(client) }
+
+  var silent = copy hall
+  for _ in 0..60 {
+    _ = tasks.sleep(1s * rng.below(12))
+    speaker = rng.below(3)
+    audience = silent.rooms.get("tor")?.clients() else []
+    var heard = ""
+    for number in 0..rng.below(13) {
+      refusal = hall.refusal(clients[speaker], "say {number}")
+      expect (refusal == :not_seated) == not audience.has(clients[speaker])
+      if refusal is none { heard.add("p{speaker} says: {number}\n") }
+    }
+
+    for client in clients {
+      expect hall.take_outbox(client).text == if audience.has(client) { heard } else { "" }
+    }
+
+    mover = rng.below(3)
+    if rng.chance(0.1) {
+      hall.disconnect(edit tx, clients[mover])
+      silent.disconnect(edit tx, clients[mover])
+      clients[mover] = hall.connect(home)
+      expect silent.connect(home) == clients[mover]
+    } else {
+      lines: List<Text> = ["grow 1", "auto\ndone", "rest", resumes[mover]]
+      line = lines[rng.below(lines.size)]
+      expect hall.refusal(clients[mover], line) == silent.refusal(clients[mover], line)
+    }
+
+    hall.time_out(edit tx, "tor")
+    silent.time_out(edit tx, "tor")
+    for client in clients {
+      expect hall.take_outbox(client) == silent.take_outbox(client)
     }
   }
 }
@@ -451,11 +505,11 @@ test "a move that beats a late clock counts for the old decade, and the pause st
   expect hall.refusal(ann, "rest") == :too_late
 }
 
-test "a preview doesn't end a decade that the clock is late for" {
+test "neither a preview nor talk ends a decade that the clock is late for" {
   var hall = Hall { turn_time: 1m }
   ann = hall.start_against_a_bot("tor")
   _ = tasks.sleep(60.5s)
-  hall.say(ann, each("preview", "preview 2"))
+  hall.say(ann, each("preview", "preview 2", "say One more minute!"))
   expect not hall.take_outbox(ann).text.contains("Ten years pass.")
   hall.say(ann, "grow 1")
   expect hall.take_outbox(ann).text.contains("ann: 1 grown")
