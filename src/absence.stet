@@ -9,6 +9,7 @@ pub type Event =
   | join(ClientId, Name, key: Text)
   | resume(ClientId, key: Text)
   | disconnect(ClientId)
+  | say(ClientId, Remark)
   | tick
 
 // Whether the player is away, and is owed the whole of this decade, which may have yet to begin.
@@ -51,6 +52,7 @@ pub fn Room.stay_away(edit self, player: Player, decade: Int, event: Event, now:
     :join(client, name, key) => @join(client, name, key, now)
     :resume(client, key) => @resume(client, key, now)
     :disconnect(client) => @disconnect(client, now)
+    :say(client, remark) => @speak(client, remark, now)
     :tick => @advance_if_due(now)
   })
 }

@@ -26,6 +26,12 @@ pub data Outbox {
 
 // Talk doesn't count toward falling behind, or a rival could get a slow reader dropped.
 fn Outbox.add(edit self, text: Str, is_talk: Bool) {
+  claim if is_talk and not old @is_last {
+    @text == old @text + "{text}\n"
+      and not @is_last
+      and @text.size - @talk_size == old @text.size - old @talk_size
+  }
+
   if @is_last { return }
   if is_talk {
     @talk_size += text.size + 1

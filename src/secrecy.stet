@@ -18,6 +18,7 @@ spec fn Worlds.look_alike(self) -> Bool {
     and @one.paused_until == @other.paused_until
     and identical(@one.spore_rng, @other.spore_rng)
     and identical(@one.notices, @other.notices)
+    and identical(@one.voices, @other.voices)
     and told(@spy, @one.mail) == told(@spy, @other.mail)
     and every player: Player {
       player == @hidden or identical(@one.player_rngs[player], @other.player_rngs[player])
@@ -147,6 +148,25 @@ pub fn Worlds.disconnect(edit self, client: ClientId, now: MonotonicTime) -> Pro
   @one.disconnect(client, now)
   @other.disconnect(client, now)
   proof_only(@look_alike())
+}
+
+pub fn Worlds.speak(
+  edit self,
+  client: ClientId,
+  remark: Remark,
+  now: MonotonicTime,
+) -> ProofOnly<Bool> fails nothing {
+  proved require @keep_the_secret()
+  claim result
+
+  prove @one.clients() == @other.clients()
+  prove @one.player(client) == @other.player(client)
+  is_answered_alike = refusal(() => @one.speak(client, remark, now))
+    == refusal(() => @other.speak(client, remark, now))
+  prove is_answered_alike
+  prove identical(@one.voices, @other.voices)
+  prove told(@spy, @one.mail) == told(@spy, @other.mail)
+  proof_only(is_answered_alike and @look_alike())
 }
 
 // How a decade turned out is no secret, and its end tells nothing else.
