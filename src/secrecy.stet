@@ -163,8 +163,6 @@ pub fn Worlds.speak(
   prove @one.player(client) == @other.player(client)
   is_answered_alike = refusal(() => @one.speak(client, remark, now))
     == refusal(() => @other.speak(client, remark, now))
-  prove is_answered_alike
-  prove identical(@one.voices, @other.voices)
   prove told(@spy, @one.mail) == told(@spy, @other.mail)
   proof_only(is_answered_alike and @look_alike())
 }

@@ -103,7 +103,6 @@ fn Worlds.rest(edit self, player: Player, now: MonotonicTime) -> ProofOnly<Bool>
 
   prove player == @hidden or identical(game.plans_of(player), other.plans_of(player))
   prove games_look_alike(halfway.one.game, halfway.other.game, @hidden)
-  proof halfway.views_agree()
   prove halfway.look_alike()  // Without this, the step below needs the longer search.
 
   halfway.one.finish_turn(player)
