@@ -4,6 +4,7 @@ import os
 import re
 import socket
 import subprocess
+import time
 
 PORT = int(os.environ["PORT"])
 
@@ -73,6 +74,27 @@ def takes_the_longest_line():
     assert client.read_until("Sorry").endswith("Sorry, stretch 1 is named twice.\n")
     client.send("preview " + "2".zfill(1016))
     assert "Worth: 1:+1 2:+1\n" in client.read_until("only a trial")
+    client.send("say " + "a" * 1020)
+    assert client.read_until("Sorry").startswith("Sorry, say 1 to 200 plain characters")
+    client.send("say A" + "b".rjust(1019))
+    assert client.read_until("says") == "ann says: A b\n"
+
+
+def keeps_a_flood_of_talk_from_a_player():
+    ann, eve = Client(), Client()
+    for client, name in [(ann, "ann"), (eve, "eve")]:
+        client.send(f"join noisy {name}")
+        client.read_until("  resume ")
+    ann.read_until("eve joins.")
+
+    began, shown = time.monotonic(), []
+    for _ in range(100):
+        eve.send("\n".join(["say " + "a" * 200] * 100))
+        answers = [eve.read_until("\n") for _ in range(100)]
+        shown += [line for line in answers if not line.startswith("Sorry, you're talking too fast.")]
+    assert 10 <= len(shown) <= 10 + (time.monotonic() - began) / 5
+    ann.send("say Still here")
+    assert ann.read_until("ann says") == "".join(shown) + "ann says: Still here\n"
 
 
 def desert_a_game(name, address):
@@ -126,6 +148,7 @@ with subprocess.Popen(command, stdout=subprocess.PIPE) as server:
         assert server.stdout.readline().startswith(b"listening on")
         draws_the_boulder()
         takes_the_longest_line()
+        keeps_a_flood_of_talk_from_a_player()
         keeps_a_players_result_through_a_flood_of_finished_games()
         keeps_a_connection_through_many_games()
         keeps_a_players_game_through_a_flood_of_deserted_ones()
