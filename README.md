@@ -51,6 +51,16 @@ What a rival can afford doesn't matter. You're sure of the cells shown as `+` or
 
 A stretch's worth is your previewed area, less what it would be with nothing on that stretch and the rest of the plan unchanged. Two stretches that reach the same cell may each be worth 0, though you'd lose the cell if you took the growth off both.
 
+## Talking
+
+`say Truce on the north face?` sends one line to everyone who's connected to your game, including you:
+
+    ann says: Truce on the north face?
+
+You can say 1 to 200 characters of printable ASCII, once spare spaces are dropped, at any time from when you join until you leave or the century ends. Talking isn't a move, and changes nothing in the game. There are no private messages, and nothing is kept for someone who's away or joins later.
+
+So that nobody can flood the others, you may say 10 lines at once, and after that one every 5 seconds. A line is also refused while someone in your game has stopped reading, and has 32 KB of talk waiting. If you're shown your line, the others are sent it too, and if you're refused, nobody is.
+
 ## Being away or late
 
 If you `quit` or are cut off, the `resume` line that you were given gets your seat back. The others wait for you for one turn's time. If you were done when you went, that starts when the next decade begins, so you have all of that decade to come back. Otherwise it starts when you went. After that, they can play the rest of the century as fast as they like.
@@ -84,6 +94,9 @@ Rules 8 and 9 are only tested, and so are counting the areas and naming the winn
 13. **Previews.** If you keep the previewed plan and every rival's is empty, the decade leaves just the boulder that the preview worked out, and just its colonies, in the same order and with the same savings and earnings.
 14. **Sure cells.** If you keep the previewed plan, each cell that the preview counts as sure is yours when the decade ends, whatever your rivals plan. src/promises.stet has this proof and the last. That each cell gets the right mark, so that no sure cell is left out, is only tested. So are each stretch's worth, putting a preview into words, and that a trial shows what `grow` would lead to.
 15. **A preview's secrecy.** Neither a preview nor a trial's refusal depends on a rival's plan. It's worked out from a room that it can only read, so it changes no plan, no seat and nothing that `auto` or a bot draws on.
+16. **Talk.** A room that takes a line mails it to exactly the clients who are seated there, and one that refuses it mails nothing. A room refuses only a player who has used up their seat's share of talk, which no other seat's `say` touches. Talk always fits in the outbox of a connection that isn't closing, and takes it no closer to falling behind. How fast a player may talk, and the refusal when a listener has too much waiting, are only tested.
+17. **Names.** The line is the name of the speaker's own seat, and their words. Reading those words, finding the speaker's game and delivering its mail are only tested.
+18. **Talk isn't a move.** It changes nothing in a room but its mail and the speaker's share, and its answer depends on nobody else's plan. That it changes no other game is only tested.
 
 The proofs don't rule out a panic. A panic in a command ends that connection, and one in the clock ends that game.
 
@@ -91,9 +104,10 @@ The proofs don't rule out a panic. A panic in a command ends that connection, an
 
 - Random whole games are compared with a separate model in three dimensions, and so are their previews' marks and counts.
 - On random boulders, each stretch's worth is compared with a real decade that lacks its growth. Games with previews have to go just as they do without.
+- Games with random talk have to go just as they do without, and only those who are connected may hear it. Forty minutes of talk mustn't disconnect a player who has stopped reading.
 - Pairs of games that differ only in one player's planning have to tell everyone else just the same.
 - The server runs on a simulated network, for whole games, simultaneous moves, timeouts, late moves, keys, results and lost connections.
 - Under random moves, drops and returns, each decade has to pass just when it should.
 - Random floods of commands, drops and games mustn't bury another player's screen or push out their game or result.
 - The clock is made to panic in one game, and the others have to go on.
-- test/serve.py plays 100 games at once on the real build, and overflows its 1,000 results.
+- test/serve.py plays 100 games at once on the real build, floods a game with talk, and overflows the 1,000 results.
