@@ -73,30 +73,35 @@ When a decade's time runs out, the next begins with a pause of 3 seconds, or a t
 
 These hold in every decade of every game. They go by the numbers of the rules in NOTES.md.
 
+The proofs are about one game at a time. Reading a command, getting it to the right game on time, putting the answer into words and delivering it to the right connection are only tested.
+
 1. **Earning.** A colony's allowance is the pay for its own edges that touch bare rock, on the boulder as it then stands with every player's lichen. A colony that's closed in earns nothing. The two rates, and which faces are sunny, are only tested.
 2. **Neighbors.** A cell's neighbors are exactly the four cells that touch it on the solid boulder, whichever faces they're on. Earning, growing, fusing, crumbling and splitting all go by those.
 3. **Savings.** Each player keeps exactly what they didn't spend, and none of it moves between colonies that haven't grown together. The pieces of a broken colony share its savings by area, and what rounding leaves goes to a largest piece. Which of several largest is only tested.
-4. **Spending.** No colony plans to spend more than it has. A `grow` outside a pause is taken exactly when it names no stretch twice, its stretches exist, each amount is 0 or at least 6, and each colony can pay. A `grow` that's taken sets the stretches that it names and no others, and one that's refused changes nothing. No move changes your plan without showing it to you. Reading the command, which of several repeats is reported, and showing players the same numbers that it uses, are only tested.
+4. **Spending.** No colony plans to spend more than it has. A `grow` outside a pause is taken exactly when it names no stretch twice, its stretches exist, each amount is 0 or at least 6, and each colony can pay. A `grow` that's taken sets the stretches that it names and no others, and one that's refused changes nothing. No move changes your plan without showing it to you. Which of several repeats is reported, and that players are shown the same stretch numbers that `grow` uses, are only tested.
 5. **Growing.** A colony's stretches hold just the bare cells beside it. The growth on a stretch is spread evenly over the cells that it pays for. A player gets lichen on a bare cell exactly when they put more on it than anyone else did. Where the rim is cut into stretches is only tested.
 6. **Crumbling.** The cells that crumble are exactly the old ones that touch no bare rock once everyone has grown, except the youngest of a colony that would otherwise die. No cell has two owners, each colony is one connected patch, and no decade leaves two colonies of one player touching.
 7. **Secrecy.**
    - A client moves only for a seat that they hold, no move changes another player's plan, and a person's plan is carried out as they left it.
    - A game takes a `resume` exactly when one of its seats has that key, and changes no seat with another key. No key opens a bot's seat.
    - While a decade is being planned, nothing that a game tells a client depends on another player's plan, and that includes refusals, the map, previews and what `auto` chooses. They do learn who is done. Nor does it depend on anyone's key, except that trying a key shows whether it's right. src/secrecy.stet has these proofs.
-   - At a decade's end, players are told only what follows from its outcome. How much of that outcome is shown is only tested.
-   - The proofs stop at one game's room, and say nothing of how long a reply takes. Making each key and telling it to its owner, finding a connection's game, and delivering mail to the right connection are only tested.
+   - The announcement of a decade's end depends only on its outcome, which includes how hard everyone pushed into each cell. That it shows only the contested cells' pushes is only tested.
+   - Each move, question and announcement is proved to keep these secrets. That the game lets nothing slip between those steps is only tested, and so are making each key and telling it to its owner. The proofs say nothing of how long a reply takes.
 
 Rules 8 and 9 are only tested, and so are counting the areas and naming the winner.
 
 10. **Being away.** If you're done when you go, the next decade has a whole turn, and can't pass early unless your key is used. src/absence.stet has this proof. When the wait ends, and the wait for someone who wasn't done, are only tested.
-11. **Refusals.** A move that a game refuses changes nothing in it. A pause of the right length follows a decade whose time ran out, and none follows one that passed early. It refuses just `grow`, `auto`, `done` and `rest`. That a game starts without one is only tested.
+11. **Refusals.** A move that a game refuses changes nothing in it. A pause of the right length follows a decade whose time ran out, and none follows one that passed early. It refuses just `grow`, `auto`, `done` and `rest`. That a game starts without one, and that no command cuts one short, are only tested.
 12. **Results.** A result answers to exactly the keys that were good at the end, and its text is what the players were told. A `resume` that finds one changes no game and no seat. Keeping and finding results, and which one gives way, are only tested. Keys are 16 random bytes, and nothing else stops two games from sharing one.
 13. **Previews.** If you keep the previewed plan and every rival's is empty, the decade leaves just the boulder that the preview worked out, and just its colonies, in the same order and with the same savings and earnings.
-14. **Sure cells.** If you keep the previewed plan, each cell that the preview counts as sure is yours when the decade ends, whatever your rivals plan. src/promises.stet has this proof and the last. That each cell gets the right mark, so that no sure cell is left out, is only tested. So are each stretch's worth, putting a preview into words, and that a trial shows what `grow` would lead to.
-15. **A preview's secrecy.** Neither a preview nor a trial's refusal depends on a rival's plan. It's worked out from a room that it can only read, so it changes no plan, no seat and nothing that `auto` or a bot draws on.
-16. **Talk.** A room that takes a line mails it to exactly the clients who are seated there, and one that refuses it mails nothing. A room refuses only a player who has used up their seat's share of talk, which no other seat's `say` touches. Talk always fits in the outbox of a connection that isn't closing, and takes it no closer to falling behind. How fast a player may talk, and the refusal when a listener has too much waiting, are only tested.
-17. **Names.** The line is the name of the speaker's own seat, and their words. Reading those words, finding the speaker's game and delivering its mail are only tested.
-18. **Talk isn't a move.** It changes nothing in a room but its mail and the speaker's share, and its answer depends on nobody else's plan. That it changes no other game is only tested.
+14. **Sure cells.** If you keep the previewed plan, each cell that the preview counts as sure is yours when the decade ends, whatever your rivals plan. src/promises.stet has this proof and the last. That each cell gets the right mark, so that no sure cell is left out, is only tested. So are each stretch's worth, and that a trial shows what `grow` would lead to.
+15. **A preview's secrecy.** Neither a preview nor a trial's refusal depends on a rival's plan. A preview can only read the game, so it changes no plan, no seat and nothing that `auto` or a bot draws on.
+16. **Talk.**
+    - A game that takes a line addresses it to exactly its connected players, and one that refuses it tells it to nobody.
+    - You're told that you're talking too fast only when your seat's share of talk is used up, and no other seat's `say` takes from that share. Whoever had the seat before you may have used it, though. The size of a share, and the refusal when a listener has too much waiting, are only tested.
+    - Unless a connection is closing, talk is always added to what it has waiting, and isn't counted in the 64 KB that it may fall behind. That talk gets nobody disconnected is only tested.
+17. **Names.** A line of talk is the name of the speaker's own seat, and their words. A name doesn't show who someone is: if a player goes before the start, anyone may join under theirs.
+18. **Talk isn't a move.** A `say` changes nothing in a game but the speaker's share of talk, and its answer depends on nobody else's plan. That's less than the rule, which is that talk never changes how a game turns out. Today, talk can hold up the moves of a player who has stopped reading until their decade has passed. REVIEWS.md has that bug.
 
 The proofs don't rule out a panic. A panic in a command ends that connection, and one in the clock ends that game.
 
