@@ -716,3 +716,37 @@ test "a player who left has no result, and nor has a game that was dropped" with
     expect send("bob", bob) == no_such_seat
   })
 }
+
+// ## Mistyped lines
+
+test "a `join` or `resume` with too few or too many words is told what to give" with scenarios {
+  with_server(() => {
+    _ = start_game() + receive("cy")
+    for name in ["cy", "ann"] {
+      for line in ["join", "join tor", "join my game ann", "join tor!"] {
+        expect send(name, line) == "Sorry, give a game and a name, one word each: `join tor ann`.\n"
+      }
+
+      for line in ["resume", "resume tor", "resume tor a b"] {
+        expect send(name, line) == "Sorry, give a game and your key: `resume GAME KEY`.\n"
+      }
+    }
+  })
+}
+
+test "a command that takes no words says so, ahead of any other refusal" with scenarios {
+  with_server(() => {
+    _ = receive("cy")
+    expect send("cy", "bot 2") == "Sorry, `bot` takes no other words.\n"
+    let_decade_1_run_out()
+    expect send("ann", "DONE now") == "Sorry, `done` takes no other words.\n"
+    wait(3s)
+    _ = send("ann", "auto")
+    expect send("ann", "DONE now") == "Sorry, `done` takes no other words.\n"
+    expect send("ann", "quit now") == "Sorry, `quit` takes no other words.\n"
+    expect send("ann", "sayhello\ndance now")
+      == "Sorry, that isn't a command. Try `help`.\n".repeat(2)
+    expect receive("bob") == ""
+    expect send("ann", "done") == "ann is done.\n"
+  })
+}
