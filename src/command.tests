@@ -1,3 +1,5 @@
+import ./manual
+
 expect parse("  JOIN Tor\tAnn2 ") == :join("tor", "ann2")
 expect parse("join tor") fails :unknown_command
 
@@ -34,6 +36,25 @@ test "a remark may hold any printable ASCII, and no other byte" {
       expect parse(concat(["say a", byte, "b"])) fails :bad_remark
       expect parse(concat(["say ", byte, "b"])) fails :bad_remark
       expect parse(concat(["say a", byte])) fails :bad_remark
+    }
+  }
+}
+
+test "a command that `help` lists is known, however many words follow it" {
+  usages =
+    manual.help.lines().filter(line => not line.is_blank()).map(line => line.cut_text("  ").0)
+  expect usages.size == 18
+  for usage in usages {
+    name = usage.cut(' ').0
+    takes_words = usages.any(other => other.starts_with("{name} "))
+    for count in 0..5 {
+      line = name.upper_ascii() + " 1".repeat(count)
+      if count > 0 and not takes_words {
+        expect parse(line) fails refusal
+          and refusal.explanation() == "`{name}` takes no other words."
+      } else {
+        _ = parse(line) catch refusal { expect refusal != :unknown_command }
+      }
     }
   }
 }
