@@ -1,8 +1,5 @@
 # Notes
 
-## Open questions
-- Are the limits on talk right? The ticket gives none, but unlimited talk would break rule 8. So a `say` is refused if it comes too fast, or if a listener is too far behind. The numbers are under "Other rules", and they and the refusals' words were my choice.
-
 ## Rules that must always hold
 1. My colony earns only from its own edges that touch bare rock.
 2. A neighbor across an edge of the boulder counts exactly like a neighbor on the same face.
@@ -55,4 +52,5 @@
 - The server keeps 1,000 results, apart from its deserted games. When it has that many and another game ends, one of the 1,000 goes: of those made from the address that made the most, the one that ended first. If addresses tie, it's the earliest among them all.
 - If a fault in the server stops the clock from ending a decade, that game ends with no winner, and its players are told. Other games go on.
 - Commands and names ignore case. A name is 1 to 16 letters or digits.
+- A `join` or `resume` with too few or too many words is told what to give, and a command that takes no words says so. Those refusals come before any other.
 - A connection is closed for a line over 1,024 bytes, silence for an hour or three turns (whichever is longer), or falling 64 KB behind. It's also closed if its output is stuck for a minute, or, once it has been sent any talk, for as long as it may be silent. A mistyped command or key is only refused.

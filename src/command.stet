@@ -30,6 +30,9 @@ pub type Move = bot | start | plan | grow(List<Order>) | auto | clear | done | r
 
 pub type Refusal =
   | unknown_command
+  | unreadable_join
+  | unreadable_resume
+  | takes_no_words(command: Text)
   | bad_name
   | bad_remark
   | too_talkative
@@ -50,6 +53,9 @@ pub type Refusal =
 pub fn Refusal.explanation(self) -> Text {
   match self {
     :unknown_command => "that isn't a command. Try `help`."
+    :unreadable_join => "give a game and a name, one word each: `join tor ann`."
+    :unreadable_resume => "give a game and your key: `resume GAME KEY`."
+    :takes_no_words(command) => "`{command}` takes no other words."
     :bad_name => "a name is 1 to {max_name_size} letters or digits."
     :bad_remark => "say 1 to {max_remark_size} plain characters: `say good luck`."
     :too_talkative => "you're talking too fast. Wait a few seconds, and say it again."
@@ -78,27 +84,37 @@ pub fn parse(line: [u8]) -> Command {
   text = line.utf8_lossy().lower_ascii()
   words = text.words().list()
   match words {
-    ["help"] => :help
-    ["rules"] => :rules
-    ["games"] => :games
     ["join", game, name] => :join(parse_name(game), parse_name(name))
+    ["join", ..] => fail Refusal.unreadable_join
     ["resume", game, key] => :resume(parse_name(game), key)
-    ["map"] => :map
+    ["resume", ..] => fail Refusal.unreadable_resume
     ["preview"] => :preview([])
     ["preview", ..] => :preview(parse_orders(words[1..]))
     ["say", ..] => :say(parse_remark(line.trim_start()["say".size..]))
-    ["quit"] => :quit
-    ["bot"] => :move(:bot)
-    ["start"] => :move(:start)
-    ["plan"] => :move(:plan)
     ["grow", ..] => :move(:grow(parse_orders(words[1..])))
-    ["auto"] => :move(:auto)
-    ["clear"] => :move(:clear)
-    ["done"] => :move(:done)
-    ["rest"] => :move(:rest)
-    ["leave"] => :move(:leave)
+    [word, ..] if one_word_command(word) is some(command) => {
+      if words.size > 1 { fail Refusal.takes_no_words(word) }
+      command
+    }
     else => fail Refusal.unknown_command
   }
+}
+
+table one_word_command(word: Str) -> Command? {
+  "help"  => :help
+  "rules" => :rules
+  "games" => :games
+  "map"   => :map
+  "quit"  => :quit
+  "bot"   => :move(:bot)
+  "start" => :move(:start)
+  "plan"  => :move(:plan)
+  "auto"  => :move(:auto)
+  "clear" => :move(:clear)
+  "done"  => :move(:done)
+  "rest"  => :move(:rest)
+  "leave" => :move(:leave)
+  else    => none
 }
 
 fn parse_name(word: Str) -> Name { Name.of(word) else fail Refusal.bad_name }

@@ -1,7 +1,7 @@
 import ./manual
 
 expect parse("  JOIN Tor\tAnn2 ") == :join("tor", "ann2")
-expect parse("join tor") fails :unknown_command
+expect parse("join tor") fails :unreadable_join
 
 test "a name can't be long, or hold punctuation or control characters" {
   expect parse("join tor " + each("a".repeat(17), "wild-1", "a\u{1b}[2J", "é")) fails :bad_name
