@@ -31,14 +31,6 @@ test "map prints the bare boulder" with scenarios {
   with_server(() => { expect send("ann", "map").count("~") == 108 })
 }
 
-test "a line that is too long closes the connection" with scenarios {
-  with_server(() => {
-    reply = write_bytes("ann", "x".repeat(2000), 1s)
-    expect reply.bytes().ends_with("That line is too long. Goodbye.\n")
-    expect reply.is_closed()
-  })
-}
-
 test "a shutdown tells an idle client, and doesn't wait for it" with scenarios {
   with_server(() => {
     _ = send("ann", "map")
@@ -748,5 +740,40 @@ test "a command that takes no words says so, ahead of any other refusal" with sc
       == "Sorry, that isn't a command. Try `help`.\n".repeat(2)
     expect receive("bob") == ""
     expect send("ann", "done") == "ann is done.\n"
+  })
+}
+
+const too_long = "Sorry, that line is too long.\n"
+
+test "a pasted paragraph is refused as any long `say` is, and costs no seat" with scenarios {
+  with_server(() => {
+    _ = send("ann", "join tor ann") + send("bob", "join tor bob") + receive("ann")
+    for line in ["say " + "a".repeat(1100), "SAY hi".pad_end(1100)] {
+      expect send("ann", "{line}\nsay hi") == bad_remark + "ann says: hi\n"
+      expect receive("bob") == "ann says: hi\n"
+    }
+  })
+}
+
+test "any other line over 1,024 bytes is refused whole, and once" with scenarios {
+  with_server(() => {
+    _ = start_game()
+    plan = send("ann", "grow 1")
+    for line in [
+      "x".repeat(1025) + " leave",
+      "x".repeat(1_000_000),
+      "help".pad_end(1025),
+      "say" + "a".repeat(1100),
+      " ".repeat(1025),
+    ] {
+      expect send("ann", line) == too_long
+    }
+
+    for ending in ["", "\r"] {
+      expect send("ann", "help".pad_end(1024) + ending).starts_with("games  ")
+    }
+
+    expect send("ann", "plan").ends_with(plan)
+    expect receive("bob") == ""
   })
 }
