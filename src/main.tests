@@ -1,4 +1,5 @@
 // These tests run the real main on a simulated network and clock.
+import random
 import tasks
 import server/scenarios { checkpoint, close, send_sigterm, wait, write_bytes }
 
@@ -774,6 +775,34 @@ test "any other line over 1,024 bytes is refused whole, and once" with scenarios
     }
 
     expect send("ann", "plan").ends_with(plan)
+    expect receive("bob") == ""
+  })
+}
+
+test "whatever its length and however it arrives, a mistyped line gets one refusal and no more" (
+  seed: u32,
+  has_begun: Bool,
+) with scenarios {
+  with_server(() => {
+    var rng = random.new(seed)
+    _ = send("ann", "join tor ann") + send("bob", "join tor bob")
+    if has_begun { _ = send("ann", "start\ngrow 1") }
+    _ = receive("ann") + receive("bob")
+    standing = send("ann", "games\nplan")
+
+    // Any part of such a line would be a command, if it were cut in the right place.
+    words = ["leave", "quit", "clear", "rest", "say", "grow", "join"]
+    for _ in 0..4 {
+      size = [20, 1020, 4090, 20_000][rng.below(4)] + rng.below(10)
+      (first, last) = (words[rng.below(words.size)], words[rng.below(words.size)])
+      line = "{first} \u{7}".pad_end(size - last.size) + last + ["\n", "\r\n"][rng.below(2)]
+      cut = if rng.chance(0.5) { rng.below(line.size) } else { line.size - 1 }
+      told = write_bytes("ann", line[..cut], 100ms).bytes()
+        + write_bytes("ann", line[cut..], 100ms).bytes()
+      expect told.utf8_lossy().lines() is [refusal] and refusal.starts_with("Sorry, ")
+    }
+
+    expect send("ann", "games\nplan") == standing
     expect receive("bob") == ""
   })
 }
