@@ -19,6 +19,7 @@
 16. If I'm shown my own line, everyone else who's connected to my game is sent it too. If I'm refused, nobody is.
 17. What I say reaches only my own game, and always under my own name.
 18. Talking never changes how a game turns out.
+19. A mistyped line, however long, is only refused. It changes nothing, and costs me neither my seat nor my connection.
 
 ## Other rules
 - Each face is 6 cells by 6. Top, west and south are sunny, and the others are damp.
@@ -53,4 +54,5 @@
 - If a fault in the server stops the clock from ending a decade, that game ends with no winner, and its players are told. Other games go on.
 - Commands and names ignore case. A name is 1 to 16 letters or digits.
 - A `join` or `resume` with too few or too many words is told what to give, and a command that takes no words says so. Those refusals come before any other.
-- A connection is closed for a line over 1,024 bytes, silence for an hour or three turns (whichever is longer), or falling 64 KB behind. It's also closed if its output is stuck for a minute, or, once it has been sent any talk, for as long as it may be silent. A mistyped command or key is only refused.
+- A line over 1,024 bytes, not counting its LF or CR LF, is refused once it has ended, even if it's blank. If its first four bytes are `say` and a space, it's refused as any long `say` is.
+- A connection is closed for silence for an hour or three turns (whichever is longer), or for falling 64 KB behind. It's also closed if its output is stuck for a minute, or, once it has been sent any talk, for as long as it may be silent.

@@ -2,6 +2,7 @@
 import ./orders { BadOrder, Order }
 import ./plan { cell_cost }
 
+pub const max_line_size = 1024
 const max_name_size = 16
 const max_remark_size = 200
 
@@ -29,6 +30,7 @@ pub type Command =
 pub type Move = bot | start | plan | grow(List<Order>) | auto | clear | done | rest | leave
 
 pub type Refusal =
+  | line_too_long
   | unknown_command
   | unreadable_join
   | unreadable_resume
@@ -52,6 +54,7 @@ pub type Refusal =
 
 pub fn Refusal.explanation(self) -> Text {
   match self {
+    :line_too_long => "that line is too long."
     :unknown_command => "that isn't a command. Try `help`."
     :unreadable_join => "give a game and a name, one word each: `join tor ann`."
     :unreadable_resume => "give a game and your key: `resume GAME KEY`."
@@ -80,7 +83,18 @@ pub fn Refusal.explanation(self) -> Text {
   }
 }
 
+// Whether the line gets no answer at all.
+pub fn is_ignored(line: [u8]) -> Bool { line.size <= max_line_size and line.trim().is_empty() }
+
+// The `line` may be cut short, so long as it's still too long.
 pub fn parse(line: [u8]) -> Command {
+  claim if line.size > max_line_size { fails }
+
+  if line.size > max_line_size {
+    if line[.."say ".size].equals_no_case_ascii("say ") { fail Refusal.bad_remark }
+    fail Refusal.line_too_long
+  }
+
   text = line.utf8_lossy().lower_ascii()
   words = text.words().list()
   match words {

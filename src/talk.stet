@@ -3,12 +3,10 @@ import net
 import shared_state
 import tasks
 import server/listener
-import ./command
+import ./command { max_line_size }
 import ./hall { Shared, doorbell }
 import ./manual
 import ./room { Address, ClientId, TurnTime }
-
-const max_line_size = 1024
 
 pub fn options(turn_time: TurnTime) -> listener.Options {
   listener.Options {
@@ -42,12 +40,21 @@ pub fn handle_connection(edit connection: listener.Connection) {
     if outbox.is_last { return }
 
     connection.mark_idle()
-    line = connection.read_line_or(
-      max_line_size,
-      doorbell(visit.client),
-      () => shared_state.read(Shared, hall => hall.has_output(visit.client)),
-    ) else continue
-    if not line.trim().is_empty() { obey(visit.client, line) }
+    line = next_line(edit connection, visit.client) else continue
+    if not command.is_ignored(line) { obey(visit.client, line) }
+  }
+}
+
+// Returns none if there's output to send first, and only the start of a line that's too long.
+fn next_line(edit connection: listener.Connection, client: ClientId) -> List<u8>? {
+  connection.read_line_or(
+    max_line_size,
+    doorbell(client),
+    () => shared_state.read(Shared, hall => hall.has_output(client)),
+  ) catch :too_long {
+    start = connection.read_exact(max_line_size + 1)
+    connection.skip_line()
+    start
   }
 }
 
@@ -68,7 +75,6 @@ pub fn send_goodbye(socket: net.Conn, reason: listener.EndReason) {
     :full => _ = Net.write(socket, "The server is full. Try again later.\n")
     :draining => _ = Net.write(socket, "The server is shutting down.\n")
     :idle => _ = Net.write(socket, "You have been silent for too long. Goodbye.\n")
-    :too_long => _ = Net.write(socket, "That line is too long. Goodbye.\n")
-    :stopped(_) | :closed | :aborted => {}
+    :stopped(_) | :too_long | :closed | :aborted => {}
   }
 }
