@@ -1,4 +1,5 @@
 // These tests run the real main on a simulated network and clock.
+import net
 import random
 import tasks
 import server/scenarios { checkpoint, close, send_sigterm, wait, write_bytes }
@@ -804,5 +805,53 @@ test "whatever its length and however it arrives, a mistyped line gets one refus
 
     expect send("ann", "games\nplan") == standing
     expect receive("bob") == ""
+  })
+}
+
+// ## Moves that have reached the server
+
+// Seats ann in the game tor, on a connection that she can write to without reading.
+fn seat_ann() -> net.Conn {
+  ann = net.connect("127.0.0.1", 8090)
+  ann.add("join tor ann\n")
+  wait(100ms)
+  ann
+}
+
+// Returns all that arrives, until the connection ends or has been quiet for a second.
+fn read_all(connection: net.Conn) -> Text {
+  var told = List<u8>()
+  while tasks.limit_waits(1s, () => Net.read(connection, edit told, 64 << 10)) is :ok(_) {}
+  told.utf8_lossy()
+}
+
+test "others' talk doesn't hold up the moves of a player who has stopped reading" with scenarios {
+  set_time_limit(120s)
+  with_turns_of(100s, () => {
+    ann = seat_ann()
+    rivals = ["bob", "cy", "dee"]
+    for name in rivals { _ = send(name, "join tor {name}") }
+    var told = send("bob", "start")
+    start = Clock.monotonic()
+    for step in 0..162 {
+      wait(start + 5s * step - Clock.monotonic())
+      if step % 20 == 16 { ann.add("auto\ndone\n") }
+      for name in rivals {
+        reply = send(name, "say " + "a".repeat(200))
+        if name == "bob" { told.add(reply) }
+      }
+    }
+
+    told.add(receive("bob"))
+    decades = told.split_text("Ten years pass.").list()
+    expect decades.size == 9
+    for decade in decades[..8] { expect decade.count("ann is done.") == 1 }
+    expect told.count("bob: 0 grown") == 8 and not told.contains("ann: 0 grown")
+
+    heard = read_all(ann)
+    expect heard.size > 128 << 10  // The simulated network holds 64 KB.
+    expect heard.count(" says: ") == told.count(" says: ")
+    expect heard.count("Ten years pass.") == 8
+    expect not receive("bob").contains("ann is done.")
   })
 }
