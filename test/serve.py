@@ -17,6 +17,10 @@ class Client:
     def send(self, line):
         self.socket.sendall(line.encode() + b"\n")
 
+    def close(self):
+        self.lines.close()
+        self.socket.close()
+
     def read_until(self, text):
         """Returns what arrives, up to the end of the first line that holds the text."""
         seen = ""
@@ -97,6 +101,32 @@ def keeps_a_flood_of_talk_from_a_player():
     assert ann.read_until("ann says") == "".join(shown) + "ann says: Still here\n"
 
 
+def start_a_game(game, ann, bob):
+    """Returns the line that resumes ann's seat."""
+    ann.send(f"join {game} ann")
+    resume = re.search(r"resume .*", ann.read_until("  resume "))[0]
+    bob.send(f"join {game} bob\nstart")
+    for client in [ann, bob]:
+        client.read_until("Decade 1 of 10.")
+    return resume
+
+
+def carries_out_the_moves_of_a_player_who_hangs_up():
+    bob = Client()
+    for number in range(1000):
+        ann = Client()
+        start_a_game(f"bye{number}", ann, bob)
+        bob.send("say hi")
+        bob.read_until("bob says: hi")
+        bob.send("say bye")
+        ann.send("auto\ndone\nquit\nleave")
+        ann.close()  # She has a line unread, so this resets the connection.
+        told = bob.read_until("ann is away.")
+        assert told.replace("bob says: bye\n", "") == "ann is done.\nann is away.\n", told
+        bob.send("leave")
+        assert bob.read_until("bob leaves.").replace("bob says: bye\n", "") == "bob leaves.\n"
+
+
 def desert_a_game(name, address):
     """Returns the line that resumes it."""
     client = Client(address)
@@ -153,6 +183,7 @@ with subprocess.Popen(command, stdout=subprocess.PIPE) as server:
         keeps_a_connection_through_many_games()
         keeps_a_players_game_through_a_flood_of_deserted_ones()
         plays_many_full_games_at_once()
+        carries_out_the_moves_of_a_player_who_hangs_up()
     finally:
         server.terminate()
 assert server.returncode == 0
