@@ -855,3 +855,84 @@ test "others' talk doesn't hold up the moves of a player who has stopped reading
     expect not receive("bob").contains("ann is done.")
   })
 }
+
+// The simulated network discards what was sent before a reset, where a real one keeps it for the
+// reader. This makes the connection to ann behave as a real one does.
+type RealisticNet {}
+
+shared port AnnsLink = Link { note_write, reset, is_reset }
+
+type Link { socket: net.ConnKey? = none, was_reset: Bool = false }
+
+fn Link.note_write(edit self, socket: net.ConnKey, bytes: [u8]) {
+  if bytes.contains("Players: ann.\n") { @socket = socket }
+}
+
+fn Link.reset(edit self) { @was_reset = true }
+
+fn Link.is_reset(self, socket: net.ConnKey) -> Bool { @was_reset and @socket == socket }
+
+fn can_write(socket: net.Conn, bytes: [u8]) -> Bool {
+  AnnsLink.note_write(socket.id().key(), bytes)
+  not AnnsLink.is_reset(socket.id().key())
+}
+
+// The write takes a moment to fail, so that a test can have her last lines arrive during it.
+fn meets_reset(socket: net.Conn, bytes: [u8]) -> Bool {
+  if can_write(socket, bytes) { return false }
+  _ = tasks.sleep(200ms)
+  true
+}
+
+RealisticNet is Net {
+  fn write(self, c: net.Conn, bytes: [u8]) -> Net.write {
+    if meets_reset(c, bytes) { :closed } else { Net.write(c, bytes) }
+  }
+
+  fn write_counted(self, c: net.Conn, bytes: [u8], idle: Duration) -> Net.write_counted {
+    if meets_reset(c, bytes) { :closed(0) } else { Net.write_counted(c, bytes, idle) }
+  }
+
+  fn write_some(self, c: net.Conn, bytes: [u8]) -> Net.write_some {
+    if can_write(c, bytes) { Net.write_some(c, bytes) } else { :sent(0) }
+  }
+
+  forward listen, listen_as, accept, connect, connect_public, read, write_pieces, read_some, peek
+  forward wait_for_any, wait_for_close, bytes_written, unacked_bytes, peer_key, cancel_on_close
+  forward shutdown, cancel_holder, close, reset_on_close, is_open, keep_open, attach_to_task
+}
+
+fn with_realistic_net(turn: Duration, scenario: fn()) {
+  scenarios.run(
+    () => with Net = RealisticNet {} { main() },
+    settings: ["--listen", "127.0.0.1:8090", "--turn", "{turn}"],
+    scenario,
+  )
+}
+
+test "a move counts at once, whatever she has left unread, others send, or she does next" (
+  seed: u32,
+) with scenarios, AnnsLink = Link {} {
+  with_realistic_net(60s, () => {
+    var rng = random.new(seed)
+    ann = seat_ann()
+    _ = send("bob", "join tor bob") + send("cy", "join tor cy\nstart")
+    for _ in 0..[0, 30, 45][rng.below(3)] {  // The last fills her socket.
+      ann.add("rules\n")
+      wait(50ms)
+    }
+
+    _ = receive("bob")
+    padding = ["", "map\n", "x".repeat(5000) + "\n"][rng.below(3)]
+    ending = ["", "quit\n", "quit\nleave\n"][rng.below(3)]
+    hangs_up = rng.chance(0.7)
+    if hangs_up and rng.chance(0.7) { AnnsLink.reset() }
+    _ = write_bytes("cy", ["say bye\n", "rest\n", "map\n"][rng.below(3)], 10ms)
+    ann.add("{padding}auto\n{padding}done\n{ending}")
+    if hangs_up { Net.shutdown(ann) }
+
+    wait(400ms)
+    expect receive("bob").lines().filter(line => line.starts_with("ann ")).join(" ")
+      == if hangs_up or ending != "" { "ann is done. ann is away." } else { "ann is done." }
+  })
+}
