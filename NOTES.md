@@ -20,6 +20,7 @@
 17. What I say reaches only my own game, and always under my own name.
 18. Talking never changes how a game turns out.
 19. A mistyped line, however long, is only refused. It changes nothing, and costs me neither my seat nor my connection.
+20. A move that reaches the server counts, whatever others have said or sent.
 
 ## Other rules
 - Each face is 6 cells by 6. Top, west and south are sunny, and the others are damp.
@@ -55,4 +56,6 @@
 - Commands and names ignore case. A name is 1 to 16 letters or digits.
 - A `join` or `resume` with too few or too many words is told what to give, and a command that takes no words says so. Those refusals come before any other.
 - A line over 1,024 bytes, not counting its LF or CR LF, is refused once it has ended, even if it's blank. If its first four bytes are `say` and a space, it's refused as any long `say` is.
-- A connection is closed for silence for an hour or three turns (whichever is longer), or for falling 64 KB behind. It's also closed if its output is stuck for a minute, or, once it has been sent any talk, for as long as it may be silent.
+- A connection is closed for silence for an hour or three turns (whichever is longer), or for falling 64 KB behind. It's also closed if its output is stuck for a minute, unless it has been sent any talk.
+- Each line is carried out as it arrives, whether or not its player is reading. So the answers to their own commands can put them 64 KB behind. If a burst of those puts them 32 KB behind within a second, the rest of the burst waits until they've read some, or that second is up.
+- Every whole line that has arrived, up to a `quit`, is carried out before its player counts as gone. For someone who's being dropped for not reading, that stops after another megabyte, and the lines get no answers.

@@ -11,11 +11,11 @@ import ./results { Results }
 import ./room { Address, ClientId, Room, TurnTime }
 import ./unfolded
 
-const max_outbox_size = 64 << 10
+pub const max_outbox_size = 64 << 10
 const max_unsent_talk = 32 << 10
 const max_games_listed = 50
 const max_results = 1000
-const output_added = tasks.Notify.new()
+const outbox_changed = tasks.Notify.new()
 
 // What a client has yet to be sent. If `is_last` is set, its connection ends after that.
 pub data Outbox {
@@ -25,6 +25,8 @@ pub data Outbox {
 }
 
 // Talk doesn't count toward falling behind, or a rival could get a slow reader dropped.
+fn Outbox.backlog(self) -> Int { @text.size - @talk_size }
+
 fn Outbox.add(edit self, text: Str, is_talk: Bool) {
   claim if is_talk and not old @is_last {
     @text == old @text + "{text}\n"
@@ -36,7 +38,7 @@ fn Outbox.add(edit self, text: Str, is_talk: Bool) {
   if is_talk {
     @talk_size += text.size + 1
   } else {
-    @is_last = @text.size - @talk_size + text.size > max_outbox_size
+    @is_last = @backlog() + text.size > max_outbox_size
   }
 
   @text.add(if @is_last { "You have fallen too far behind. Goodbye.\n" } else { "{text}\n" })
@@ -86,13 +88,18 @@ pub fn Hall.disconnect(edit self, edit tx: Tx, client: ClientId) {
   @outboxes.remove(client)
 }
 
-// This is woken when the client's outbox gets something.
-pub fn doorbell(client: ClientId) -> tasks.Notify { output_added.derive(Int(client)) }
+// This is woken when the client's outbox changes.
+pub fn doorbell(client: ClientId) -> tasks.Notify { outbox_changed.derive(Int(client)) }
 
 pub fn Hall.has_output(self, client: ClientId) -> Bool { @outboxes.at(client).text != "" }
 
+pub fn Hall.backlog(self, client: ClientId) -> Int { @outboxes.at(client).backlog() }
+
+pub fn Hall.is_dismissed(self, client: ClientId) -> Bool { @outboxes.at(client).is_last }
+
 pub fn Hall.take_outbox(edit self, client: ClientId) -> Outbox {
-  replace(edit @outboxes.at_to_edit(client), Outbox {})
+  edit outbox = @outboxes.at_to_edit(client)
+  replace(edit outbox, Outbox { is_last: outbox.is_last })
 }
 
 pub fn Hall.tell(edit self, edit tx: Tx, client: ClientId, text: Str, is_talk: Bool = false) {
@@ -100,8 +107,8 @@ pub fn Hall.tell(edit self, edit tx: Tx, client: ClientId, text: Str, is_talk: B
   tx.wake_all(doorbell(client))
 }
 
-fn Hall.dismiss(edit self, edit tx: Tx, client: ClientId, text: Str) {
-  @tell(edit tx, client, text)
+pub fn Hall.dismiss(edit self, edit tx: Tx, client: ClientId) {
+  @tell(edit tx, client, "Goodbye.")
   @outboxes.at_to_edit(client).is_last = true
 }
 
@@ -115,7 +122,7 @@ pub fn Hall.run(edit self, edit tx: Tx, client: ClientId, command: Command) {
     :map => @tell(edit tx, client, @map(client) else unfolded.draw(unfolded.bare_mark))
     :preview(trial) => @tell(edit tx, client, @preview(client, trial))
     :say(remark) => @speak(edit tx, client, remark)
-    :quit => @dismiss(edit tx, client, "Goodbye.")
+    :quit => @dismiss(edit tx, client)
     :join(game, name) => @join(edit tx, client, game, name)
     :resume(game, key) => @resume(edit tx, client, game, key)
     :move(move) => {

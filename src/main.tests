@@ -849,7 +849,7 @@ test "others' talk doesn't hold up the moves of a player who has stopped reading
     expect told.count("bob: 0 grown") == 8 and not told.contains("ann: 0 grown")
 
     heard = read_all(ann)
-    expect heard.size > 128 << 10  // The simulated network holds 64 KB.
+    expect heard.size > 96 << 10  // The simulated network holds 64 KB.
     expect heard.count(" says: ") == told.count(" says: ")
     expect heard.count("Ten years pass.") == 8
     expect not receive("bob").contains("ann is done.")
@@ -934,5 +934,52 @@ test "a move counts at once, whatever she has left unread, others send, or she d
     wait(400ms)
     expect receive("bob").lines().filter(line => line.starts_with("ann ")).join(" ")
       == if hangs_up or ending != "" { "ann is done. ann is away." } else { "ann is done." }
+  })
+}
+
+test "a player who reads a long burst's answers as they come gets them all" with scenarios {
+  with_server(() => {
+    ann = seat_ann()
+    ann.add("map\n".repeat(300) + "quit\n")
+    var told = List<u8>()
+    while Net.read(ann, edit told, 16 << 10) is :ok(_) { wait(100ms) }
+    expect told.utf8_lossy().count("~") == 300 * 108
+    expect told.ends_with("\nGoodbye.\n")
+  })
+}
+
+test "a player who falls too far behind is dropped, once their moves have counted" with scenarios {
+  with_server(() => {
+    ann = seat_ann()
+    _ = send("bob", "join tor bob\nstart")
+    ann.add("rules\n".repeat(2000) + "auto\ndone\n")
+    wait(1.5s)
+    expect receive("bob") == "ann is done.\nann is away.\n"
+    expect read_all(ann).ends_with("\nYou have fallen too far behind. Goodbye.\n")
+  })
+}
+
+test "output that's stuck for a minute closes a connection, unless it's been sent talk"
+    with scenarios {
+  has_talked = each(false, true)
+  with_turns_of(5h, () => {
+    ann = seat_ann()
+    _ = send("bob", "join tor bob" + if has_talked { "\nsay hi" } else { "" })
+    ann.add("rules\n".repeat(45))
+    wait(57s)
+    expect receive("bob") == ""
+    wait(5s)
+    expect receive("bob") == if has_talked { "" } else { "ann leaves.\n" }
+    expect (Net.peek(ann) is :broken) != has_talked
+  })
+}
+
+test "a shutdown answers the lines that have arrived" with scenarios {
+  with_server(() => {
+    ann = seat_ann()
+    ann.add("map\n".repeat(5))
+    send_sigterm()
+    told = read_all(ann)
+    expect told.count("~") == 5 * 108 and told.ends_with("\nThe server is shutting down.\n")
   })
 }

@@ -1,17 +1,29 @@
-// Handles one connection: it reads each line, and sends whatever the client has to be told.
+// Handles one connection: it carries out each line as it arrives, whether or not the client is
+// reading what they're sent.
 import net
 import shared_state
 import tasks
 import server/listener
-import ./command { max_line_size }
-import ./hall { Shared, doorbell }
+import ./command
+import ./delivery
+import ./hall { Shared, doorbell, max_outbox_size }
+import ./lines { Lines }
 import ./manual
 import ./room { Address, ClientId, TurnTime }
+
+const read_size = 4096
+
+// How long a burst of commands may wait for its answers to be read.
+const max_burst_wait = 1s
+
+// How much more is read from a client who's been dismissed, since a flood may never let up.
+const max_last_input = 1 << 20
 
 pub fn options(turn_time: TurnTime) -> listener.Options {
   listener.Options {
     // A player who moves in every decade may still be silent for two whole turns.
     idle_timeout: max(1h, turn_time * 3),
+    write_timeout: delivery.max_stuck_time,
     shutdown_timeout: 4s,
     files_per_connection: 0,
     memory_per_connection: 192 << 10,  // an outbox, and a game of its own
@@ -29,44 +41,88 @@ fn disconnect(client: ClientId) {
 pub fn handle_connection(edit connection: listener.Connection) {
   address = Address(connection.source())
   visit = Visit { client: shared_state.change(Shared, (hall, _) => hall.connect(address)) }
+  (client, socket) = (visit.client, connection.socket)
   connection.send("{manual.welcome}\n")
+  (failure, unsent) = tasks.race(
+    () => {
+      read_lines(edit connection, client) catch reason { return reason }
+      none
+    },
+    () => delivery.run(socket, client),
+  )
+
+  last_words = concat([unsent else fail listener.EndReason.aborted, finish(visit)])
+  if not last_words.is_empty() { connection.send(last_words) }
+  connection.mark_idle()
+  if failure is some(reason) { fail reason }
+}
+
+// Returns the rest of the client's output. The others needn't wait for them to read it.
+fn finish(take visit: Visit) -> Text {
+  shared_state.change(Shared, (hall, _) => hall.take_outbox(visit.client)).text
+}
+
+// Returns after a `quit`, or once the client has been dismissed and nothing more has arrived.
+fn read_lines(edit connection: listener.Connection, client: ClientId) {
+  var lines = Lines(), burst_began = Clock.monotonic(), last_input = 0
   loop {
-    outbox = shared_state.change(Shared, (hall, _) => hall.take_outbox(visit.client))
-
-    // In time, talk can fill the socket of someone who isn't reading. That mustn't get them dropped
-    // any sooner than their silence would.
-    if outbox.talk_size > 0 { connection.write_timeout = connection.idle_timeout }
-    connection.send(outbox.text)
-    if outbox.is_last { return }
-
     connection.mark_idle()
-    line = next_line(edit connection, visit.client) else continue
-    if not command.is_ignored(line) { obey(visit.client, line) }
+    input = connection.read_some(read_size)
+    for line in lines.add(input) {
+      if command.is_ignored(line) { continue }
+      pace(client, edit burst_began)
+      if obey(client, line) is :quit or not tasks.yield_now() { return }
+    }
+
+    if is_dismissed(client) { last_input += input.size }
+    if last_input > max_last_input or not wait_for_input(edit connection, client) { return }
   }
 }
 
-// Returns none if there's output to send first, and only the start of a line that's too long.
-fn next_line(edit connection: listener.Connection, client: ClientId) -> List<u8>? {
-  connection.read_line_or(
-    max_line_size,
+// Returns false if the client has been dismissed, and there's none.
+fn wait_for_input(edit connection: listener.Connection, client: ClientId) -> Bool {
+  connection.mark_idle()
+  match connection.wait_for_input_or(
     doorbell(client),
-    () => shared_state.read(Shared, hall => hall.has_output(client)),
-  ) catch :too_long {
-    start = connection.read_exact(max_line_size + 1)
-    connection.skip_line()
-    start
+    connection.idle_timeout,
+    () => is_dismissed(client),
+  ) {
+    :input => true
+    :condition_met => connection.buffered_size() > 0 or not net.read_would_block(connection.socket)
+    :timed_out => fail listener.EndReason.idle
   }
 }
 
-fn obey(client: ClientId, line: [u8]) {
-  shared_state.change(
-    Shared,
-    (hall, tx) => hall.run(edit tx, client, command.parse(line)),
-  ) catch refusal {
+fn is_dismissed(client: ClientId) -> Bool {
+  shared_state.read(Shared, hall => hall.is_dismissed(client))
+}
+
+// The server can answer a burst of commands faster than anyone reads, which alone would put them
+// too far behind. So it waits for them if their backlog has just shot up. One that has built up
+// slowly, as it does behind talk, holds up nothing.
+fn pace(client: ClientId, edit burst_began: MonotonicTime) {
+  size = backlog(client)
+  if size < max_outbox_size / 4 { burst_began = Clock.monotonic() }
+  if size > max_outbox_size / 2 {
+    time_left = burst_began + max_burst_wait - Clock.monotonic()
+    _ = doorbell(client).wait_until(time_left, () => backlog(client) < size)
+  }
+}
+
+fn backlog(client: ClientId) -> Int { shared_state.read(Shared, hall => hall.backlog(client)) }
+
+// Returns none if the line is refused.
+fn obey(client: ClientId, line: [u8]) -> command.Command? {
+  {
+    parsed = command.parse(line)
+    shared_state.change(Shared, (hall, tx) => hall.run(edit tx, client, parsed))
+    parsed
+  } catch refusal {
     shared_state.change(
       Shared,
       (hall, tx) => hall.tell(edit tx, client, "Sorry, {refusal.explanation()}"),
     )
+    none
   }
 }
 
