@@ -856,17 +856,32 @@ test "others' talk doesn't hold up the moves of a player who has stopped reading
   })
 }
 
-// The simulated network discards what was sent before a reset, where a real one keeps it for the
-// reader. This makes the connection to ann behave as a real one does.
+// The simulated network discards what was sent before a reset, and acknowledges what never arrived.
+// This makes the connection to ann fail as a real one does.
 type RealisticNet {}
 
-shared port AnnsLink = Link { note_write, reset, is_reset }
+shared port AnnsLink = Link { note_write, reset, is_reset, set_silent, lost_on, is_idle }
 
-type Link { socket: net.ConnKey? = none, was_reset: Bool = false }
+type Link {
+  socket: net.ConnKey? = none,
+  was_reset: Bool = false,
+  lost: Int? = none,  // how much has been written since it went silent, if it has
+}
 
 fn Link.note_write(edit self, socket: net.ConnKey, bytes: [u8]) {
   if bytes.contains("Players: ann.\n") { @socket = socket }
+  if @socket == socket { @lost = @lost.map(size => size + bytes.size) }
 }
+
+fn Link.set_silent(edit self, is_silent: Bool) {
+  @lost = if is_silent { 0 } else { none }
+}
+
+fn Link.lost_on(self, socket: net.ConnKey) -> Int {
+  if @socket == socket { @lost else 0 } else { 0 }
+}
+
+fn Link.is_idle(self) -> Bool { @lost == 0 }
 
 fn Link.reset(edit self) { @was_reset = true }
 
@@ -897,8 +912,12 @@ RealisticNet is Net {
     if can_write(c, bytes) { Net.write_some(c, bytes) } else { :sent(0) }
   }
 
+  fn unacked_bytes(self, c: net.Conn) -> Int {
+    Net.unacked_bytes(c) + AnnsLink.lost_on(c.id().key())
+  }
+
   forward listen, listen_as, accept, connect, connect_public, read, write_pieces, read_some, peek
-  forward wait_for_any, wait_for_close, bytes_written, unacked_bytes, peer_key, cancel_on_close
+  forward wait_for_any, wait_for_close, bytes_written, peer_key, cancel_on_close
   forward shutdown, cancel_holder, close, reset_on_close, is_open, keep_open, attach_to_task
 }
 
@@ -981,5 +1000,67 @@ test "a shutdown answers the lines that have arrived" with scenarios {
     send_sigterm()
     told = read_all(ann)
     expect told.count("~") == 5 * 108 and told.ends_with("\nThe server is shutting down.\n")
+  })
+}
+
+// ## Networks that fail
+
+// Silences ann's network for 5 minutes, and returns all that bob is told in that time. He sends
+// what `line_at` gives for each tenth second.
+fn cut_off(ann: net.Conn, line_at: fn(Int) -> Text) -> Text {
+  AnnsLink.set_silent(true)
+  start = Clock.monotonic()
+  var told = ""
+  for second in 0..300 by 10 {
+    // This is the longest that keepalive takes. It only runs while there's nothing to acknowledge.
+    if second == 200 and AnnsLink.is_idle() { net.reset(ann) }
+    line = line_at(second)
+    told.add(write_bytes("bob", "{line}\n", 1s).bytes().utf8_lossy())
+    wait(start + 1s * (second + 9) - Clock.monotonic())
+    told.add(write_bytes("bob", "", 1ms).bytes().utf8_lossy())
+    wait(start + 1s * (second + 10) - Clock.monotonic())
+  }
+
+  told
+}
+
+test "a player whose network goes silent is away within 5 minutes, and the usual wait follows"
+    with scenarios, AnnsLink = Link {} {
+  (line, first, period) =
+    each(("", 0, 300), ("say Are you there?", 60, 300), ("rest", 180, 300), ("say hi", 0, 10))
+  comes_back = each(false, true)
+  with_realistic_net(5m, () => {
+    ann = seat_ann()
+    _ = send("bob", "join tor bob\nstart")
+    resume = resume_line(read_all(ann))
+    told = cut_off(ann, second => if (second - first) % period == 0 { line } else { "" })
+    expect told.count("ann is away.") == 1
+
+    wait(10s)
+    expect receive("bob").contains("Decade 2 of 10.") or told.contains("Decade 2 of 10.")
+    expect send("bob", "rest") == "bob is done.\n"
+    if comes_back {
+      expect send("phone", resume).contains("Decade 2 of 10. You are A.")
+      expect receive("bob") == "ann is back.\n"
+    } else {
+      wait(280s)
+      rest = send("bob", "rest\n".repeat(8))
+      expect rest.contains("The century is over.") and not rest.contains("ann is away.")
+    }
+  })
+}
+
+test "an outage of 30 seconds costs nothing" with scenarios, AnnsLink = Link {} {
+  with_realistic_net(5m, () => {
+    ann = seat_ann()
+    _ = send("bob", "join tor bob\nstart") + read_all(ann)
+    wait(2m)
+    AnnsLink.set_silent(true)
+    expect send("bob", "say Still there?") == "bob says: Still there?\n"
+    wait(65s)  // TCP doubles its wait after each try, so the next may come that much later.
+    AnnsLink.set_silent(false)
+    expect read_all(ann) == "bob says: Still there?\n"
+    wait(100s)
+    expect receive("bob") == ""
   })
 }
