@@ -1064,3 +1064,33 @@ test "an outage of 30 seconds costs nothing" with scenarios, AnnsLink = Link {} 
     expect receive("bob") == ""
   })
 }
+
+test "whenever a rival's network fails, and whatever anyone does, I'm told within 5 minutes" (
+  seed: u32,
+) with scenarios, AnnsLink = Link {} {
+  with_realistic_net(each(1m, 1h), () => {
+    var rng = random.new(seed)
+    ann = seat_ann()
+    _ = send("bob", "join tor bob")
+    resume = resume_line(send("eve", "join tor eve"))
+    if rng.chance(0.7) { _ = send("bob", "start") }
+    wait(1s * rng.below(30))
+    _ = receive("bob") + read_all(ann)
+
+    // eve may keep changing connections, which uses up the game's notices.
+    (quiet_time, floods) = (10 * rng.below(25), rng.chance(0.5))
+    lines = ["", "", "say hi", "rest", "start", "bot", "plan"]
+    told = cut_off(ann, second => {
+      if second < quiet_time { return "" }
+      if floods {
+        for turn in 0..if second == quiet_time { 22 } else { 2 } {
+          _ = write_bytes("eve {turn % 2}", "{resume}\n", 1ms)
+        }
+      }
+
+      lines[rng.below(lines.size)]
+    })
+
+    expect told.count("ann is away.") + told.count("ann leaves.") == 1
+  })
+}
