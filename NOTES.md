@@ -18,9 +18,10 @@
 15. A preview changes nothing, not even what `auto` or a bot does later, and gives away nothing of a rival's plan.
 16. If I'm shown my own line, everyone else who's connected to my game is sent it too. If I'm refused, nobody is.
 17. What I say reaches only my own game, and always under my own name.
-18. Talking never changes how a game turns out.
+18. Talking never changes how a game turns out, except that it may move the moment when someone who isn't responding counts as away.
 19. A mistyped line, however long, is only refused. It changes nothing, and costs me neither my seat nor my connection.
 20. A move that reaches the server counts, whatever others have said or sent.
+21. If a rival's network fails, I'm told within 5 minutes.
 
 ## Other rules
 - Each face is 6 cells by 6. Top, west and south are sunny, and the others are damp.
@@ -36,7 +37,7 @@
 - Players with equal areas share the win.
 - Games and results are kept in memory, and don't outlast the server.
 - Games are neither private nor encrypted. Anyone may join one that hasn't begun, and anyone in it may add a bot or start it.
-- A game announces 20 comings and goings at once, and after that one every 10 seconds. The others aren't told of any more than that.
+- A game announces 20 comings and goings at once, and after that one every 10 seconds. The others aren't told of any more than that, except when a player stops responding or starts again.
 - I can `say` 1 to 200 printable ASCII characters whenever I have a seat, and nothing is kept for those who aren't connected. A tab isn't a space, so one anywhere after `say` is refused. Talking isn't a move, so it never ends a decade that the clock is late for.
 - Each seat may say 10 lines at once, and after that one every 5 seconds. More are refused, and lines that nobody else is connected to hear don't count. Resuming or rejoining doesn't renew a game's four allowances, so a newcomer may get one that's been used.
 - Talk doesn't count toward falling 64 KB behind. A `say` is refused while someone in the game has 32 KB of talk waiting to be sent.
@@ -48,8 +49,9 @@
 - `preview` works whenever `plan` does, and is otherwise refused as `plan` is. A trial's orders are refused as `grow`'s would be outside a pause. A preview isn't a move, so unlike `plan` it never ends a decade that the clock is late for.
 - A preview lists my colonies as the next decade would, except in decade 10. Even with 100 stretches, it answers within about 50 ms.
 - A player who quits or is cut off in a game keeps their seat, and their colonies save their growth. The others wait for them for one turn's time, from the start of the next decade if they were done, and otherwise from when they went. Before the start, they lose the seat.
+- A player who has output waiting, and for 80 seconds neither takes any nor sends a byte, counts as away. They keep their connection, and are still sent everything, including that notice. They're back as soon as they do either. If the connection ends first, the wait goes on from when they were first away. Before the start, they keep the seat until it ends.
 - After `leave`, a bot plays that player's lichen, and their key no longer works. A game with only bots is dropped.
-- A game with nobody connected goes on by the clock. Once 1,000 games are deserted, a new game replaces one of them: of those made from the address that made the most, the one that has been deserted longest.
+- A game whose players are all away goes on by the clock. It's deserted if none of them is connected. Once 1,000 games are deserted, a new game replaces one of them: of those made from the address that made the most, the one that has been deserted longest.
 - After the century, `resume` shows the result for any key that was good at the end, even if a new game has that name. It tells nobody else, and is refused to someone who's seated. A game that was dropped, or ended by a fault, has no result.
 - The server keeps 1,000 results, apart from its deserted games. When it has that many and another game ends, one of the 1,000 goes: of those made from the address that made the most, the one that ended first. If addresses tie, it's the earliest among them all.
 - If a fault in the server stops the clock from ending a decade, that game ends with no winner, and its players are told. Other games go on.

@@ -9,6 +9,8 @@ pub type Event =
   | join(ClientId, Name, key: Text)
   | resume(ClientId, key: Text)
   | disconnect(ClientId)
+  | lose_touch(ClientId)
+  | regain_touch(ClientId)
   | say(ClientId, Remark)
   | tick
 
@@ -16,7 +18,7 @@ pub type Event =
 spec fn Room.owes(self, player: Player, decade: Int) -> Bool {
   game = @game else return false
   seat = @seats.get(player) else return false
-  :away(since) = seat.tender else return false
+  :away(since, _) = seat.tender else return false
   if seat.is_done {
     game.decade == decade - 1
   } else {
@@ -24,17 +26,23 @@ spec fn Room.owes(self, player: Player, decade: Int) -> Bool {
   }
 }
 
-pub fn Room.go_when_done(edit self, client: ClientId, now: MonotonicTime) -> ProofOnly<Bool> {
+pub fn Room.go_when_done(
+  edit self,
+  client: ClientId,
+  is_closed: Bool,
+  now: MonotonicTime,
+) -> ProofOnly<Bool> {
   claim result
 
   player = @player(client)
   decade = @game?.decade else return proof_only(true)
   was_done = @seats[player].is_done
-  @disconnect(client, now)
+  if is_closed { @disconnect(client, now) } else { @lose_touch(client, now) }
   proof_only(if was_done { @owes(player, decade + 1) })
 }
 
-// Whatever happens, the decade stays owed until its time runs out, or the player's key is used.
+// Whatever happens, the decade stays owed until its time runs out, the player's key is used, or
+// their own connection responds.
 pub fn Room.stay_away(edit self, player: Player, decade: Int, event: Event, now: MonotonicTime) {
   proved require @owes(player, decade) and decade <= decades
 
@@ -42,6 +50,8 @@ pub fn Room.stay_away(edit self, player: Player, decade: Int, event: Event, now:
   claim @owes(player, decade)
     or (had_begun and now >= old @deadline)
     or (event is :resume(_, key) and (old @seats)[player].is_opened_by(key))
+    or (event is :move(client, _) | :regain_touch(client)
+      and (old @seats)[player].tender.client() == client)
   claim if had_begun and now < old @deadline { @deadline == old @deadline }
   claim if not had_begun and @game is some(game) and game.decade == decade {
     @deadline == now + @turn_time
@@ -52,6 +62,8 @@ pub fn Room.stay_away(edit self, player: Player, decade: Int, event: Event, now:
     :join(client, name, key) => @join(client, name, key, now)
     :resume(client, key) => @resume(client, key, now)
     :disconnect(client) => @disconnect(client, now)
+    :lose_touch(client) => @lose_touch(client, now)
+    :regain_touch(client) => @regain_touch(client)
     :say(client, remark) => @speak(client, remark, now)
     :tick => @advance_if_due(now)
   })

@@ -12,49 +12,80 @@ pub const max_stuck_time = 1m
 // How often to look at a client who has yet to take what they were sent.
 const check_interval = 1s
 
+type Delivery {
+  socket: net.ConnId,
+  client: ClientId,
+  unsent: List<u8> = [],
+  last_written: MonotonicTime,
+  has_sent_talk: Bool = false,
+  untaken: Int = 0,  // how much is unsent, or was unacknowledged at the last look
+  untaken_since: MonotonicTime,
+}
+
 // Runs until it's canceled. Returns what it had left to send, or none if that was stuck for too
 // long.
-pub fn run(socket: net.Conn, client: ClientId) -> List<u8>? {
-  var unsent = List<u8>(), has_sent_talk = false, last_written = Clock.monotonic()
+pub fn run(socket: net.ConnId, client: ClientId) -> List<u8>? {
+  now = Clock.monotonic()
+  var delivery = Delivery { socket, client, last_written: now, untaken_since: now }
   while not tasks.is_canceled() {
-    if unsent.is_empty() {
-      if not wait_for_output(client, forever) { continue }
-      outbox = shared_state.change(Shared, (hall, tx) => {
-        tx.wake_all(doorbell(client))
-        hall.take_outbox(client)
-      })
-
-      has_sent_talk = has_sent_talk or outbox.talk_size > 0
-      unsent = outbox.text.into_bytes()
-      last_written = Clock.monotonic()
-    }
-
-    if write_some(socket, edit unsent) { last_written = Clock.monotonic() }
-
-    // In time, talk can fill the socket of someone who isn't reading. That mustn't get them
-    // dropped.
-    if not has_sent_talk and Clock.monotonic() - last_written >= max_stuck_time {
+    if delivery.unsent.is_empty() { delivery.collect_output() }
+    if not delivery.unsent.is_empty() { delivery.write_some() }
+    delivery.report_progress()
+    if delivery.is_stuck() {
       shared_state.change(Shared, (hall, tx) => hall.dismiss(edit tx, client))
       _ = tasks.sleep(forever)  // Returning would stop the reader short of their last lines.
       return none
     }
   }
 
-  unsent
+  delivery.unsent
 }
 
-fn wait_for_output(client: ClientId, timeout: Duration) -> Bool {
-  doorbell(client)
-    .wait_until(timeout, () => shared_state.read(Shared, hall => hall.has_output(client)))
+fn Delivery.collect_output(edit self) {
+  client = @client
+  has_output = doorbell(client).wait_until(
+    if @untaken > 0 { check_interval } else { forever },
+    () => shared_state.read(Shared, hall => hall.has_output(client)),
+  )
+  if not has_output { return }
+
+  outbox = shared_state.change(Shared, (hall, tx) => {
+    tx.wake_all(doorbell(client))
+    hall.take_outbox(client)
+  })
+
+  @last_written = Clock.monotonic()
+  @has_sent_talk = @has_sent_talk or outbox.talk_size > 0
+  if @untaken == 0 { @untaken_since = Clock.monotonic() }
+  @untaken += outbox.text.size
+  @unsent = outbox.text.into_bytes()
 }
 
-// Removes what's been written, or can never be. Returns false if it's stuck.
-fn write_some(socket: net.Conn, edit unsent: List<u8>) -> Bool {
+fn Delivery.write_some(edit self) {
   (outcome, count) =
-    tasks.limit_waits(check_interval, () => net.write_counted(socket, unsent, check_interval))
+    tasks.limit_waits(check_interval, () => net.write_counted(@socket, @unsent, check_interval))
+  if count > 0 { @last_written = Clock.monotonic() }
 
   // It's for the reader to end a broken connection, once it has read all that came before the
   // break.
-  if outcome is :closed { unsent.clear() } else { unsent.remove_range(0, count) }
-  count > 0 or unsent.is_empty()
+  if outcome is :closed { @unsent.clear() } else { @unsent.remove_range(0, count) }
+}
+
+// A write succeeds even if the client's network has failed, so this goes by what they acknowledge.
+fn Delivery.report_progress(edit self) {
+  before = replace(edit @untaken, @unsent.size + Net.unacked_bytes(@socket))
+  if @untaken < before {
+    // A break also leaves nothing unacknowledged.
+    if Net.peek(@socket) is :broken { return }
+    shared_state.change(Shared, (hall, tx) => hall.hear_from(edit tx, @client))
+  } else if @untaken > 0 {
+    shared_state.change(Shared, (hall, tx) => hall.check_on(edit tx, @client, @untaken_since))
+  }
+}
+
+// In time, talk can fill the socket of someone who isn't reading. That mustn't get them dropped.
+fn Delivery.is_stuck(self) -> Bool {
+  not @unsent.is_empty()
+    and not @has_sent_talk
+    and Clock.monotonic() - @last_written >= max_stuck_time
 }

@@ -15,6 +15,12 @@ pub const max_outbox_size = 64 << 10
 const max_unsent_talk = 32 << 10
 const max_games_listed = 50
 const max_results = 1000
+
+// How long a client may neither take their output nor send anything, before they count as away.
+// After an outage of 30 seconds, TCP may not try again for as long. And output stops keepalive,
+// which may have been running for 200 seconds, so this has to fit in what's left of 5 minutes.
+const max_unresponsive_time = 80s
+
 const outbox_changed = tasks.Notify.new()
 
 // What a client has yet to be sent. If `is_last` is set, its connection ends after that.
@@ -51,6 +57,7 @@ pub type Hall {
   max_deserted: Size = 1000,
   addresses: Table<ClientId, Address> = Table(),
   outboxes: Table<ClientId, Outbox> = Table(),
+  last_heard: Table<ClientId, MonotonicTime> = Table(),
   rooms: Table<Name, Room> = Table(),
   seating: Table<ClientId, Name> = Table(),  // `in_room` keeps this in step with the rooms' seats.
   results: Results = Results(max_results),
@@ -60,6 +67,7 @@ pub type Hall {
 fn Hall.visit_tables(edit self, edit visitor: Visitor) {
   @addresses.visit(edit visitor)
   @outboxes.visit(edit visitor)
+  @last_heard.visit(edit visitor)
   @rooms.visit(edit visitor)
   @seating.visit(edit visitor)
   @results.visit_tables(edit visitor)
@@ -76,6 +84,7 @@ pub fn Hall.connect(edit self, address: Address) -> ClientId {
   client = ClientId(@connections_seen)
   @addresses.put(client, address)
   @outboxes.put(client, Outbox {})
+  @last_heard.put(client, Clock.monotonic())
   client
 }
 
@@ -86,6 +95,25 @@ pub fn Hall.disconnect(edit self, edit tx: Tx, client: ClientId) {
 
   @addresses.remove(client)
   @outboxes.remove(client)
+  @last_heard.remove(client)
+}
+
+// The client has sent something, or taken some of their output.
+pub fn Hall.hear_from(edit self, edit tx: Tx, client: ClientId) {
+  @last_heard.put(client, Clock.monotonic())
+  if @seating.get(client) is some(game) and @rooms.at(game).is_away(client) {
+    @in_room(edit tx, game, room => room.regain_touch(client))
+  }
+}
+
+// The client has had output to take ever since that time. They may be cut off, or may only have
+// stopped reading, and the server can't tell which. So they keep their connection.
+pub fn Hall.check_on(edit self, edit tx: Tx, client: ClientId, untaken_since: MonotonicTime) {
+  now = Clock.monotonic()
+  if now - max(untaken_since, @last_heard.at(client)) < max_unresponsive_time { return }
+  if @seating.get(client) is some(game) and not @rooms.at(game).is_away(client) {
+    @in_room(edit tx, game, room => room.lose_touch(client, now))
+  }
 }
 
 // This is woken when the client's outbox changes.

@@ -116,6 +116,8 @@ test "whatever clients do, each has at most one seat, and the hall knows which" 
         _ = tasks.sleep(40s)
         hall.time_out(edit tx, "tor")
       }
+      2 => hall.check_on(edit tx, client, MonotonicTime.distant_past())
+      3 => hall.hear_from(edit tx, client)
       else => hall.say(client, lines[rng.below(lines.size)]) catch _ {}
     }
 
@@ -128,6 +130,7 @@ test "whatever clients do, each has at most one seat, and the hall knows which" 
     expect seated.sorted()
       == hall.seating.keys().map(each => (each, copy hall.seating.at(each))).sorted()
     expect hall.addresses.size() == clients.size and hall.outboxes.size() == clients.size
+    expect hall.last_heard.size() == clients.size
   }
 }
 
@@ -464,10 +467,18 @@ test "a decade passes just when its time is up, or nobody is left to wait for" (
       _ = tasks.sleep(5s * (1 + rng.below(2)))
       (player, now) = (rng.below(3), Clock.monotonic())
       if waited_until.has(player) {
+        is_connected = hall.seating.has(clients[player])
         if rng.chance(0.3) {
-          clients[player] = hall.connect(home)
-          hall.say(clients[player], resumes[player])
+          if is_connected and rng.chance(0.5) {
+            hall.hear_from(edit tx, clients[player])
+          } else {
+            clients[player] = hall.connect(home)
+            hall.say(clients[player], resumes[player])
+          }
+
           _ = waited_until.swap_remove(player)
+        } else if is_connected and rng.chance(0.3) {
+          hall.disconnect(edit tx, clients[player])
         }
       } else {
         if rng.chance(0.6) {
@@ -476,7 +487,12 @@ test "a decade passes just when its time is up, or nobody is left to wait for" (
         }
 
         if player > 0 and rng.chance(0.4) {  // The first player stays, to watch.
-          hall.disconnect(edit tx, clients[player])
+          if rng.chance(0.5) {
+            hall.disconnect(edit tx, clients[player])
+          } else {
+            hall.in_room(edit tx, "tor", room => room.lose_touch(clients[player], now))
+          }
+
           waited_until[player] = now + 1m
         }
       }
@@ -494,6 +510,21 @@ test "a decade passes just when its time is up, or nobody is left to wait for" (
       if waited_until.has(player) { waited_until[player] = Clock.monotonic() + 1m }
     }
   }
+}
+
+test "a game whose only player has stopped responding goes by the clock, and isn't dropped" {
+  var hall = Hall { turn_time: 1m, max_deserted: 1 }, tx = Tx.for_test()
+  (ann, start) = (hall.start_against_a_bot("tor"), Clock.monotonic())
+  for _ in 0..330 {
+    _ = tasks.sleep(1s)
+    hall.check_on(edit tx, ann, start)
+    hall.time_out(edit tx, "tor")
+  }
+
+  _ = hall.start_against_a_bot("crag")
+  told = hall.take_outbox(ann).text
+  expect told.count("ann is away.") == 1 and told.count("Ten years pass.") == 5
+  expect hall.rooms.has("tor")
 }
 
 test "a move that beats a late clock counts for the old decade, and the pause still follows" {

@@ -465,12 +465,15 @@ test "steady talk can't disconnect a player who has stopped reading, and they mi
     for _ in 0..500 {
       wait(5s)
       reply = send("bob", "say " + "a".repeat(200))
-      if reply.starts_with("bob says: ") { shown.add(reply) }
+      for line in reply.lines() {
+        if not line.starts_with("Sorry, ") { shown.add("{line}\n") }
+      }
     }
 
     expect reply == "Sorry, someone in your game is too far behind to hear more. Try again later.\n"
     expect shown.size > 96 << 10  // The simulated network holds 64 KB.
-    expect receive("ann") == shown
+    expect shown.count("ann is away.") == 1
+    expect receive("ann") == shown + "ann is back.\n" and receive("bob") == "ann is back.\n"
     expect_both_get("bob", "say Back?", "bob says: Back?")
   })
 }
@@ -1062,6 +1065,47 @@ test "an outage of 30 seconds costs nothing" with scenarios, AnnsLink = Link {} 
     expect read_all(ann) == "bob says: Still there?\n"
     wait(100s)
     expect receive("bob") == ""
+  })
+}
+
+// Starts a game, and returns once ann counts as away, 80 seconds into it.
+fn lose_touch_with_ann() -> net.Conn {
+  ann = seat_ann()
+  _ = send("bob", "join tor bob\nstart") + read_all(ann)
+  AnnsLink.set_silent(true)
+  expect send("bob", "say hi") == "bob says: hi\n"
+  wait(79s)
+  expect write_bytes("bob", "", 2s).bytes() == "ann is away.\n"
+  ann
+}
+
+test "someone who stopped responding is back as soon as they take output or send anything"
+    with scenarios, AnnsLink = Link {} {
+  sent = each("", "g", "\n")
+  with_realistic_net(5m, () => {
+    ann = lose_touch_with_ann()
+    expect send("bob", "say Gone?") == "bob says: Gone?\n"
+    if sent == "" { AnnsLink.set_silent(false) } else { ann.add(sent) }
+    expect receive("bob") == "ann is back.\n"
+    expect read_all(ann) == "bob says: hi\nann is away.\nbob says: Gone?\nann is back.\n"
+    wait(75s)
+    expect receive("bob") == ""
+  })
+}
+
+test "when a silent connection finally breaks, nobody is told again, or waits any longer"
+    with scenarios, AnnsLink = Link {} {
+  with_realistic_net(5m, () => {
+    ann = lose_touch_with_ann()
+    wait(100s)
+    AnnsLink.set_silent(false)  // A broken connection has nothing unacknowledged.
+    net.reset(ann)
+    expect send("bob", "rest") == "bob is done.\n"
+    wait(195s)
+    expect not receive("bob").contains("ann is ")
+    expect send("bob", "rest") == "bob is done.\n"
+    wait(6s)
+    expect receive("bob").contains("Decade 3 of 10.")
   })
 }
 

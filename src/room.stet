@@ -36,8 +36,17 @@ const max_pause = 3s
 
 pub data Letter { to: ClientId, text: Text, is_talk: Bool = false }
 
-// Who looks after a seat's lichen.
-type Tender = present(ClientId) | away(awaited_since: MonotonicTime) | wild
+// Who looks after a seat's lichen. Someone who's away still has a client if they've only stopped
+// responding, and is still sent their mail.
+type Tender = present(ClientId) | away(awaited_since: MonotonicTime, client: ClientId?) | wild
+
+fn Tender.client(self) -> ClientId? {
+  match self {
+    :present(client) => client
+    :away(_, client) => client
+    :wild => none
+  }
+}
 
 // Whoever has the `key` may take the seat over. A wild seat has none.
 data Seat { name: Text, tender: Tender, key: Text? = none, is_done: Bool = false }
@@ -99,15 +108,16 @@ fn Room.tenders(self) -> List<Tender> {
 }
 
 fn Room.player(self, client: ClientId) -> Player {
-  claim result < @seats.size and @seats[result].tender == :present(client)
+  claim result < @seats.size and @seats[result].tender.client() == client
 
-  @seats.find_where(seat => seat.tender == :present(client))
-    else panic("the client has a seat here")
+  @seats.find_where(seat => seat.tender.client() == client) else panic("the client has a seat here")
 }
 
 // The clients that have a seat here.
-pub fn Room.clients(self) -> List<ClientId> {
-  @seats.filter_map(seat => if seat.tender is :present(client) { client } else { none })
+pub fn Room.clients(self) -> List<ClientId> { @seats.filter_map(seat => seat.tender.client()) }
+
+pub fn Room.is_away(self, client: ClientId) -> Bool {
+  @seats[@player(client)].tender is :away(_, _)
 }
 
 pub fn Room.is_deserted(self) -> Bool { @clients().is_empty() }
@@ -143,7 +153,7 @@ pub fn Room.who_is_done(self) -> List<Text> {
 pub fn Room.take_mail(edit self) -> List<Letter> { replace(edit @mail, []) }
 
 fn Room.tell(edit self, player: Player, text: Str) {
-  if @seats[player].tender is :present(client) { @mail.push(Letter { to: client, text }) }
+  if @seats[player].tender.client() is some(client) { @mail.push(Letter { to: client, text }) }
 }
 
 fn Room.tell_everyone(edit self, text: Str) { @mail.append(circular(@tenders(), text)) }
@@ -159,7 +169,7 @@ fn Room.give_notice(edit self, player: Player, text: Str, now: MonotonicTime) {
 }
 
 fn circular(tenders: [Tender], text: Str) -> List<Letter> {
-  tenders.filter_map(tender => if tender is :present(to) { Letter { to, text } } else { none })
+  tenders.filter_map(tender => if tender.client() is some(to) { Letter { to, text } } else { none })
 }
 
 // ## Talking
@@ -178,7 +188,7 @@ pub fn Room.speak(edit self, client: ClientId, remark: Remark, now: MonotonicTim
     speaker = @seats[@player(client)]
     letters.all(letter => letter.is_talk and letter.text == "{speaker.name} says: {remark}")
       and every to: ClientId {
-        letters.any(letter => letter.to == to) == @seats.any(seat => seat.tender == :present(to))
+        letters.any(letter => letter.to == to) == @seats.any(seat => seat.tender.client() == to)
       }
   }
 
@@ -309,8 +319,37 @@ pub fn Room.disconnect(edit self, client: ClientId, now: MonotonicTime) {
   player = @player(client)
   if @game is none { return @leave(player, now) }
   @last_departure = now
-  @seats[player].tender = :away(now)
-  @give_notice(player, "{@seats[player].name} is away.", now)
+  if @seats[player].tender is :away(since, _) {
+    @seats[player].tender = :away(since, none)
+  } else {
+    @seats[player].tender = :away(now, none)
+    @give_notice(player, "{@seats[player].name} is away.", now)
+  }
+}
+
+// Counts a player as away while their connection stays open. That takes a long silence, so it can't
+// be used for a flood, and the limit on notices mustn't hide it.
+pub fn Room.lose_touch(edit self, client: ClientId, now: MonotonicTime) {
+  // Going away like this costs a player neither their seat, their plan nor their mail.
+  claim identical(self, Room { ..old self, seats: @seats, mail: @mail })
+  spec lost = (old self).player(client)
+  claim @seats
+    == (old @seats).with_item_at(lost, Seat { ..(old @seats)[lost], tender: :away(now, client) })
+
+  player = @player(client)
+  @seats[player].tender = :away(now, client)
+  @tell_everyone("{@seats[player].name} is away.")
+}
+
+pub fn Room.regain_touch(edit self, client: ClientId) {
+  claim identical(self, Room { ..old self, seats: @seats, mail: @mail })
+  spec found = (old self).player(client)
+  claim @seats
+    == (old @seats).with_item_at(found, Seat { ..(old @seats)[found], tender: :present(client) })
+
+  player = @player(client)
+  @seats[player].tender = :present(client)
+  @tell_everyone("{@seats[player].name} is back.")
 }
 
 // ## Playing
@@ -318,7 +357,7 @@ pub fn Room.disconnect(edit self, client: ClientId, now: MonotonicTime) {
 pub fn Room.play(edit self, client: ClientId, move: Move, now: MonotonicTime) {
   // A client only ever moves for the seat that they hold.
   claim before Room.make_move(_, player, _, _) {
-    (old @seats).get(player) is some(seat) and seat.tender == :present(client)
+    (old @seats).get(player) is some(seat) and seat.tender.client() == client
   }
 
   // A move that's refused changes nothing.
@@ -362,9 +401,9 @@ fn Room.make_move(edit self, player: Player, move: Move, now: MonotonicTime) {
   claim if succeeds and move is :grow(_) | :auto | :clear {
     @game is some(game)
       and @mail
-        == old @mail + match (old @seats)[player].tender {
-          :present(to) => [Letter { to, text: report.plans(game.view(player)) }]
-          else => []
+        == old @mail + match (old @seats)[player].tender.client() {
+          some(to) => [Letter { to, text: report.plans(game.view(player)) }]
+          none => []
         }
   }
 
@@ -373,7 +412,7 @@ fn Room.make_move(edit self, player: Player, move: Move, now: MonotonicTime) {
       and old @game is some(before)
       and @game is some(after)
       and not identical(after.plans_of(player), before.plans_of(player))
-      and (old @seats)[player].tender is :present(to) {
+      and (old @seats)[player].tender.client() is some(to) {
     @mail.get(old @mail.size) == Letter { to, text: report.plans(after.view(player)) }
   }
 
@@ -457,16 +496,23 @@ fn Room.begin_decade(edit self, take game: Game, now: MonotonicTime) {
 fn Seat.in_new_decade(self, now: MonotonicTime) -> Seat {
   // Nobody starts a decade done, or gains or loses a seat by it.
   claim result == Seat { ..self, tender: result.tender, is_done: false }
-  claim result.tender == @tender or (@is_done and @tender is :away(_) and result.tender is :away(_))
+  claim result.tender == @tender
+    or (@is_done and @tender is :away(_, _) and result.tender is :away(_, _))
+  claim result.tender.client() == @tender.client()
 
-  tender: Tender = if @is_done and @tender is :away(_) { :away(now) } else { @tender }
+  tender: Tender = if @is_done and @tender is :away(_, client) {
+    :away(now, client)
+  } else {
+    @tender
+  }
+
   Seat { ..self, tender, is_done: false }
 }
 
 fn briefings(tenders: [Tender], names: [Text], game: Game, time_left: Duration) -> List<Letter> {
   var letters = List<Letter>()
   for player, tender in tenders {
-    :present(to) = tender else continue
+    to = tender.client() else continue
     letters.push(Letter { to, text: briefing(game.view(player), game.decade, names, time_left) })
   }
 
@@ -487,14 +533,15 @@ fn briefing(view: View, decade: Int, names: [Text], time_left: Duration) -> Text
 fn Room.awaits(self, seat: Seat, now: MonotonicTime) -> Bool {
   match seat.tender {
     :present(_) => not seat.is_done
-    :away(since) => not seat.is_done and now - since < @turn_time
+    :away(since, _) => not seat.is_done and now - since < @turn_time
     :wild => false
   }
 }
 
-// A deserted game goes by the clock alone, which gives its players the most time to come back.
+// If everyone's away, a game goes by the clock alone, which gives them the most time to come back.
 pub fn Room.is_due(self, now: MonotonicTime) -> Bool {
-  now >= @deadline or not (@is_deserted() or @seats.any(seat => @awaits(seat, now)))
+  is_attended = @seats.any(seat => seat.tender is :present(_))
+  now >= @deadline or (is_attended and not @seats.any(seat => @awaits(seat, now)))
 }
 
 pub fn Room.advance_if_due(edit self, now: MonotonicTime) {

@@ -40,7 +40,7 @@ spec fn told(client: ClientId, mail: [Letter]) -> [Letter] {
 }
 
 spec fn Worlds.keep_the_secret(self) -> Bool {
-  @look_alike() and not (@one.seats.get(@hidden) is some(seat) and seat.tender == :present(@spy))
+  @look_alike() and not (@one.seats.get(@hidden) is some(seat) and seat.tender.client() == @spy)
 }
 
 inline fn refusal(action: fn() fails Refusal) -> Refusal? {
@@ -147,6 +147,25 @@ pub fn Worlds.disconnect(edit self, client: ClientId, now: MonotonicTime) -> Pro
 
   @one.disconnect(client, now)
   @other.disconnect(client, now)
+  proof_only(@look_alike())
+}
+
+pub fn Worlds.lose_touch(edit self, client: ClientId, now: MonotonicTime) -> ProofOnly<Bool>
+    fails nothing {
+  proved require @keep_the_secret()
+  claim result
+
+  @one.lose_touch(client, now)
+  @other.lose_touch(client, now)
+  proof_only(@look_alike())
+}
+
+pub fn Worlds.regain_touch(edit self, client: ClientId) -> ProofOnly<Bool> fails nothing {
+  proved require @keep_the_secret()
+  claim result
+
+  @one.regain_touch(client)
+  @other.regain_touch(client)
   proof_only(@look_alike())
 }
 

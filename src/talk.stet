@@ -68,6 +68,7 @@ fn read_lines(edit connection: listener.Connection, client: ClientId) {
   loop {
     connection.mark_idle()
     input = connection.read_some(read_size)
+    shared_state.change(Shared, (hall, tx) => hall.hear_from(edit tx, client))
     for line in lines.add(input) {
       if command.is_ignored(line) { continue }
       pace(client, edit burst_began)
