@@ -49,7 +49,7 @@
 - `preview` works whenever `plan` does, and is otherwise refused as `plan` is. A trial's orders are refused as `grow`'s would be outside a pause. A preview isn't a move, so unlike `plan` it never ends a decade that the clock is late for.
 - A preview lists my colonies as the next decade would, except in decade 10. Even with 100 stretches, it answers within about 50 ms.
 - A player who quits or is cut off in a game keeps their seat, and their colonies save their growth. The others wait for them for one turn's time, from the start of the next decade if they were done, and otherwise from when they went. Before the start, they lose the seat.
-- A player who has output waiting, and for 80 seconds neither takes any nor sends a byte, counts as away. They keep their connection, and are still sent everything, including that notice. They're back as soon as they do either. If the connection ends first, the wait goes on from when they were first away. Before the start, they keep the seat until it ends.
+- A player who has output waiting, and for 80 seconds neither takes any nor sends a byte, counts as away. They keep their connection, and are still sent everything, including that notice. They're back as soon as they do either. If the connection ends first, the wait goes on from when they were first away. Before the start, they keep the seat until it ends, and anyone who joins is told that they're away.
 - After `leave`, a bot plays that player's lichen, and their key no longer works. A game with only bots is dropped.
 - A game whose players are all away goes on by the clock. It's deserted if none of them is connected. Once 1,000 games are deserted, a new game replaces one of them: of those made from the address that made the most, the one that has been deserted longest.
 - After the century, `resume` shows the result for any key that was good at the end, even if a new game has that name. It tells nobody else, and is refused to someone who's seated. A game that was dropped, or ended by a fault, has no result.

@@ -192,6 +192,7 @@ fn Hall.join(edit self, edit tx: Tx, client: ClientId, game: Name, name: Name) {
   if not @rooms.has(game) { @add_room(game, @addresses.at(client)) }
   key = codec.hex(Random.bytes(16))
   @in_room(edit tx, game, room => room.join(client, name, key, Clock.monotonic()))
+  for other in @rooms.at(game).who_is_away() { @tell(edit tx, client, "{other} is away.") }
   @tell(
     edit tx,
     client,

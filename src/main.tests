@@ -1109,6 +1109,18 @@ test "when a silent connection finally breaks, nobody is told again, or waits an
   })
 }
 
+test "someone who joins is told of a player who has already stopped responding"
+    with scenarios, AnnsLink = Link {} {
+  with_realistic_net(5m, () => {
+    _ann = seat_ann()
+    AnnsLink.set_silent(true)
+    _ = send("bob", "join tor bob")
+    wait(81s)
+    expect receive("bob") == "ann is away.\n"
+    expect send("cy", "join tor cy").contains("Players: ann, bob, cy.\nann is away.\nWait ")
+  })
+}
+
 test "whenever a rival's network fails, and whatever anyone does, I'm told within 5 minutes" (
   seed: u32,
 ) with scenarios, AnnsLink = Link {} {

@@ -148,6 +148,17 @@ pub fn Room.who_is_done(self) -> List<Text> {
   @seats.filter(seat => seat.is_done).map(seat => seat.name)
 }
 
+pub fn Room.who_is_away(self) -> List<Text> { those_away(@names(), @tenders()) }
+
+fn those_away(names: [Text], tenders: [Tender]) -> List<Text> {
+  var away = List<Text>()
+  for player, tender in tenders {
+    if tender is :away(_, _) { away.push(names[player]) }
+  }
+
+  away
+}
+
 // ## Mail
 
 pub fn Room.take_mail(edit self) -> List<Letter> { replace(edit @mail, []) }
@@ -330,6 +341,8 @@ pub fn Room.disconnect(edit self, client: ClientId, now: MonotonicTime) {
 // Counts a player as away while their connection stays open. That takes a long silence, so it can't
 // be used for a flood, and the limit on notices mustn't hide it.
 pub fn Room.lose_touch(edit self, client: ClientId, now: MonotonicTime) {
+  require not @is_away(client)
+
   // Going away like this costs a player neither their seat, their plan nor their mail.
   claim identical(self, Room { ..old self, seats: @seats, mail: @mail })
   spec lost = (old self).player(client)

@@ -210,6 +210,7 @@ pub proof fn questions_get_the_same_answers(worlds: Worlds, move: Move, now: Mon
   claim worlds.one.map() == worlds.other.map()
   claim worlds.one.roster() == worlds.other.roster()
   claim worlds.one.who_is_done() == worlds.other.who_is_done()
+  claim worlds.one.who_is_away() == worlds.other.who_is_away()
   claim worlds.one.clients() == worlds.other.clients()
   claim worlds.one.is_open() == worlds.other.is_open()
   claim worlds.one.is_finished() == worlds.other.is_finished()
