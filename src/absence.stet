@@ -50,8 +50,7 @@ pub fn Room.stay_away(edit self, player: Player, decade: Int, event: Event, now:
   claim @owes(player, decade)
     or (had_begun and now >= old @deadline)
     or (event is :resume(_, key) and (old @seats)[player].is_opened_by(key))
-    or (event is :move(client, _) | :regain_touch(client)
-      and (old @seats)[player].tender.client() == client)
+    or (event is :regain_touch(client) and (old @seats)[player].tender.client() == client)
   claim if had_begun and now < old @deadline { @deadline == old @deadline }
   claim if not had_begun and @game is some(game) and game.decade == decade {
     @deadline == now + @turn_time

@@ -154,6 +154,7 @@ pub fn Hall.run(edit self, edit tx: Tx, client: ClientId, command: Command) {
     :join(game, name) => @join(edit tx, client, game, name)
     :resume(game, key) => @resume(edit tx, client, game, key)
     :move(move) => {
+      @hear_from(edit tx, client)  // On a busy server, this line may have been read a while ago.
       game = @seating.get(client) else fail Refusal.not_seated
       @in_room(edit tx, game, room => room.play(client, move, Clock.monotonic()))
     }

@@ -368,9 +368,11 @@ pub fn Room.regain_touch(edit self, client: ClientId) {
 // ## Playing
 
 pub fn Room.play(edit self, client: ClientId, move: Move, now: MonotonicTime) {
+  require not @is_away(client)
+
   // A client only ever moves for the seat that they hold.
   claim before Room.make_move(_, player, _, _) {
-    (old @seats).get(player) is some(seat) and seat.tender.client() == client
+    (old @seats).get(player) is some(seat) and seat.tender == :present(client)
   }
 
   // A move that's refused changes nothing.
@@ -553,6 +555,13 @@ fn Room.awaits(self, seat: Seat, now: MonotonicTime) -> Bool {
 
 // If everyone's away, a game goes by the clock alone, which gives them the most time to come back.
 pub fn Room.is_due(self, now: MonotonicTime) -> Bool {
+  // Someone who isn't done, and hasn't been away for a whole turn, is always waited for.
+  claim every seat in @seats {
+    if result and now < @deadline and not seat.is_done and seat.tender is :away(since, _) {
+      now >= since + @turn_time
+    }
+  }
+
   is_attended = @seats.any(seat => seat.tender is :present(_))
   now >= @deadline or (is_attended and not @seats.any(seat => @awaits(seat, now)))
 }
