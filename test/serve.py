@@ -1,5 +1,6 @@
 #!/usr/bin/env python3
 """Tries the built server over real sockets. PROGRAM is its path, and PORT a free port."""
+import contextlib
 import os
 import re
 import socket
@@ -82,6 +83,39 @@ def takes_the_longest_line():
     assert client.read_until("Sorry").startswith("Sorry, say 1 to 200 plain characters")
     client.send("say A" + "b".rjust(1019))
     assert client.read_until("says") == "ann says: A b\n"
+
+
+def refuses_a_line_of_any_length():
+    client = Client()
+    client.read_until("`help`.")
+    client.send("x" * 50_000_000 + "\nsay " + "a" * 1_000_000 + "\nquit")
+    assert client.read_until("Goodbye.") == (
+        "Sorry, that line is too long.\n"
+        "Sorry, say 1 to 200 plain characters: `say good luck`.\nGoodbye.\n"
+    )
+
+
+def takes_no_commands_from_a_web_page():
+    for size in [1, 2000, 100_000]:
+        client = Client()
+        client.send(f"POST /{'a' * size} HTTP/1.1\r\n\r\njoin web eve")
+        assert len(client.lines.readlines()) == 2, "there was more than the welcome"
+
+
+def answers_a_burst_as_fast_as_it_is_read():
+    client = Client()
+    client.send("rules\n" * 5000 + "quit")
+    assert client.read_until("Goodbye.").count("THE MAP") == 5000
+
+
+def drops_a_flooder_who_never_reads():
+    ann, bob = Client(), Client()
+    start_a_game("deluge", ann, bob)
+    with contextlib.suppress(ConnectionError):
+        for _ in range(100):
+            ann.send("rules\n" * 5000)
+    assert bob.read_until("\n") == "ann is away.\n"
+    ann.close()
 
 
 def keeps_a_flood_of_talk_from_a_player():
@@ -178,6 +212,10 @@ with subprocess.Popen(command, stdout=subprocess.PIPE) as server:
         assert server.stdout.readline().startswith(b"listening on")
         draws_the_boulder()
         takes_the_longest_line()
+        refuses_a_line_of_any_length()
+        takes_no_commands_from_a_web_page()
+        answers_a_burst_as_fast_as_it_is_read()
+        drops_a_flooder_who_never_reads()
         keeps_a_flood_of_talk_from_a_player()
         keeps_a_players_result_through_a_flood_of_finished_games()
         keeps_a_connection_through_many_games()
