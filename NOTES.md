@@ -56,7 +56,7 @@
 - The server keeps 1,000 results, apart from its deserted games. When it has that many and another game ends, one of the 1,000 goes: of those made from the address that made the most, the one that ended first. If addresses tie, it's the earliest among them all.
 - If a fault in the server stops the clock from ending a decade, that game ends with no winner, and its players are told. Other games go on.
 - Commands and names ignore case. A name is 1 to 16 letters or digits.
-- A `join` or `resume` with too few or too many words is told what to give, and a command that takes no words says so. Those refusals come before any other.
+- A `join` or `resume` with too few or too many words is told what to give, and a command that takes no words says so. Those refusals come before any other, unless the line is too long.
 - A line over 1,024 bytes, not counting its LF or CR LF, is refused once it has ended, even if it's blank. If its first four bytes are `say` and a space, it's refused as any long `say` is.
 - A connection is closed for silence for an hour or three turns (whichever is longer), or for falling 64 KB behind. It's also closed if its output is stuck for a minute, unless it has been sent any talk.
 - Each line is carried out as it arrives, whether or not its player is reading. So the answers to their own commands can put them 64 KB behind. If a burst of those puts them 32 KB behind within a second, the rest of the burst waits until they've read some, or that second is up.

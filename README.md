@@ -57,13 +57,17 @@ A stretch's worth is your previewed area, less what it would be with nothing on 
 
     ann says: Truce on the north face?
 
-You can say 1 to 200 characters of printable ASCII, once spare spaces are dropped, at any time from when you join until you leave or the century ends. Talking isn't a move, and changes nothing in the game. There are no private messages, and nothing is kept for someone who's away or joins later.
+You can say 1 to 200 characters of printable ASCII, once spare spaces are dropped, at any time from when you join until you leave or the century ends. Talking isn't a move, and changes nothing in the game, though it can affect when someone who isn't responding counts as away. There are no private messages, and nothing is kept for someone who's away or joins later.
 
 So that nobody can flood the others, you may say 10 lines at once, and after that one every 5 seconds. A line is also refused while someone in your game has stopped reading, and has 32 KB of talk waiting. If you're shown your line, the others are sent it too, and if you're refused, nobody is.
 
 ## Being away or late
 
 If you `quit` or are cut off, the `resume` line that you were given gets your seat back. The others wait for you for one turn's time. If you were done when you went, that starts when the next decade begins, so you have all of that decade to come back. Otherwise it starts when you went. After that, they can play the rest of the century as fast as they like.
+
+If your network goes silent, the others are told that you're away within 5 minutes, whatever you're sent meanwhile. The server can't know just when that happened, so talk, or anything else that you're sent, may move the moment within that limit. An outage of 30 seconds costs nothing.
+
+The server can't tell a silent network from a client that has stopped reading. So you count as away once you've had output waiting for 80 seconds, and have neither taken any nor sent anything. You keep your connection and miss nothing, and you're back as soon as you do either. Your moves count as they arrive, whether or not you're reading, and so do those that you send just before hanging up. You're disconnected if you fall 64 KB behind, not counting talk.
 
 Once the century is over, the same line shows the final map, the areas and the verdict, as often as you like. The server keeps 1,000 results, and then drops the oldest of the address that made the most.
 
@@ -90,7 +94,7 @@ The proofs are about one game at a time. Reading a command, getting it to the ri
 
 Rules 8 and 9 are only tested, and so are counting the areas and naming the winner.
 
-10. **Being away.** If you're done when you go, the next decade has a whole turn, and can't pass early unless your key is used. src/absence.stet has this proof. When the wait ends, and the wait for someone who wasn't done, are only tested.
+10. **Being away.** If you're done when you go, the next decade has a whole turn, and can't pass early unless your key is used, or your old connection responds. src/absence.stet has this proof. When the wait ends, and the wait for someone who wasn't done, are only tested.
 11. **Refusals.** A move that a game refuses changes nothing in it. A pause of the right length follows a decade whose time ran out, and none follows one that passed early. It refuses just `grow`, `auto`, `done` and `rest`. That a game starts without one, and that no command cuts one short, are only tested.
 12. **Results.** A result answers to exactly the keys that were good at the end, and its text is what the players were told. A `resume` that finds one changes no game and no seat. Keeping and finding results, and which one gives way, are only tested. Keys are 16 random bytes, and nothing else stops two games from sharing one.
 13. **Previews.** If you keep the previewed plan and every rival's is empty, the decade leaves just the boulder that the preview worked out, and just its colonies, in the same order and with the same savings and earnings.
@@ -101,7 +105,10 @@ Rules 8 and 9 are only tested, and so are counting the areas and naming the winn
     - You're told that you're talking too fast only when your seat's share of talk is used up, and no other seat's `say` takes from that share. Whoever had the seat before you may have used it, though. The size of a share, and the refusal when a listener has too much waiting, are only tested.
     - Unless a connection is closing, talk is always added to what it has waiting, and isn't counted in the 64 KB that it may fall behind. That talk gets nobody disconnected is only tested.
 17. **Names.** A line of talk is the name of the speaker's own seat, and their words. A name doesn't show who someone is: if a player goes before the start, anyone may join under theirs.
-18. **Talk isn't a move.** A `say` changes nothing in a game but the speaker's share of talk, and its answer depends on nobody else's plan. That's less than the rule, which is that talk never changes how a game turns out. Today, talk can hold up the moves of a player who has stopped reading until their decade has passed. REVIEWS.md has that bug.
+18. **Talk isn't a move.** A `say` changes nothing in a game but the speaker's share of talk, and its answer depends on nobody else's plan. That it holds up nobody's moves is only tested.
+19. **Mistyped lines.** The parser refuses every line that it's given of over 1,024 bytes. Cutting the input into lines, the words of each refusal, and keeping the connection are only tested.
+
+Rules 20 and 21, that a move which arrives counts and that a failed network is announced in time, are only tested. It's proved that when a game counts a connected player as away, or as back, that changes no plan and no other seat.
 
 The proofs don't rule out a panic. A panic in a command ends that connection, and one in the clock ends that game.
 
@@ -114,5 +121,9 @@ The proofs don't rule out a panic. A panic in a command ends that connection, an
 - The server runs on a simulated network, for whole games, simultaneous moves, timeouts, late moves, keys, results and lost connections.
 - Under random moves, drops and returns, each decade has to pass just when it should.
 - Random floods of commands, drops and games mustn't bury another player's screen or push out their game or result.
+- A move has to count at once, however full its player's socket is, whatever a rival sends, and whether the player then stays, quits, closes or resets.
+- A network goes silent at a random moment, under random talk, moves and floods, and a rival has to be told once within 5 minutes. Those tests stand in for the system's acknowledgements and keepalive.
+- Mistyped lines of random lengths arrive in pieces, and each has to get one refusal and change nothing.
 - The clock is made to panic in one game, and the others have to go on.
-- test/serve.py plays 100 games at once on the real build, floods a game with talk, and overflows the 1,000 results.
+- test/serve.py plays 100 games at once on the real build, floods a game with talk, overflows the 1,000 results, sends a line of 50 MB, and hangs up 1,000 times just as a rival talks.
+- slow/outages.py silences real sockets, and plays eight decades without reading. It takes 14 minutes, so it's run by hand.
