@@ -340,6 +340,7 @@ pub fn Room.disconnect(edit self, client: ClientId, now: MonotonicTime) {
 
 // Counts a player as away while their connection stays open. That takes a long silence, so it can't
 // be used for a flood, and the limit on notices mustn't hide it.
+// allow(slow-guard): a room has at most four seats.
 pub fn Room.lose_touch(edit self, client: ClientId, now: MonotonicTime) {
   require not @is_away(client)
 
@@ -367,6 +368,7 @@ pub fn Room.regain_touch(edit self, client: ClientId) {
 
 // ## Playing
 
+// allow(slow-guard): a room has at most four seats.
 pub fn Room.play(edit self, client: ClientId, move: Move, now: MonotonicTime) {
   require not @is_away(client)
 
