@@ -10,6 +10,7 @@ import socket
 import struct
 import subprocess
 import time
+import traceback
 from concurrent.futures import ThreadPoolExecutor
 
 PORT = int(os.environ["PORT"])
@@ -118,8 +119,8 @@ def counts_the_moves_of_a_player_who_has_stopped_reading():
 
     told = rivals[0].told
     assert [each.count("ann is done.") for each in told.split("Ten years pass.")] == [1] * 8 + [0]
-    assert "ann: 0 grown" not in told and "too far behind to hear more" in told
-    ann.listen(time.monotonic() + 3)
+    assert "ann: 0 grown" not in told
+    assert len(ann.listen(time.monotonic() + 3)) > 112 << 10  # The two sockets hold about 90 KB.
     assert ann.told.count(" says: ") == told.count(" says: ") and "Decade 9 of 10." in ann.told
     assert "ann is done." not in rivals[0].listen(time.monotonic() + 1)
 
@@ -143,8 +144,10 @@ try:
         games.append(pool.submit(rides_out_a_short_outage))
         games.append(pool.submit(takes_a_player_back_after_a_long_outage))
         games.append(pool.submit(counts_the_moves_of_a_player_who_has_stopped_reading))
-    failures = [repr(game.exception()) for game in games if game.exception()]
-    assert not failures, "\n".join(failures)
+    failures = [game.exception() for game in games if game.exception()]
+    for failure in failures:
+        traceback.print_exception(failure)
+    assert not failures
 finally:
     for server in servers:
         server.terminate()
