@@ -37,6 +37,8 @@
 - Players with equal areas share the win.
 - Games and results are kept in memory, and don't outlast the server.
 - Games are neither private nor encrypted. Anyone may join one that hasn't begun, and anyone in it may add a bot or start it.
+- `games` lists only the first 50 games that have a seat to take, in order of name, and then says how many more there are. Those can still be joined.
+- A connection that begins with an HTTP request is closed, so that a web page can't send commands.
 - A game announces 20 comings and goings at once, and after that one every 10 seconds. The others aren't told of any more than that, except when a player stops responding or starts again.
 - I can `say` 1 to 200 printable ASCII characters whenever I have a seat, and nothing is kept for those who aren't connected. A tab isn't a space, so one anywhere after `say` is refused. Talking isn't a move, so it never ends a decade that the clock is late for.
 - Each seat may say 10 lines at once, and after that one every 5 seconds. More are refused, and lines that nobody else is connected to hear don't count. Resuming or rejoining doesn't renew a game's four allowances, so a newcomer may get one that's been used.
@@ -44,7 +46,7 @@
 - A `grow` that repeats a stretch is refused whole, with the first number that comes a second time. That refusal comes before those about a stretch's existence or amount, and after all the others.
 - `done` is refused if nothing is planned though something could be, so that a late or repeated one doesn't waste a decade. A plan can still be changed after `done`, until the decade passes, and `rest` then takes it back.
 - Everyone sees who is done, and after a decade, how hard each player pushed into each contested cell.
-- When time runs out, plans are carried out as they stand. The clock may be up to a second late, and a move that gets in before it counts for the old decade.
+- When time runs out, plans are carried out as they stand. The clock is usually up to a second late, and later on a crowded server: 3.5 seconds was measured with 14,000 games. A move that gets in before it counts for the old decade.
 - A decade that passes at or after its deadline is followed by a pause: 3 seconds, or a tenth of the turn if that's shorter. It refuses `auto`, `done`, `rest` and any readable `grow`, and adds no time to the decade.
 - `preview` works whenever `plan` does, and is otherwise refused as `plan` is. A trial's orders are refused as `grow`'s would be outside a pause. A preview isn't a move, so unlike `plan` it never ends a decade that the clock is late for.
 - A preview lists my colonies as the next decade would, except in decade 10. Even with 100 stretches, it answers within about 50 ms.

@@ -67,7 +67,7 @@ If you `quit` or are cut off, the `resume` line that you were given gets your se
 
 If your network goes silent, the others are told that you're away within 5 minutes, whatever you're sent meanwhile. The server can't know just when that happened, so talk, or anything else that you're sent, may move the moment within that limit. An outage of 30 seconds costs nothing.
 
-The server can't tell a silent network from a client that has stopped reading. So you count as away once you've had output waiting for 80 seconds, and have neither taken any nor sent anything. You keep your connection and miss nothing, and you're back as soon as you do either. Your moves count as they arrive, whether or not you're reading, and so do those that you send just before hanging up. You're disconnected if you fall 64 KB behind, not counting talk.
+The server can't tell a silent network from a client that has stopped reading. So you count as away once you've had output waiting for 80 seconds, and have neither taken any nor sent anything. You keep your connection and miss nothing, and you're back as soon as you do either. Your moves count as they arrive, whether or not you're reading, and so do those that you send just before hanging up. You're disconnected, though, if you fall 64 KB behind, not counting talk, or if your output is stuck for a minute and you've never been sent any talk.
 
 Once the century is over, the same line shows the final map, the areas and the verdict, as often as you like. The server keeps 1,000 results, and then drops the oldest of the address that made the most.
 
