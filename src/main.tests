@@ -44,6 +44,18 @@ test "a shutdown tells an idle client, and doesn't wait for it" with scenarios {
   })
 }
 
+test "a bad option exits with 2 and a port in use with 1, and each says why" with scenarios {
+  (arguments, code, reason) = each(
+    ("--listen 127.0.0.1:8091 --turn 500ms", 2, "has to be at least 1s"),
+    ("", 2, "--listen"),
+    ("--listen 127.0.0.1:8090", 1, "in use"),
+  )
+  with_server(() => {
+    ran = scenarios.run_command(arguments)
+    expect ran.exit_code == code and ran.stderr.contains(reason) and ran.stdout == ""
+  })
+}
+
 // ## Gathering
 
 test "players and bots gather in a game until it's full" with scenarios {
@@ -58,6 +70,41 @@ test "players and bots gather in a game until it's full" with scenarios {
     expect send("ann", "bot\nbot").ends_with("Players: ann, bob, wild-1, wild-2.\n")
     expect send("ann", "bot") == "Sorry, that game is full.\n"
     expect send("ann", "games").starts_with("No game is waiting")
+  })
+}
+
+test "`games` lists those that haven't begun, in order of name" with scenarios {
+  with_server(() => {
+    for game in ["tor", "9", "10", "crag"] { _ = send(game, "join {game} ann") }
+    _ = send("crag", "bot") + receive("eve")
+    expect send("eve", "games") == "10: ann\n9: ann\ncrag: ann, wild-1\ntor: ann\n"
+    _ = send("crag", "start")
+    expect send("eve", "games") == "10: ann\n9: ann\ntor: ann\n"
+  })
+}
+
+test "`games` lists only the first 50, and the others can still be joined" with scenarios {
+  with_server(() => {
+    games = List.filled_by(51, index => "g{(index + 1).zero_pad(2)}")
+    for game in games.reversed() { _ = send(game, "join {game} ann") }
+    _ = receive("bob")
+    expect send("bob", "games")
+      == games[..50].map(game => "{game}: ann\n").join("") + "and 1 more\n"
+    expect send("bob", "join g51 bob").starts_with("bob joins. Players: ann, bob.\n")
+  })
+}
+
+test "when a game's maker leaves before the start, the others move up" with scenarios {
+  with_server(() => {
+    _ = receive("eve")
+    bare_boulder = send("eve", "map")
+    _ = send("ann", "join tor ann\nbot") + send("bob", "join tor bob")
+    _ = send("ann", "leave") + receive("bob")
+    expect send("bob", "bot") == "wild-2 joins. Players: wild-1, bob, wild-2.\n"
+    expect send("bob", "map") == bare_boulder and not bare_boulder.contains("Area")
+    begun = send("bob", "start")
+    expect begun.contains("\nArea: wild-1 (A) 3, bob (B) 3, wild-2 (C) 3\n")
+    expect begun.contains("You are B.")
   })
 }
 
@@ -168,6 +215,16 @@ test "a `rest` after `done` shows that it took the plan back" with scenarios {
   })
 }
 
+test "a `clear` after `done` takes the plan back, and leaves its player done" with scenarios {
+  with_server(() => {
+    _ = start_game()
+    _ = send("ann", "auto\ndone")
+    expect send("ann", "clear").count(" 0 planned") == 3
+    expect receive("bob") == "ann is done.\n"
+    expect send("bob", "rest").contains("  ann: 0 grown, 0 crumbled, now 3 colonies\n")
+  })
+}
+
 test "nobody else can see or change a plan" with scenarios {
   with_server(() => {
     _ = start_game()
@@ -207,6 +264,42 @@ test "abandoned lichen grows wild to the century's end, which frees the game's n
 
     expect send("ann", "rest").contains("The century is over. bob wins with ")
     expect send("ann", "join tor ann").starts_with("ann joins. Players: ann.\n")
+  })
+}
+
+// Starts a game between ann, bob and cy, who have then read all that they were told.
+fn start_game_of_three() {
+  for name in ["ann", "bob", "cy"] { _ = send(name, "join tor {name}") }
+  _ = send("cy", "start") + receive("ann") + receive("bob")
+}
+
+test "a player who leaves is told nothing more, and their lichen grows under their name"
+    with scenarios {
+  with_server(() => {
+    start_game_of_three()
+    expect send("ann", "leave") == "ann leaves.\n"
+    for name in ["bob", "cy"] {
+      expect receive(name) == "ann leaves.\nTheir lichen grows wild from now on.\n"
+    }
+
+    _ = send("bob", "rest")
+    news = send("cy", "rest")
+    expect news.contains("Ten years pass.\n  ann: ") and not news.contains("ann: 0 grown")
+    expect receive("ann") == ""
+  })
+}
+
+test "three players who rest all century tie" with scenarios {
+  with_server(() => {
+    start_game_of_three()
+    for _ in 1..10 {
+      _ = send("ann", "rest") + send("bob", "rest") + send("cy", "rest")
+    }
+
+    _ = send("ann", "rest") + send("bob", "rest")
+    for told in [send("cy", "rest"), receive("ann"), receive("bob")] {
+      expect told.ends_with("\nThe century is over. ann and bob and cy tie with 3 cells.\n")
+    }
   })
 }
 
@@ -956,6 +1049,22 @@ test "a move counts at once, whatever she has left unread, others send, or she d
     wait(400ms)
     expect receive("bob").lines().filter(line => line.starts_with("ann ")).join(" ")
       == if hangs_up or ending != "" { "ann is done. ann is away." } else { "ann is done." }
+  })
+}
+
+test "a last line with no ending isn't carried out, but the whole ones before it are"
+    with scenarios {
+  with_server(() => {
+    ann = seat_ann()
+    _ = send("bob", "join tor bob\nstart")
+    resume = resume_line(read_all(ann))
+    ann.add("auto\ndone")
+    Net.shutdown(ann)
+    plan = read_all(ann)
+    expect plan.starts_with("Colony at ") and not plan.contains(" 0 planned")
+    expect receive("bob") == "ann is away.\n"
+    back = send("phone", resume)
+    expect back.contains(plan) and back.ends_with("then be `done`.\n")
   })
 }
 
