@@ -22,9 +22,11 @@ type Delivery {
   untaken_since: MonotonicTime,
 }
 
-// Runs until it's canceled. Returns what it had left to send, or none if that was stuck for too
-// long.
-pub fn run(socket: net.ConnId, client: ClientId) -> List<u8>? {
+// What a delivery had yet to send when it ended, unless that had been stuck for too long.
+pub type Outcome = left_over(List<u8>) | stuck
+
+// Runs until it's canceled.
+pub fn run(socket: net.ConnId, client: ClientId) -> Outcome {
   now = Clock.monotonic()
   var delivery = Delivery { socket, client, last_written: now, untaken_since: now }
   while not tasks.is_canceled() {
@@ -34,11 +36,11 @@ pub fn run(socket: net.ConnId, client: ClientId) -> List<u8>? {
     if delivery.is_stuck() {
       shared_state.change(Shared, (hall, tx) => hall.dismiss(edit tx, client))
       _ = tasks.sleep(forever)  // Returning would stop the reader short of their last lines.
-      return none
+      return :stuck
     }
   }
 
-  delivery.unsent
+  :left_over(delivery.unsent)
 }
 
 fn Delivery.collect_output(edit self) {

@@ -6,9 +6,9 @@ import cli
 import net
 import tasks
 import server/listener
+import ./connections
 import ./hall { Shared }
 import ./room { TurnTime }
-import ./talk
 
 data Options is cli.Cli {
   listen: net.Address,  // where players connect
@@ -22,10 +22,10 @@ fn main() {
     has_listened = listener.serve(
       address.host,
       address.port,
-      talk.options(turn),
+      connections.options(turn),
       port => Console.line("listening on {address.line_with_port(port)}"),
-      connection => talk.handle_connection(edit connection),
-      talk.send_goodbye,
+      connection => connections.handle(edit connection),
+      connections.send_goodbye,
       background: hall.keep_time,
     )
     if not has_listened { tasks.quit(1) }

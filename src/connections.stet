@@ -31,35 +31,43 @@ pub fn options(turn_time: TurnTime) -> listener.Options {
   }
 }
 
-// However a connection ends, even in a panic, its Visit is dropped, which tells the hall.
+// A client's time in the hall. Dropping it is what disconnects them, so that happens however their
+// connection ends, even in a panic.
 unique type Visit { client: ClientId } cleanup disconnect(client)
+
+fn connect(address: Address) -> Visit {
+  Visit { client: shared_state.change(Shared, (hall, _) => hall.connect(address)) }
+}
 
 fn disconnect(client: ClientId) {
   shared_state.change(Shared, (hall, tx) => hall.disconnect(edit tx, client))
 }
 
-pub fn handle_connection(edit connection: listener.Connection) {
-  address = Address(connection.source())
-  visit = Visit { client: shared_state.change(Shared, (hall, _) => hall.connect(address)) }
+pub fn handle(edit connection: listener.Connection) {
+  visit = connect(Address(connection.source()))
   (client, socket) = (visit.client, connection.socket)
   connection.send("{manual.welcome}\n")
-  (failure, unsent) = tasks.race(
-    () => {
-      read_lines(edit connection, client) catch reason { return reason }
-      none
-    },
-    () => delivery.run(socket, client),
-  )
 
-  last_words = concat([unsent else fail listener.EndReason.aborted, finish(visit)])
-  if not last_words.is_empty() { connection.send(last_words) }
-  connection.mark_idle()
+  // The reader decides when the connection is over, and that cancels the delivery.
+  (failure, delivered) =
+    tasks.race(() => read_to_the_end(edit connection, client), () => delivery.run(socket, client))
+  :left_over(unsent) = delivered else fail listener.EndReason.aborted
+
+  outbox = shared_state.change(Shared, (hall, _) => hall.take_outbox(client))
+  drop(visit)  // This disconnects them now, so that the others needn't wait for them to read.
+  send_last_output(edit connection, concat([unsent, outbox.text]))
   if failure is some(reason) { fail reason }
 }
 
-// Returns the rest of the client's output. The others needn't wait for them to read it.
-fn finish(take visit: Visit) -> Text {
-  shared_state.change(Shared, (hall, _) => hall.take_outbox(visit.client)).text
+fn send_last_output(edit connection: listener.Connection, output: [u8]) {
+  if not output.is_empty() { connection.send(output) }
+  connection.mark_idle()
+}
+
+// A task in a race can't fail, so this returns the failure that ended the reading, if one did.
+fn read_to_the_end(edit connection: listener.Connection, client: ClientId) -> listener.EndReason? {
+  read_lines(edit connection, client) catch reason { return reason }
+  none
 }
 
 // Returns after a `quit`, or once the client has been dismissed and nothing more has arrived.
