@@ -6,24 +6,19 @@ import tasks
 import server/listener
 import ./command
 import ./delivery
-import ./hall { Shared, doorbell, max_outbox_size }
+import ./hall { Shared, doorbell }
 import ./lines { Lines }
 import ./manual
 import ./room { Address, ClientId, TurnTime }
+import ./slow_clients { Pace }
 
 const read_size = 4096
-
-// How long a burst of commands may wait for its answers to be read.
-const max_burst_wait = 1s
-
-// How much more is read from a client who's been dismissed, since a flood may never let up.
-const max_last_input = 1 << 20
 
 pub fn options(turn_time: TurnTime) -> listener.Options {
   listener.Options {
     // A player who moves in every decade may still be silent for two whole turns.
     idle_timeout: max(1h, turn_time * 3),
-    write_timeout: delivery.max_stuck_time,
+    write_timeout: slow_clients.max_stuck_time,
     shutdown_timeout: 4s,
     files_per_connection: 0,
     memory_per_connection: 192 << 10,  // an outbox, and a game of its own
@@ -72,19 +67,20 @@ fn read_to_the_end(edit connection: listener.Connection, client: ClientId) -> li
 
 // Returns after a `quit`, or once the client has been dismissed and nothing more has arrived.
 fn read_lines(edit connection: listener.Connection, client: ClientId) {
-  var lines = Lines(), burst_began = Clock.monotonic(), last_input = 0
+  var lines = Lines(), pace = Pace { last_kept_up: Clock.monotonic() }, input_since_dismissal = 0
   loop {
     connection.mark_idle()
     input = connection.read_some(read_size)
     shared_state.change(Shared, (hall, tx) => hall.hear_from(edit tx, client))
     for line in lines.add(input) {
       if command.is_ignored(line) { continue }
-      pace(client, edit burst_began)
+      let_catch_up(client, edit pace)
       if obey(client, line) is :quit or not tasks.yield_now() { return }
     }
 
-    if is_dismissed(client) { last_input += input.size }
-    if last_input > max_last_input or not wait_for_input(edit connection, client) { return }
+    if is_dismissed(client) { input_since_dismissal += input.size }
+    if slow_clients.has_sent_enough(input_since_dismissal) { return }
+    if not wait_for_input(edit connection, client) { return }
   }
 }
 
@@ -106,15 +102,10 @@ fn is_dismissed(client: ClientId) -> Bool {
   shared_state.read(Shared, hall => hall.is_dismissed(client))
 }
 
-// The server can answer a burst of commands faster than anyone reads, which alone would put them
-// too far behind. So it waits for them if their backlog has just shot up. One that has built up
-// slowly, as it does behind talk, holds up nothing.
-fn pace(client: ClientId, edit burst_began: MonotonicTime) {
+fn let_catch_up(client: ClientId, edit pace: Pace) {
   size = backlog(client)
-  if size < max_outbox_size / 4 { burst_began = Clock.monotonic() }
-  if size > max_outbox_size / 2 {
-    time_left = burst_began + max_burst_wait - Clock.monotonic()
-    _ = doorbell(client).wait_until(time_left, () => backlog(client) < size)
+  if pace.time_to_wait(size, Clock.monotonic()) is some(limit) {
+    _ = doorbell(client).wait_until(limit, () => backlog(client) < size)
   }
 }
 

@@ -5,9 +5,7 @@ import shared_state
 import tasks
 import ./hall { Shared, doorbell }
 import ./room { ClientId }
-
-// How long a client's output may be stuck, unless they've been sent any talk.
-pub const max_stuck_time = 1m
+import ./slow_clients
 
 // How often to look at a client who has yet to take what they were sent.
 const check_interval = 1s
@@ -85,9 +83,7 @@ fn Delivery.report_progress(edit self) {
   }
 }
 
-// In time, talk can fill the socket of someone who isn't reading. That mustn't get them dropped.
 fn Delivery.is_stuck(self) -> Bool {
   not @unsent.is_empty()
-    and not @has_sent_talk
-    and Clock.monotonic() - @last_written >= max_stuck_time
+    and slow_clients.is_stuck(Clock.monotonic() - @last_written, @has_sent_talk)
 }

@@ -7,48 +7,16 @@ import ./command { Command, Name, Refusal, Remark }
 import ./crowding
 import ./manual
 import ./orders { Order }
+import ./outbox { Outbox }
 import ./results { Results }
 import ./room { Address, ClientId, Room, TurnTime }
+import ./slow_clients
 import ./unfolded
 
-pub const max_outbox_size = 64 << 10
-const max_unsent_talk = 32 << 10
 const max_games_listed = 50
 const max_results = 1000
 
-// How long a client may neither take their output nor send anything, before they count as away.
-// After an outage of 30 seconds, TCP may not try again for as long. And output stops keepalive,
-// which may have been running for 200 seconds, so this has to fit in what's left of 5 minutes.
-const max_unresponsive_time = 80s
-
 const outbox_changed = tasks.Notify.new()
-
-// What a client has yet to be sent. If `is_last` is set, its connection ends after that.
-pub data Outbox {
-  text: Text = "",
-  talk_size: Int = 0,  // how much of the text is what players said
-  is_last: Bool = false,
-}
-
-// Talk doesn't count toward falling behind, or a rival could get a slow reader dropped.
-fn Outbox.backlog(self) -> Int { @text.size - @talk_size }
-
-fn Outbox.add(edit self, text: Str, is_talk: Bool) {
-  claim if is_talk and not old @is_last {
-    @text == old @text + "{text}\n"
-      and not @is_last
-      and @text.size - @talk_size == old @text.size - old @talk_size
-  }
-
-  if @is_last { return }
-  if is_talk {
-    @talk_size += text.size + 1
-  } else {
-    @is_last = @backlog() + text.size > max_outbox_size
-  }
-
-  @text.add(if @is_last { "You have fallen too far behind. Goodbye.\n" } else { "{text}\n" })
-}
 
 pub shared port Shared = SharedState<Hall>
 
@@ -106,11 +74,10 @@ pub fn Hall.hear_from(edit self, edit tx: Tx, client: ClientId) {
   }
 }
 
-// The client has had output to take ever since that time. They may be cut off, or may only have
-// stopped reading, and the server can't tell which. So they keep their connection.
+// The client has had output to take ever since that time.
 pub fn Hall.check_on(edit self, edit tx: Tx, client: ClientId, untaken_since: MonotonicTime) {
   now = Clock.monotonic()
-  if now - max(untaken_since, @last_heard.at(client)) < max_unresponsive_time { return }
+  if not slow_clients.is_unresponsive(untaken_since, @last_heard.at(client), now) { return }
   if @seating.get(client) is some(game) and not @rooms.at(game).is_away(client) {
     @in_room(edit tx, game, room => room.lose_touch(client, now))
   }
@@ -123,11 +90,11 @@ pub fn Hall.has_output(self, client: ClientId) -> Bool { @outboxes.at(client).te
 
 pub fn Hall.backlog(self, client: ClientId) -> Int { @outboxes.at(client).backlog() }
 
-pub fn Hall.is_dismissed(self, client: ClientId) -> Bool { @outboxes.at(client).is_last }
+pub fn Hall.is_dismissed(self, client: ClientId) -> Bool { @outboxes.at(client).is_dismissed }
 
 pub fn Hall.take_outbox(edit self, client: ClientId) -> Outbox {
   edit outbox = @outboxes.at_to_edit(client)
-  replace(edit outbox, Outbox { is_last: outbox.is_last })
+  replace(edit outbox, Outbox { is_dismissed: outbox.is_dismissed })
 }
 
 pub fn Hall.tell(edit self, edit tx: Tx, client: ClientId, text: Str, is_talk: Bool = false) {
@@ -137,7 +104,7 @@ pub fn Hall.tell(edit self, edit tx: Tx, client: ClientId, text: Str, is_talk: B
 
 pub fn Hall.dismiss(edit self, edit tx: Tx, client: ClientId) {
   @tell(edit tx, client, "Goodbye.")
-  @outboxes.at_to_edit(client).is_last = true
+  @outboxes.at_to_edit(client).is_dismissed = true
 }
 
 // ## Commands
@@ -170,7 +137,8 @@ fn Hall.preview(self, client: ClientId, trial: [Order]) -> Text {
 
 fn Hall.speak(edit self, edit tx: Tx, client: ClientId, remark: Remark) {
   game = @seating.get(client) else fail Refusal.not_seated
-  if @rooms.at(game).clients().any(each => @outboxes.at(each).talk_size >= max_unsent_talk) {
+  listeners = @rooms.at(game).clients()
+  if not listeners.all(each => slow_clients.can_take_more_talk(@outboxes.at(each).talk_size)) {
     fail Refusal.listener_behind
   }
 

@@ -1,5 +1,6 @@
 import random
 import sim
+import ./slow_clients { max_backlog }
 
 const home = Address(1)
 
@@ -70,12 +71,12 @@ test "a deserted game gives way only to a crowd of them, at the cost of whoever 
   }
 }
 
-test "a client that doesn't read is dropped before its outbox grows large" {
+test "a client that doesn't read is dismissed before its outbox grows large" {
   var hall = Hall { turn_time: 1h }
   slow = hall.connect(home)
   hall.say(slow, "map\n".repeat(100))
   outbox = hall.take_outbox(slow)
-  expect outbox.is_last and outbox.text.size < max_outbox_size + 100
+  expect outbox.is_dismissed and outbox.text.size < max_backlog + 100
 }
 
 const some_lines: List<Text> = [
@@ -195,7 +196,7 @@ fn Hall.join_tor(edit self, client: ClientId, name: Str) -> Text {
   @take_outbox(client).text.lines().last() else panic("no key was given")
 }
 
-test "a rival who keeps changing connections can't get a slow reader dropped" {
+test "a rival who keeps changing connections can't get a slow reader dismissed" {
   var hall = Hall { turn_time: 1m }
   (ann, rival) = (hall.connect(home), [hall.connect(home), hall.connect(home)])
   hall.say(ann, "join tor ann")
@@ -206,7 +207,7 @@ test "a rival who keeps changing connections can't get a slow reader dropped" {
     _ = hall.take_outbox(rival[turn % 2])
   }
 
-  expect not hall.take_outbox(ann).is_last
+  expect not hall.take_outbox(ann).is_dismissed
 }
 
 test "whatever others do in a moment, a player who does nothing is told only a little" (
@@ -300,7 +301,7 @@ test "talk reaches a player who is nearly too far behind, and takes them no clos
   var hall = Hall { turn_time: 1m }, tx = Tx.for_test()
   (ann, bob) = (hall.connect(home), hall.connect(home))
   _ = hall.join_tor(bob, "bob") + hall.join_tor(ann, "ann")
-  hall.tell(edit tx, ann, "x".repeat(max_outbox_size - 5))
+  hall.tell(edit tx, ann, "x".repeat(max_backlog - 5))
   hall.say(bob, "say hello")
   hall.tell(edit tx, ann, "fits")
   hall.tell(edit tx, ann, "doesn't")

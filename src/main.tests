@@ -1079,7 +1079,8 @@ test "a player who reads a long burst's answers as they come gets them all" with
   })
 }
 
-test "a player who falls too far behind is dropped, once their moves have counted" with scenarios {
+test "a player who falls too far behind is dismissed, once their moves have counted"
+    with scenarios {
   with_server(() => {
     ann = seat_ann()
     _ = send("bob", "join tor bob\nstart")

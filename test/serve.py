@@ -108,7 +108,7 @@ def answers_a_burst_as_fast_as_it_is_read():
     assert client.read_until("Goodbye.").count("THE MAP") == 5000
 
 
-def drops_a_flooder_who_never_reads():
+def dismisses_a_flooder_who_never_reads():
     ann, bob = Client(), Client()
     start_a_game("deluge", ann, bob)
     with contextlib.suppress(ConnectionError):
@@ -215,7 +215,7 @@ with subprocess.Popen(command, stdout=subprocess.PIPE) as server:
         refuses_a_line_of_any_length()
         takes_no_commands_from_a_web_page()
         answers_a_burst_as_fast_as_it_is_read()
-        drops_a_flooder_who_never_reads()
+        dismisses_a_flooder_who_never_reads()
         keeps_a_flood_of_talk_from_a_player()
         keeps_a_players_result_through_a_flood_of_finished_games()
         keeps_a_connection_through_many_games()
