@@ -99,7 +99,7 @@ fn wait_for_input(edit connection: listener.Connection, client: ClientId) -> Boo
 }
 
 fn is_dismissed(client: ClientId) -> Bool {
-  shared_state.read(Shared, hall => hall.is_dismissed(client))
+  shared_state.read(Shared, hall => hall.outbox(client).is_dismissed)
 }
 
 fn let_catch_up(client: ClientId, edit pace: Pace) {
@@ -109,7 +109,9 @@ fn let_catch_up(client: ClientId, edit pace: Pace) {
   }
 }
 
-fn backlog(client: ClientId) -> Int { shared_state.read(Shared, hall => hall.backlog(client)) }
+fn backlog(client: ClientId) -> Int {
+  shared_state.read(Shared, hall => hall.outbox(client).backlog())
+}
 
 // Returns none if the line is refused.
 fn obey(client: ClientId, line: [u8]) -> command.Command? {

@@ -45,7 +45,7 @@ fn Delivery.collect_output(edit self) {
   client = @client
   has_output = doorbell(client).wait_until(
     if @untaken > 0 { check_interval } else { forever },
-    () => shared_state.read(Shared, hall => hall.has_output(client)),
+    () => shared_state.read(Shared, hall => hall.outbox(client).text != ""),
   )
   if not has_output { return }
 

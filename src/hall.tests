@@ -130,8 +130,7 @@ test "whatever clients do, each has at most one seat, and the hall knows which" 
       hall.rooms.keys().flat_map(game => hall.rooms.at(game).clients().map(each => (each, game)))
     expect seated.sorted()
       == hall.seating.keys().map(each => (each, copy hall.seating.at(each))).sorted()
-    expect hall.addresses.size() == clients.size and hall.outboxes.size() == clients.size
-    expect hall.last_heard.size() == clients.size
+    expect hall.clients.size() == clients.size
   }
 }
 
@@ -559,7 +558,7 @@ test "a panic in the clock ends that game, and the others go on" {
   // This stands in for a bug. The clock panics once it has put the decade's results in ann's
   // outbox.
   _ = hall.take_outbox(ann)
-  hall.outboxes.remove(bob)
+  hall.clients.remove(bob)
 
   with Shared = shared_state.new(hall, Hall.visit_tables) {
     _ = tasks.cancel_when(() => tasks.sleep(150s), keep_time)
@@ -637,7 +636,7 @@ test "a game that a fault ends in its last decade has no result, and takes no ot
   resume = hall.join_tor(ann, "ann")
   hall.say(ann, "bot\nstart" + "\nrest".repeat(9))
 
-  hall.outboxes.remove(ann)  // The clock panics once it has added the result.
+  hall.clients.remove(ann)  // The clock panics once it has added the result.
   with Shared = shared_state.new(hall, Hall.visit_tables) {
     _ = tasks.cancel_when(() => tasks.sleep(90s), keep_time)
     hall = shared_state.read(Shared, after => copy after)
