@@ -9,8 +9,8 @@ pub type Event =
   | join(ClientId, Name, key: Text)
   | resume(ClientId, key: Text)
   | disconnect(ClientId)
-  | lose_touch(ClientId)
-  | regain_touch(ClientId)
+  | mark_unresponsive(ClientId)
+  | mark_responsive(ClientId)
   | say(ClientId, Remark)
   | tick
 
@@ -18,7 +18,7 @@ pub type Event =
 spec fn Room.owes(self, player: Player, decade: Int) -> Bool {
   game = @game else return false
   seat = @seats.get(player) else return false
-  :away(since, _) = seat.tender else return false
+  since = seat.tender.awaited_since() else return false
   if seat.is_done {
     game.decade == decade - 1
   } else {
@@ -37,7 +37,7 @@ pub fn Room.go_when_done(
   player = @player(client)
   decade = @game?.decade else return proof_only(true)
   was_done = @seats[player].is_done
-  if is_closed { @disconnect(client, now) } else { @lose_touch(client, now) }
+  if is_closed { @disconnect(client, now) } else { @mark_unresponsive(client, now) }
   proof_only(if was_done { @owes(player, decade + 1) })
 }
 
@@ -50,7 +50,7 @@ pub fn Room.stay_away(edit self, player: Player, decade: Int, event: Event, now:
   claim @owes(player, decade)
     or (had_begun and now >= old @deadline)
     or (event is :resume(_, key) and (old @seats)[player].is_opened_by(key))
-    or (event is :regain_touch(client) and (old @seats)[player].tender.client() == client)
+    or (event is :mark_responsive(client) and (old @seats)[player].tender.client() == client)
   claim if had_begun and now < old @deadline { @deadline == old @deadline }
   claim if not had_begun and @game is some(game) and game.decade == decade {
     @deadline == now + @turn_time
@@ -61,8 +61,8 @@ pub fn Room.stay_away(edit self, player: Player, decade: Int, event: Event, now:
     :join(client, name, key) => @join(client, name, key, now)
     :resume(client, key) => @resume(client, key, now)
     :disconnect(client) => @disconnect(client, now)
-    :lose_touch(client) => @lose_touch(client, now)
-    :regain_touch(client) => @regain_touch(client)
+    :mark_unresponsive(client) => @mark_unresponsive(client, now)
+    :mark_responsive(client) => @mark_responsive(client)
     :say(client, remark) => @speak(client, remark, now)
     :tick => @advance_if_due(now)
   })

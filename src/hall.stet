@@ -5,7 +5,7 @@ part hall/clients, hall/commands, hall/clock
 import codec
 import shared_state { SharedState, Table, Tx, Visitor }
 import tasks
-import ./command { Command, Name, Refusal, Remark }
+import ./command { Command, Move, Name, Refusal, Remark }
 import ./crowding
 import ./manual
 import ./orders { Order }

@@ -490,7 +490,7 @@ test "a decade passes just when its time is up, or nobody is left to wait for" (
           if rng.chance(0.5) {
             hall.disconnect(edit tx, clients[player])
           } else {
-            hall.in_room(edit tx, "tor", room => room.lose_touch(clients[player], now))
+            hall.in_room(edit tx, "tor", room => room.mark_unresponsive(clients[player], now))
           }
 
           waited_until[player] = now + 1m

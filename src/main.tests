@@ -1179,7 +1179,7 @@ test "an outage of 30 seconds costs nothing" with scenarios, AnnsLink = Link {} 
 }
 
 // Starts a game, and returns once ann counts as away, 80 seconds into it.
-fn lose_touch_with_ann() -> net.Conn {
+fn make_ann_unresponsive() -> net.Conn {
   ann = seat_ann()
   _ = send("bob", "join tor bob\nstart") + read_all(ann)
   AnnsLink.set_silent(true)
@@ -1193,7 +1193,7 @@ test "someone who stopped responding is back as soon as they take output or send
     with scenarios, AnnsLink = Link {} {
   sent = each("", "g", "\n")
   with_realistic_net(5m, () => {
-    ann = lose_touch_with_ann()
+    ann = make_ann_unresponsive()
     expect send("bob", "say Gone?") == "bob says: Gone?\n"
     if sent == "" { AnnsLink.set_silent(false) } else { ann.add(sent) }
     expect receive("bob") == "ann is back.\n"
@@ -1206,7 +1206,7 @@ test "someone who stopped responding is back as soon as they take output or send
 test "when a silent connection finally breaks, nobody is told again, or waits any longer"
     with scenarios, AnnsLink = Link {} {
   with_realistic_net(5m, () => {
-    ann = lose_touch_with_ann()
+    ann = make_ann_unresponsive()
     wait(100s)
     AnnsLink.set_silent(false)  // A broken connection has nothing unacknowledged.
     net.reset(ann)

@@ -36,15 +36,36 @@ const max_pause = 3s
 
 pub data Letter { to: ClientId, text: Text, is_talk: Bool = false }
 
-// Who looks after a seat's lichen. Someone who's away still has a client if they've only stopped
-// responding, and is still sent their mail.
-type Tender = present(ClientId) | away(awaited_since: MonotonicTime, client: ClientId?) | wild
+// Who looks after a seat's lichen. A player is away if they're unresponsive or disconnected. One
+// who's only unresponsive still has a client, and is still sent their mail.
+type Tender =
+  | present(ClientId)
+  | unresponsive(ClientId, awaited_since: MonotonicTime)
+  | disconnected(awaited_since: MonotonicTime)
+  | wild
 
 fn Tender.client(self) -> ClientId? {
   match self {
-    :present(client) => client
-    :away(_, client) => client
-    :wild => none
+    :present(client) | :unresponsive(client, _) => client
+    :disconnected(_) | :wild => none
+  }
+}
+
+// When the wait for a player began, if they're away.
+fn Tender.awaited_since(self) -> MonotonicTime? {
+  match self {
+    :unresponsive(_, since) | :disconnected(since) => since
+    :present(_) | :wild => none
+  }
+}
+
+fn Tender.is_away(self) -> Bool { @awaited_since() is not none }
+
+fn Tender.awaited_afresh(self, now: MonotonicTime) -> Tender {
+  match self {
+    :unresponsive(client, _) => :unresponsive(client, now)
+    :disconnected(_) => :disconnected(now)
+    :present(_) | :wild => self
   }
 }
 
@@ -116,8 +137,8 @@ fn Room.player(self, client: ClientId) -> Player {
 // The clients that have a seat here.
 pub fn Room.clients(self) -> List<ClientId> { @seats.filter_map(seat => seat.tender.client()) }
 
-pub fn Room.is_away(self, client: ClientId) -> Bool {
-  @seats[@player(client)].tender is :away(_, _)
+pub fn Room.is_unresponsive(self, client: ClientId) -> Bool {
+  @seats[@player(client)].tender is :unresponsive(_, _)
 }
 
 pub fn Room.is_deserted(self) -> Bool { @clients().is_empty() }
@@ -148,12 +169,12 @@ pub fn Room.who_is_done(self) -> List<Text> {
   @seats.filter(seat => seat.is_done).map(seat => seat.name)
 }
 
-pub fn Room.who_is_away(self) -> List<Text> { those_away(@names(), @tenders()) }
+fn Room.who_is_away(self) -> List<Text> { those_away(@names(), @tenders()) }
 
 fn those_away(names: [Text], tenders: [Tender]) -> List<Text> {
   var away = List<Text>()
   for player, tender in tenders {
-    if tender is :away(_, _) { away.push(names[player]) }
+    if tender.is_away() { away.push(names[player]) }
   }
 
   away
@@ -232,6 +253,7 @@ pub fn Room.join(edit self, client: ClientId, name: Name, key: Str, now: Monoton
 
   @add_seat(Seat { name, tender: :present(client), key })
   @give_notice(@seats.size - 1, @arrival(name), now)
+  @mail.append(@who_is_away().map(other => Letter { to: client, text: away_notice(other) }))
 }
 
 pub fn Room.resume(edit self, client: ClientId, key: Str, now: MonotonicTime) {
@@ -267,7 +289,7 @@ fn Room.reseat(edit self, player: Player, client: ClientId, now: MonotonicTime) 
   // The server may not have noticed yet that the old connection is dead.
   @tell(player, "Another connection has taken over your seat.")
   @seats[player].tender = :present(client)
-  @give_notice(player, "{@seats[player].name} is back.", now)
+  @give_notice(player, back_notice(@seats[player].name), now)
 }
 
 // Tells a player who has come back where the decade stands.
@@ -308,6 +330,10 @@ fn Room.add_seat(edit self, seat: Seat) {
 
 fn Room.arrival(self, name: Str) -> Text { "{name} joins. Players: {@roster()}." }
 
+fn away_notice(name: Str) -> Text { "{name} is away." }
+
+fn back_notice(name: Str) -> Text { "{name} is back." }
+
 fn Room.leave(edit self, player: Player, now: MonotonicTime) {
   @last_departure = now
   farewell = "{@seats[player].name} leaves."
@@ -330,47 +356,49 @@ pub fn Room.disconnect(edit self, client: ClientId, now: MonotonicTime) {
   player = @player(client)
   if @game is none { return @leave(player, now) }
   @last_departure = now
-  if @seats[player].tender is :away(since, _) {
-    @seats[player].tender = :away(since, none)
+  if @seats[player].tender is :unresponsive(_, since) {
+    @seats[player].tender = :disconnected(since)
   } else {
-    @seats[player].tender = :away(now, none)
-    @give_notice(player, "{@seats[player].name} is away.", now)
+    @seats[player].tender = :disconnected(now)
+    @give_notice(player, away_notice(@seats[player].name), now)
   }
 }
 
 // Counts a player as away while their connection stays open. That takes a long silence, so it can't
 // be used for a flood, and the limit on notices mustn't hide it.
 // allow(slow-guard): a room has at most four seats.
-pub fn Room.lose_touch(edit self, client: ClientId, now: MonotonicTime) {
-  require not @is_away(client)
+pub fn Room.mark_unresponsive(edit self, client: ClientId, now: MonotonicTime) {
+  require not @is_unresponsive(client)
 
   // Going away like this costs a player neither their seat, their plan nor their mail.
   claim identical(self, Room { ..old self, seats: @seats, mail: @mail })
-  spec lost = (old self).player(client)
-  claim @seats
-    == (old @seats).with_item_at(lost, Seat { ..(old @seats)[lost], tender: :away(now, client) })
+  spec silent = (old self).player(client)
+  claim @seats == (old @seats).with_item_at(silent, Seat {
+    ..(old @seats)[silent],
+    tender: :unresponsive(client, now),
+  })
 
   player = @player(client)
-  @seats[player].tender = :away(now, client)
-  @tell_everyone("{@seats[player].name} is away.")
+  @seats[player].tender = :unresponsive(client, now)
+  @tell_everyone(away_notice(@seats[player].name))
 }
 
-pub fn Room.regain_touch(edit self, client: ClientId) {
+pub fn Room.mark_responsive(edit self, client: ClientId) {
   claim identical(self, Room { ..old self, seats: @seats, mail: @mail })
-  spec found = (old self).player(client)
+  spec heard = (old self).player(client)
   claim @seats
-    == (old @seats).with_item_at(found, Seat { ..(old @seats)[found], tender: :present(client) })
+    == (old @seats).with_item_at(heard, Seat { ..(old @seats)[heard], tender: :present(client) })
 
   player = @player(client)
   @seats[player].tender = :present(client)
-  @tell_everyone("{@seats[player].name} is back.")
+  @tell_everyone(back_notice(@seats[player].name))
 }
 
 // ## Playing
 
 // allow(slow-guard): a room has at most four seats.
 pub fn Room.play(edit self, client: ClientId, move: Move, now: MonotonicTime) {
-  require not @is_away(client)
+  require not @is_unresponsive(client)
 
   // A client only ever moves for the seat that they hold.
   claim before Room.make_move(_, player, _, _) {
@@ -513,16 +541,10 @@ fn Room.begin_decade(edit self, take game: Game, now: MonotonicTime) {
 fn Seat.in_new_decade(self, now: MonotonicTime) -> Seat {
   // Nobody starts a decade done, or gains or loses a seat by it.
   claim result == Seat { ..self, tender: result.tender, is_done: false }
-  claim result.tender == @tender
-    or (@is_done and @tender is :away(_, _) and result.tender is :away(_, _))
+  claim result.tender == @tender or (@is_done and @tender.is_away() and result.tender.is_away())
   claim result.tender.client() == @tender.client()
 
-  tender: Tender = if @is_done and @tender is :away(_, client) {
-    :away(now, client)
-  } else {
-    @tender
-  }
-
+  tender = if @is_done { @tender.awaited_afresh(now) } else { @tender }
   Seat { ..self, tender, is_done: false }
 }
 
@@ -550,7 +572,7 @@ fn briefing(view: View, decade: Int, names: [Text], time_left: Duration) -> Text
 fn Room.awaits(self, seat: Seat, now: MonotonicTime) -> Bool {
   match seat.tender {
     :present(_) => not seat.is_done
-    :away(since, _) => not seat.is_done and now - since < @turn_time
+    :unresponsive(_, since) | :disconnected(since) => not seat.is_done and now - since < @turn_time
     :wild => false
   }
 }
@@ -559,7 +581,10 @@ fn Room.awaits(self, seat: Seat, now: MonotonicTime) -> Bool {
 pub fn Room.is_due(self, now: MonotonicTime) -> Bool {
   // Someone who isn't done, and hasn't been away for a whole turn, is always waited for.
   claim every seat in @seats {
-    if result and now < @deadline and not seat.is_done and seat.tender is :away(since, _) {
+    if result
+        and now < @deadline
+        and not seat.is_done
+        and seat.tender.awaited_since() is some(since) {
       now >= since + @turn_time
     }
   }

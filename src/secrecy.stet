@@ -145,27 +145,30 @@ pub fn Worlds.disconnect(edit self, client: ClientId, now: MonotonicTime) -> Pro
   proved require @keep_the_secret()
   claim result
 
+  prove @one.player(client) == @other.player(client)
   @one.disconnect(client, now)
   @other.disconnect(client, now)
+  prove seats_look_alike(@one.seats, @other.seats)
+  prove told(@spy, @one.mail) == told(@spy, @other.mail)
   proof_only(@look_alike())
 }
 
-pub fn Worlds.lose_touch(edit self, client: ClientId, now: MonotonicTime) -> ProofOnly<Bool>
+pub fn Worlds.mark_unresponsive(edit self, client: ClientId, now: MonotonicTime) -> ProofOnly<Bool>
     fails nothing {
   proved require @keep_the_secret()
   claim result
 
-  @one.lose_touch(client, now)
-  @other.lose_touch(client, now)
+  @one.mark_unresponsive(client, now)
+  @other.mark_unresponsive(client, now)
   proof_only(@look_alike())
 }
 
-pub fn Worlds.regain_touch(edit self, client: ClientId) -> ProofOnly<Bool> fails nothing {
+pub fn Worlds.mark_responsive(edit self, client: ClientId) -> ProofOnly<Bool> fails nothing {
   proved require @keep_the_secret()
   claim result
 
-  @one.regain_touch(client)
-  @other.regain_touch(client)
+  @one.mark_responsive(client)
+  @other.mark_responsive(client)
   proof_only(@look_alike())
 }
 

@@ -42,8 +42,8 @@ pub fn Hall.disconnect(edit self, edit tx: Tx, client: ClientId) {
 // The client has sent something, or taken some of their output.
 pub fn Hall.hear_from(edit self, edit tx: Tx, client: ClientId) {
   @clients.at_to_edit(client).last_heard = Clock.monotonic()
-  if @seating.get(client) is some(game) and @rooms.at(game).is_away(client) {
-    @in_room(edit tx, game, room => room.regain_touch(client))
+  if @seating.get(client) is some(game) and @rooms.at(game).is_unresponsive(client) {
+    @in_room(edit tx, game, room => room.mark_responsive(client))
   }
 }
 
@@ -51,8 +51,8 @@ pub fn Hall.hear_from(edit self, edit tx: Tx, client: ClientId) {
 pub fn Hall.check_on(edit self, edit tx: Tx, client: ClientId, untaken_since: MonotonicTime) {
   now = Clock.monotonic()
   if not slow_clients.is_unresponsive(untaken_since, @clients.at(client).last_heard, now) { return }
-  if @seating.get(client) is some(game) and not @rooms.at(game).is_away(client) {
-    @in_room(edit tx, game, room => room.lose_touch(client, now))
+  if @seating.get(client) is some(game) and not @rooms.at(game).is_unresponsive(client) {
+    @in_room(edit tx, game, room => room.mark_unresponsive(client, now))
   }
 }
 

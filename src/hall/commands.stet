@@ -14,12 +14,16 @@ pub fn Hall.run(edit self, edit tx: Tx, client: ClientId, command: Command) {
     :quit => @dismiss(edit tx, client)
     :join(game, name) => @join(edit tx, client, game, name)
     :resume(game, key) => @resume(edit tx, client, game, key)
-    :move(move) => {
-      @hear_from(edit tx, client)  // On a busy server, this line may have been read a while ago.
-      game = @seating.get(client) else fail Refusal.not_seated
-      @in_room(edit tx, game, room => room.play(client, move, Clock.monotonic()))
-    }
+    :move(move) => @play(edit tx, client, move)
   }
+}
+
+fn Hall.play(edit self, edit tx: Tx, client: ClientId, move: Move) {
+  // `Room.play` requires that the client isn't unresponsive. They were heard from when this line
+  // was read, but on a busy server that may have been a while ago.
+  @hear_from(edit tx, client)
+  game = @seating.get(client) else fail Refusal.not_seated
+  @in_room(edit tx, game, room => room.play(client, move, Clock.monotonic()))
 }
 
 fn Hall.map(self, client: ClientId) -> Text? { @rooms.at(try @seating.get(client)).map() }
@@ -55,7 +59,6 @@ fn Hall.join(edit self, edit tx: Tx, client: ClientId, game: Name, name: Name) {
   if not @rooms.has(game) { @add_room(game, @clients.at(client).address) }
   key = codec.hex(Random.bytes(16))
   @in_room(edit tx, game, room => room.join(client, name, key, Clock.monotonic()))
-  for other in @rooms.at(game).who_is_away() { @tell(edit tx, client, "{other} is away.") }
   @tell(
     edit tx,
     client,
