@@ -1,6 +1,6 @@
 // One game and the people around it. Nothing here waits or writes: what a room has to say collects
 // in its mail.
-part absence, secrecy, proofs/room
+part room/wording, absence, secrecy, proofs/room
 
 import random { Rng }
 import rate_limit { Bucket, BucketLimit }
@@ -171,15 +171,6 @@ pub fn Room.who_is_done(self) -> List<Text> {
 
 fn Room.who_is_away(self) -> List<Text> { those_away(@names(), @tenders()) }
 
-fn those_away(names: [Text], tenders: [Tender]) -> List<Text> {
-  var away = List<Text>()
-  for player, tender in tenders {
-    if tender.is_away() { away.push(names[player]) }
-  }
-
-  away
-}
-
 // ## Mail
 
 pub fn Room.take_mail(edit self) -> List<Letter> { replace(edit @mail, []) }
@@ -188,7 +179,7 @@ fn Room.tell(edit self, player: Player, text: Str) {
   if @seats[player].tender.client() is some(client) { @mail.push(Letter { to: client, text }) }
 }
 
-fn Room.tell_everyone(edit self, text: Str) { @mail.append(circular(@tenders(), text)) }
+fn Room.tell_everyone(edit self, text: Str) { @mail.append(letters_to_all(@tenders(), text)) }
 
 // Announces that the player has come or gone. They can do that without end, so past the limit only
 // they are told. Otherwise they could bury the others' screens, or overflow their outboxes.
@@ -198,10 +189,6 @@ fn Room.give_notice(edit self, player: Player, text: Str, now: MonotonicTime) {
   } else {
     @tell(player, text)
   }
-}
-
-fn circular(tenders: [Tender], text: Str) -> List<Letter> {
-  tenders.filter_map(tender => if tender.client() is some(to) { Letter { to, text } } else { none })
 }
 
 // ## Talking
@@ -300,12 +287,6 @@ fn Room.catch_up(edit self, player: Player, now: MonotonicTime) {
   @tell(player, recap(game.view(player), game.decade, @names(), @who_is_done(), @deadline - now))
 }
 
-fn recap(view: View, decade: Int, names: [Text], done: [Text], time_left: Duration) -> Text {
-  var text = briefing(view, decade, names, time_left)
-  for name in done { text.add("\n{name} is done.") }
-  text
-}
-
 fn seat_opened_by(key: Str, seats: [Seat]) -> Size? {
   claim result == seats.find_where(seat => seat.is_opened_by(key))
 
@@ -329,10 +310,6 @@ fn Room.add_seat(edit self, seat: Seat) {
 }
 
 fn Room.arrival(self, name: Str) -> Text { "{name} joins. Players: {@roster()}." }
-
-fn away_notice(name: Str) -> Text { "{name} is away." }
-
-fn back_notice(name: Str) -> Text { "{name} is back." }
 
 fn Room.leave(edit self, player: Player, now: MonotonicTime) {
   @last_departure = now
@@ -529,10 +506,11 @@ fn Room.begin_decade(edit self, take game: Game, now: MonotonicTime) {
 
   claim @seats == (old @seats).map(seat => seat.in_new_decade(now))
   claim @mail
-    == old @mail + briefings((old self).tenders(), (old self).names(), old game, @deadline - now)
+    == old @mail
+      + opening_letters((old self).tenders(), (old self).names(), old game, @deadline - now)
 
   @deadline = now + @turn_time
-  @mail.append(briefings(@tenders(), @names(), game, @deadline - now))
+  @mail.append(opening_letters(@tenders(), @names(), game, @deadline - now))
   @seats = @seats.map(seat => seat.in_new_decade(now))
   @game = game
 }
@@ -546,25 +524,6 @@ fn Seat.in_new_decade(self, now: MonotonicTime) -> Seat {
 
   tender = if @is_done { @tender.awaited_afresh(now) } else { @tender }
   Seat { ..self, tender, is_done: false }
-}
-
-fn briefings(tenders: [Tender], names: [Text], game: Game, time_left: Duration) -> List<Letter> {
-  var letters = List<Letter>()
-  for player, tender in tenders {
-    to = tender.client() else continue
-    letters.push(Letter { to, text: briefing(game.view(player), game.decade, names, time_left) })
-  }
-
-  letters
-}
-
-fn briefing(view: View, decade: Int, names: [Text], time_left: Duration) -> Text {
-  heading = "Decade {decade} of {decades}. You are {report.letter(view.player)}."
-
-  // The clock may be a moment late in ending a decade.
-  seconds = max(time_left, 0s).seconds()
-  report.briefing(view, names)
-    + "\n{heading} You have {seconds}s to `grow` or `auto`, then be `done`."
 }
 
 // Someone who's away is waited for one turn's time in all, so that the others can neither race
@@ -639,7 +598,7 @@ fn Room.announce(
 ) {
   // The ending that's kept is the last thing that the players were told.
   claim if @ending() is some(ending) {
-    letters = circular(@tenders(), ending.text)
+    letters = letters_to_all(@tenders(), ending.text)
     @mail.last_items(letters.size) == letters
   }
 
