@@ -1,6 +1,6 @@
 // Works out what a room says, and to whom. These functions stand outside Room so that they're given
-// only what they need, and never a key. The secrecy proofs rely on that: two rooms
-// that pass the same arguments get the same words, whatever else differs between them.
+// only what they need, and never a key. The secrecy proofs rely on that: two rooms that pass the
+// same arguments get the same words, whatever else differs between them.
 part of room
 
 fn letters_to_all(tenders: [Tender], text: Str) -> List<Letter> {
