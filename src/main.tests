@@ -3,19 +3,18 @@ import net
 import random
 import tasks
 import server/scenarios { checkpoint, close, send_sigterm, wait, write_bytes }
+import ./scenes/helpers {
+  bad_remark, let_decade_1_run_out, no_such_seat, not_seated, read_all, receive, resume_line,
+  seat_ann, send, start_game, too_late,
+}
 
 fn with_server(scenario: fn()) { with_turns_of(60s, scenario) }
 
-fn with_turns_of(turn: Duration, scenario: fn()) {
-  scenarios.run(main, settings: ["--listen", "127.0.0.1:8090", "--turn", "{turn}"], scenario)
-}
+fn with_turns_of(turn: Duration, scenario: fn()) { run_server(main, turn, scenario) }
 
-// Sends a line on the named connection, which stays open, and returns what arrives.
-fn send(connection: Str, line: Str) -> Text {
-  write_bytes(connection, "{line}\n", 1s).bytes().utf8_lossy()
+fn run_server(server: concurrent fn() -> u8, turn: Duration, scenario: fn()) {
+  scenarios.run(server, settings: ["--listen", "127.0.0.1:8090", "--turn", "{turn}"], scenario)
 }
-
-fn receive(connection: Str) -> Text { write_bytes(connection, "", 1s).bytes().utf8_lossy() }
 
 test "a newcomer is told how to play, in lines that fit a terminal" with scenarios {
   with_server(() => {
@@ -63,7 +62,7 @@ test "players and bots gather in a game until it's full" with scenarios {
     expect send("ann", "join tor ann").contains("ann joins. Players: ann.\n")
     expect send("bob", "games").ends_with("\ntor: ann\n")
     expect send("bob", "join tor ann") == "Sorry, someone in that game has that name.\n"
-    expect send("bob", "bot") == "Sorry, you aren't in a game. Try `join GAME NAME`.\n"
+    expect send("bob", "bot") == not_seated
     _ = send("bob", "join tor bob")
     expect receive("ann") == "bob joins. Players: ann, bob.\n"
     expect send("ann", "join crag ann") == "Sorry, you're in a game already. `leave` it first.\n"
@@ -140,13 +139,6 @@ test "when five people join at once, four get seats" with scenarios {
 
 // ## Playing
 
-// Starts a game between ann and bob, and returns all that ann was told.
-fn start_game() -> Text {
-  joined = send("ann", "join tor ann")
-  _ = send("bob", "join tor bob\nstart")
-  joined + receive("ann")
-}
-
 test "a game needs two players, and takes no more once it has begun" with scenarios {
   with_server(() => {
     _ = send("ann", "join tor ann")
@@ -198,7 +190,7 @@ test "a `grow` that names a stretch twice is refused whole" with scenarios {
 
 test "a repeat is reported only if the `grow` could otherwise be tried" with scenarios {
   with_server(() => {
-    expect send("cy", "grow 1 1").contains("Sorry, you aren't in a game.")
+    expect send("cy", "grow 1 1").ends_with(not_seated)
     expect send("cy", "join crag cy\ngrow 1 1").contains("Sorry, the game hasn't begun.")
     let_decade_1_run_out()
     expect send("ann", "grow 1 1") == too_late
@@ -317,16 +309,6 @@ test "when time runs out, plans are carried out as they stand" with scenarios {
     expect news.contains("Decade 2 of 10. You are A. You have 60s")
     expect receive("ann") == ""
   })
-}
-
-const too_late = "Sorry, time ran out, and a new decade has just begun. Look, and try again.\n"
-
-// Returns 200 ms into decade 2, since each read takes 100 ms.
-fn let_decade_1_run_out() {
-  _ = start_game()
-  for name in ["ann", "bob"] {
-    expect write_bytes(name, "", 62s).bytes().contains("Decade 2 of 10.")
-  }
 }
 
 test "a move that comes just after time ran out is refused, and changes nothing" with scenarios {
@@ -469,8 +451,6 @@ test "what's said reaches those who are in that game, and nobody else" with scen
   })
 }
 
-const bad_remark = "Sorry, say 1 to 200 plain characters: `say good luck`.\n"
-
 test "a `say` takes 1 to 200 plain characters, and isn't wrapped" with scenarios {
   with_server(() => {
     _ = start_game()
@@ -585,10 +565,6 @@ test "players who talk at once are all shown the same lines, in the same order" 
 
 // ## Coming back
 
-fn resume_line(told: Str) -> Text {
-  told.lines().first_where(line => line.starts_with("  resume ")) else panic("no key was given")
-}
-
 test "a player who is cut off gets their seat and plan back, with their key alone" with scenarios {
   with_server(() => {
     resume = resume_line(start_game())
@@ -600,7 +576,7 @@ test "a player who is cut off gets their seat and plan back, with their key alon
       resume[..resume.size - 1],
       resume.replace("tor", "crag"),
     ] {
-      expect send("eve", guess).ends_with("Sorry, that key fits no seat. The game may be over.\n")
+      expect send("eve", guess).ends_with(no_such_seat)
     }
 
     expect send("eve", "join tor ann") == "Sorry, that game has begun.\n"
@@ -624,11 +600,11 @@ test "a key unseats a stale connection, and stops working once its player leaves
     resume = resume_line(start_game())
     _ = send("phone", resume)
     expect receive("ann") == "Another connection has taken over your seat.\n"
-    expect send("ann", "grow 1").starts_with("Sorry, you aren't in a game.")
+    expect send("ann", "grow 1") == not_seated
     close("ann")
     expect send("phone", "grow 1").starts_with("Colony at ")
     _ = send("phone", "leave")
-    expect send("phone", resume).starts_with("Sorry, that key fits no seat.")
+    expect send("phone", resume) == no_such_seat
   })
 }
 
@@ -708,8 +684,7 @@ test "each key is told to one player, and opens their seat even after the seats 
     resumes = names.map(name => resume_line(send(name, "join tor {name}")))
     _ = send("ann", "leave")
     _ = send("eve", "join tor eve\nstart")
-    expect send("ann", resumes[0])
-      .ends_with("Sorry, that key fits no seat. The game may be over.\n")
+    expect send("ann", resumes[0]).ends_with(no_such_seat)
 
     for joined in [3, 1, 2] {
       name = names[joined]
@@ -724,9 +699,6 @@ test "each key is told to one player, and opens their seat even after the seats 
 }
 
 // ## Results
-
-const not_seated = "Sorry, you aren't in a game. Try `join GAME NAME`.\n"
-const no_such_seat = "Sorry, that key fits no seat. The game may be over.\n"
 
 // Returns the last map, and all that came after it.
 fn result_in(told: Str) -> Text {
@@ -906,21 +878,6 @@ test "whatever its length and however it arrives, a mistyped line gets one refus
 
 // ## Moves that have reached the server
 
-// Seats ann in the game tor, on a connection that she can write to without reading.
-fn seat_ann() -> net.Conn {
-  ann = net.connect("127.0.0.1", 8090)
-  ann.add("join tor ann\n")
-  wait(100ms)
-  ann
-}
-
-// Returns all that arrives, until the connection ends or has been quiet for a second.
-fn read_all(connection: net.Conn) -> Text {
-  var told = List<u8>()
-  while tasks.limit_waits(1s, () => Net.read(connection, edit told, 64 << 10)) is :ok(_) {}
-  told.utf8_lossy()
-}
-
 test "others' talk doesn't hold up the moves of a player who has stopped reading" with scenarios {
   set_time_limit(120s)
   with_turns_of(100s, () => {
@@ -1018,11 +975,7 @@ RealisticNet is Net {
 }
 
 fn with_realistic_net(turn: Duration, scenario: fn()) {
-  scenarios.run(
-    () => with Net = RealisticNet {} { main() },
-    settings: ["--listen", "127.0.0.1:8090", "--turn", "{turn}"],
-    scenario,
-  )
+  run_server(() => with Net = RealisticNet {} { main() }, turn, scenario)
 }
 
 test "a move counts at once, whatever she has left unread, others send, or she does next" (
