@@ -7,10 +7,15 @@ import ./scenes/helpers {
   bad_remark, let_decade_1_run_out, no_such_seat, not_seated, read_all, receive, resume_line,
   seat_ann, send, start_game, too_late,
 }
+import ./scenes/realistic_net { AnnsLink, Link, RealisticNet }
 
 fn with_server(scenario: fn()) { with_turns_of(60s, scenario) }
 
 fn with_turns_of(turn: Duration, scenario: fn()) { run_server(main, turn, scenario) }
+
+fn with_realistic_net(turn: Duration, scenario: fn()) {
+  run_server(() => with Net = RealisticNet {} { main() }, turn, scenario)
+}
 
 fn run_server(server: concurrent fn() -> u8, turn: Duration, scenario: fn()) {
   scenarios.run(server, settings: ["--listen", "127.0.0.1:8090", "--turn", "{turn}"], scenario)
@@ -907,75 +912,6 @@ test "others' talk doesn't hold up the moves of a player who has stopped reading
     expect heard.count("Ten years pass.") == 8
     expect not receive("bob").contains("ann is done.")
   })
-}
-
-// The simulated network discards what was sent before a reset, and acknowledges what never arrived.
-// This makes the connection to ann fail as a real one does.
-type RealisticNet {}
-
-shared port AnnsLink = Link { note_write, reset, is_reset, set_silent, lost_on, is_idle }
-
-type Link {
-  socket: net.ConnKey? = none,
-  was_reset: Bool = false,
-  lost: Int? = none,  // how much has been written since it went silent, if it has
-}
-
-fn Link.note_write(edit self, socket: net.ConnKey, bytes: [u8]) {
-  if bytes.contains("Players: ann.\n") { @socket = socket }
-  if @socket == socket { @lost = @lost.map(size => size + bytes.size) }
-}
-
-fn Link.set_silent(edit self, is_silent: Bool) {
-  @lost = if is_silent { 0 } else { none }
-}
-
-fn Link.lost_on(self, socket: net.ConnKey) -> Int {
-  if @socket == socket { @lost else 0 } else { 0 }
-}
-
-fn Link.is_idle(self) -> Bool { @lost == 0 }
-
-fn Link.reset(edit self) { @was_reset = true }
-
-fn Link.is_reset(self, socket: net.ConnKey) -> Bool { @was_reset and @socket == socket }
-
-fn can_write(socket: net.Conn, bytes: [u8]) -> Bool {
-  AnnsLink.note_write(socket.id().key(), bytes)
-  not AnnsLink.is_reset(socket.id().key())
-}
-
-// The write takes a moment to fail, so that a test can have her last lines arrive during it.
-fn meets_reset(socket: net.Conn, bytes: [u8]) -> Bool {
-  if can_write(socket, bytes) { return false }
-  _ = tasks.sleep(200ms)
-  true
-}
-
-RealisticNet is Net {
-  fn write(self, c: net.Conn, bytes: [u8]) -> Net.write {
-    if meets_reset(c, bytes) { :closed } else { Net.write(c, bytes) }
-  }
-
-  fn write_counted(self, c: net.Conn, bytes: [u8], idle: Duration) -> Net.write_counted {
-    if meets_reset(c, bytes) { :closed(0) } else { Net.write_counted(c, bytes, idle) }
-  }
-
-  fn write_some(self, c: net.Conn, bytes: [u8]) -> Net.write_some {
-    if can_write(c, bytes) { Net.write_some(c, bytes) } else { :sent(0) }
-  }
-
-  fn unacked_bytes(self, c: net.Conn) -> Int {
-    Net.unacked_bytes(c) + AnnsLink.lost_on(c.id().key())
-  }
-
-  forward listen, listen_as, accept, connect, connect_public, read, write_pieces, read_some, peek
-  forward wait_for_any, wait_for_close, bytes_written, peer_key, cancel_on_close
-  forward shutdown, cancel_holder, close, reset_on_close, is_open, keep_open, attach_to_task
-}
-
-fn with_realistic_net(turn: Duration, scenario: fn()) {
-  run_server(() => with Net = RealisticNet {} { main() }, turn, scenario)
 }
 
 test "a move counts at once, whatever she has left unread, others send, or she does next" (
