@@ -5,15 +5,15 @@ import tasks
 import server/scenarios { checkpoint, close, send_sigterm, wait, write_bytes }
 import ./scenes/helpers {
   bad_remark, let_decade_1_run_out, no_such_seat, not_seated, read_all, receive, resume_line,
-  seat_ann, send, start_game, too_late,
+  seat_ann, send, start_game,
 }
 import ./scenes/realistic_net { AnnsLink, Link, RealisticNet }
 
-fn with_server(scenario: fn()) { with_turns_of(60s, scenario) }
+pub fn with_server(scenario: fn()) { with_turns_of(60s, scenario) }
 
-fn with_turns_of(turn: Duration, scenario: fn()) { run_server(main, turn, scenario) }
+pub fn with_turns_of(turn: Duration, scenario: fn()) { run_server(main, turn, scenario) }
 
-fn with_realistic_net(turn: Duration, scenario: fn()) {
+pub fn with_realistic_net(turn: Duration, scenario: fn()) {
   run_server(() => with Net = RealisticNet {} { main() }, turn, scenario)
 }
 
@@ -57,514 +57,6 @@ test "a bad option exits with 2 and a port in use with 1, and each says why" wit
   with_server(() => {
     ran = scenarios.run_command(arguments)
     expect ran.exit_code == code and ran.stderr.contains(reason) and ran.stdout == ""
-  })
-}
-
-// ## Gathering
-
-test "players and bots gather in a game until it's full" with scenarios {
-  with_server(() => {
-    expect send("ann", "join tor ann").contains("ann joins. Players: ann.\n")
-    expect send("bob", "games").ends_with("\ntor: ann\n")
-    expect send("bob", "join tor ann") == "Sorry, someone in that game has that name.\n"
-    expect send("bob", "bot") == not_seated
-    _ = send("bob", "join tor bob")
-    expect receive("ann") == "bob joins. Players: ann, bob.\n"
-    expect send("ann", "join crag ann") == "Sorry, you're in a game already. `leave` it first.\n"
-    expect send("ann", "bot\nbot").ends_with("Players: ann, bob, wild-1, wild-2.\n")
-    expect send("ann", "bot") == "Sorry, that game is full.\n"
-    expect send("ann", "games").starts_with("No game is waiting")
-  })
-}
-
-test "`games` lists those that haven't begun, in order of name" with scenarios {
-  with_server(() => {
-    for game in ["tor", "9", "10", "crag"] { _ = send(game, "join {game} ann") }
-    _ = send("crag", "bot") + receive("eve")
-    expect send("eve", "games") == "10: ann\n9: ann\ncrag: ann, wild-1\ntor: ann\n"
-    _ = send("crag", "start")
-    expect send("eve", "games") == "10: ann\n9: ann\ntor: ann\n"
-  })
-}
-
-test "`games` lists only the first 50, and the others can still be joined" with scenarios {
-  with_server(() => {
-    games = List.filled_by(51, index => "g{(index + 1).zero_pad(2)}")
-    for game in games.reversed() { _ = send(game, "join {game} ann") }
-    _ = receive("bob")
-    expect send("bob", "games")
-      == games[..50].map(game => "{game}: ann\n").join("") + "and 1 more\n"
-    expect send("bob", "join g51 bob").starts_with("bob joins. Players: ann, bob.\n")
-  })
-}
-
-test "when a game's maker leaves before the start, the others move up" with scenarios {
-  with_server(() => {
-    _ = receive("eve")
-    bare_boulder = send("eve", "map")
-    _ = send("ann", "join tor ann\nbot") + send("bob", "join tor bob")
-    _ = send("ann", "leave") + receive("bob")
-    expect send("bob", "bot") == "wild-2 joins. Players: wild-1, bob, wild-2.\n"
-    expect send("bob", "map") == bare_boulder and not bare_boulder.contains("Area")
-    begun = send("bob", "start")
-    expect begun.contains("\nArea: wild-1 (A) 3, bob (B) 3, wild-2 (C) 3\n")
-    expect begun.contains("You are B.")
-  })
-}
-
-test "a game that everyone has left is gone" with scenarios {
-  with_server(() => {
-    _ = send("ann", "join tor ann\nbot")
-    _ = send("bob", "join tor bob")
-    close("ann")
-    expect receive("bob") == "ann leaves.\n"
-    expect send("bob", "leave\ngames").starts_with("bob leaves.\nNo game is waiting")
-  })
-}
-
-test "a typo or a blank line keeps the connection, and quit closes it" with scenarios {
-  with_server(() => {
-    _ = receive("ann")
-    reply = write_bytes("ann", "mpa\r\n\r\nquit\r\nmap\r\n", 1s)
-    expect reply.bytes() == "Sorry, that isn't a command. Try `help`.\nGoodbye.\n"
-    expect reply.is_closed()
-  })
-}
-
-test "when five people join at once, four get seats" with scenarios {
-  with_server(() => {
-    replies = simulate(
-      only: [],
-      () => tasks.map_index(5, i => send("p{i}", "join tor p{i}") + receive("p{i}")),
-    )
-    expect replies.count(reply => reply.contains(" joins.")) == 4
-    expect replies.count(reply => reply.contains("that game is full")) == 1
-  })
-}
-
-// ## Playing
-
-test "a game needs two players, and takes no more once it has begun" with scenarios {
-  with_server(() => {
-    _ = send("ann", "join tor ann")
-    expect send("ann", "start").starts_with("Sorry, a game takes two.")
-    for move in ["plan", "preview", "grow 1", "auto", "clear", "done", "rest"] {
-      expect send("ann", move).starts_with("Sorry, the game hasn't begun.")
-    }
-
-    expect send("ann", "bot\nstart").contains("Area: ann (A) 3, wild-1 (B) 3\n")
-    expect send("ann", "start\nbot") == "Sorry, that game has begun.\n".repeat(2)
-    expect send("bob", "join tor bob").ends_with("Sorry, that game has begun.\n")
-  })
-}
-
-test "a decade passes when everyone is done" with scenarios {
-  with_server(() => {
-    _ = start_game()
-    expect send("ann", "grow 1 2 5=7").contains("0 saved + 8 earned - 7 planned = 1 left")
-    expect send("ann", "grow 3") == "Sorry, stretch 3's colony has only 0 for it.\n"
-    expect send("ann", "grow 9=5") == "Sorry, stretch 9 needs at least 6 to grow.\n"
-    expect send("ann", "grow 9 13") == "Sorry, you have no stretch 13.\n"
-    expect send("ann", "done\ndone") == "ann is done.\nYou're done already.\n"
-    expect send("bob", "auto\nrest").contains("Area: ann (A) 6, bob (B) 3\n")
-    expect receive("ann").contains("Decade 2 of 10. You are A.")
-    expect send("ann", "done").starts_with("Sorry, you have planned nothing")
-  })
-}
-
-test "a `grow` that names a stretch twice is refused whole" with scenarios {
-  with_server(() => {
-    _ = start_game()
-    plan = send("ann", "grow 3")
-    for (orders, number) in [
-      ("1=12 2=6 1=6", 1),
-      ("1 1", 1),
-      ("1=7 01=0", 1),
-      ("1 2 2 1", 2),
-      ("99 99", 99),
-      ("99 2=5 3=0 3=0", 3),
-    ] {
-      expect send("ann", "grow {orders}") == "Sorry, stretch {number} is named twice.\n"
-    }
-
-    expect send("ann", "plan").ends_with(plan)
-    expect send("ann", "grow 3=0\ngrow 1=7").contains(" 7 planned")
-    expect send("ann", "grow 1=6").contains(" 6 planned")
-  })
-}
-
-test "a repeat is reported only if the `grow` could otherwise be tried" with scenarios {
-  with_server(() => {
-    expect send("cy", "grow 1 1").ends_with(not_seated)
-    expect send("cy", "join crag cy\ngrow 1 1").contains("Sorry, the game hasn't begun.")
-    let_decade_1_run_out()
-    expect send("ann", "grow 1 1") == too_late
-    wait(3s)
-    expect send("ann", "grow 1 1 h8").starts_with("Sorry, give stretches by number")
-  })
-}
-
-test "a `rest` after `done` shows that it took the plan back" with scenarios {
-  with_server(() => {
-    _ = start_game()
-    _ = send("ann", "grow 1 2\ndone")
-    expect send("ann", "rest").contains("0 saved + 12 earned - 0 planned = 12 left")
-  })
-}
-
-test "a `clear` after `done` takes the plan back, and leaves its player done" with scenarios {
-  with_server(() => {
-    _ = start_game()
-    _ = send("ann", "auto\ndone")
-    expect send("ann", "clear").count(" 0 planned") == 3
-    expect receive("bob") == "ann is done.\n"
-    expect send("bob", "rest").contains("  ann: 0 grown, 0 crumbled, now 3 colonies\n")
-  })
-}
-
-test "nobody else can see or change a plan" with scenarios {
-  with_server(() => {
-    _ = start_game()
-    _ = send("bob", "grow 2")
-    view = send("bob", "map\nplan\ngames")
-    for move in ["grow 1=9 2=0", "auto", "clear"] {
-      expect send("ann", move).starts_with("Colony at ")
-      expect send("bob", "map\nplan\ngames") == view
-    }
-  })
-}
-
-test "players who finish at once end just one decade" with scenarios {
-  with_server(() => {
-    _ = start_game()
-    replies = simulate(
-      only: [],
-      () => tasks.map(["ann", "bob"], name => send(name, "grow 1\ndone") + receive(name)),
-    )
-    for reply in replies {
-      expect reply.count("Ten years pass.") == 1
-      expect reply.contains("Area: ann (A) 4, bob (B) 4\n")
-    }
-  })
-}
-
-test "abandoned lichen grows wild to the century's end, which frees the game's name"
-    with scenarios {
-  with_server(() => {
-    _ = start_game()
-    _ = send("ann", "rest")
-    _ = send("bob", "leave")
-    expect receive("ann").contains("Decade 2 of 10.")
-    for decade in 3..=10 {
-      expect send("ann", "rest").contains("Decade {decade} of 10.")
-    }
-
-    expect send("ann", "rest").contains("The century is over. bob wins with ")
-    expect send("ann", "join tor ann").starts_with("ann joins. Players: ann.\n")
-  })
-}
-
-// Starts a game between ann, bob and cy, who have then read all that they were told.
-fn start_game_of_three() {
-  for name in ["ann", "bob", "cy"] { _ = send(name, "join tor {name}") }
-  _ = send("cy", "start") + receive("ann") + receive("bob")
-}
-
-test "a player who leaves is told nothing more, and their lichen grows under their name"
-    with scenarios {
-  with_server(() => {
-    start_game_of_three()
-    expect send("ann", "leave") == "ann leaves.\n"
-    for name in ["bob", "cy"] {
-      expect receive(name) == "ann leaves.\nTheir lichen grows wild from now on.\n"
-    }
-
-    _ = send("bob", "rest")
-    news = send("cy", "rest")
-    expect news.contains("Ten years pass.\n  ann: ") and not news.contains("ann: 0 grown")
-    expect receive("ann") == ""
-  })
-}
-
-test "three players who rest all century tie" with scenarios {
-  with_server(() => {
-    start_game_of_three()
-    for _ in 1..10 {
-      _ = send("ann", "rest") + send("bob", "rest") + send("cy", "rest")
-    }
-
-    _ = send("ann", "rest") + send("bob", "rest")
-    for told in [send("cy", "rest"), receive("ann"), receive("bob")] {
-      expect told.ends_with("\nThe century is over. ann and bob and cy tie with 3 cells.\n")
-    }
-  })
-}
-
-// ## Time
-
-test "when time runs out, plans are carried out as they stand" with scenarios {
-  with_server(() => {
-    expect start_game().contains("You have 60s")
-    _ = send("ann", "grow 1")
-    wait(55s)
-    expect receive("ann") == ""
-    wait(5s)
-    news = receive("ann")
-    expect news.contains("Area: ann (A) 4, bob (B) 3\n")
-    expect news.contains("Decade 2 of 10. You are A. You have 60s")
-    expect receive("ann") == ""
-  })
-}
-
-test "a move that comes just after time ran out is refused, and changes nothing" with scenarios {
-  with_server(() => {
-    let_decade_1_run_out()
-    plan = send("ann", "plan")
-    wait(1.7s)
-    expect send("ann", "grow 1\nauto\ndone\nrest") == too_late.repeat(4)
-    expect send("ann", "plan") == plan and plan.count(" 0 planned") == 3
-    expect send("bob", "rest") == too_late
-    expect receive("bob") == ""
-    wait(700ms)
-    expect send("ann", "grow 1").contains(" 6 planned")
-    expect send("ann", "done") == "ann is done.\n"
-  })
-}
-
-test "the pause lasts 3 seconds, or a tenth of the turn if that's shorter" with scenarios {
-  (turn, inside, outside) = each((60s, 2.9s, 3.1s), (10s, 0.5s, 1.5s), (10s, 0.9s, 1.1s))
-  with_turns_of(turn, () => {
-    let_decade_1_run_out()
-    wait(inside - 200ms)
-    expect send("ann", "grow 1") == too_late
-    wait(outside - inside - 100ms)
-    expect send("ann", "grow 1").contains(" 6 planned")
-  })
-}
-
-test "the pause leaves other commands alone, and gives the decade no extra time" with scenarios {
-  with_server(() => {
-    let_decade_1_run_out()
-    expect send("ann", "grow h8").starts_with("Sorry, give stretches by number")
-    expect send("ann", "grow 99") == too_late
-    expect send("ann", "clear").starts_with("Colony at ")
-    expect send("ann", "map").ends_with("Area: ann (A) 3, bob (B) 3\n")
-    expect send("ann", "start\nbot") == "Sorry, that game has begun.\n".repeat(2)
-    expect send("bob", "leave").starts_with("bob leaves.")
-    wait(60.3s)
-    expect receive("ann").contains("Decade 3 of 10.")
-  })
-}
-
-test "a player who is given two hours may think for more than one" with scenarios {
-  with_turns_of(2h, () => {
-    expect start_game().contains("You have 7200s")
-    wait(61m)
-    expect receive("ann") == ""
-    expect send("ann", "grow 1").starts_with("Colony at ")
-  })
-}
-
-test "whatever the turn's length, a player who moves in every decade stays connected"
-    with scenarios {
-  turn = each(1m, 20m, 31m, 1h, 5h)
-  with_turns_of(turn, () => {
-    // The longest silence is from the start of one decade to the end of the next.
-    _ = start_game()
-    _ = send("ann", "rest")
-    wait(turn * 2 - 5s)
-    expect receive("ann").contains("Decade 2 of 10.")
-    expect send("ann", "grow 1").starts_with("Colony at ")
-  })
-}
-
-test "silence for an hour, or for three turns if that's longer, closes a connection"
-    with scenarios {
-  (turn, patience) = each((1m, 1h), (2h, 6h))
-  with_turns_of(turn, () => {
-    _ = send("ann", "map")
-    wait(patience - 5s)
-    expect receive("ann") == ""
-    wait(5s)
-    expect receive("ann") == "You have been silent for too long. Goodbye.\n"
-  })
-}
-
-// ## Previews
-
-const preview_key = "\n+ new, ! contestable, * crumbles, ? may crumble, - a rival's crumbles\n"
-
-test "a preview works whenever `plan` does, and is shown to its player alone" with scenarios {
-  with_server(() => {
-    line = each("preview", "preview 1=0")
-    expect send("cy", line).ends_with(not_seated)
-    expect send("cy", "preview auto").starts_with("Sorry, give stretches by number")
-    _ = send("cy", "join crag cy")
-    expect send("cy", line) == "Sorry, the game hasn't begun. `start` begins it.\n"
-
-    let_decade_1_run_out()
-    expect send("ann", line).contains(preview_key)
-    expect send("ann", "preview 99") == "Sorry, you have no stretch 99.\n"
-    expect send("ann", "grow 1=0") == too_late
-    expect receive("bob") == ""
-
-    wait(3s)
-    _ = send("ann", "grow 1\ndone")
-    expect send("ann", "preview").contains("1 grown, 0 crumbled. You're sure of 4 cells.")
-    expect send("ann", "preview 1=0").contains("0 grown, 0 crumbled. You're sure of 3 cells.")
-    expect send("ann", "done") == "You're done already.\n"
-    expect receive("bob") == "ann is done.\n"
-  })
-}
-
-test "a preview that races the decade's end shows one decade or the other" with scenarios {
-  with_server(() => {
-    _ = start_game()
-    _ = send("ann", "grow 1\ndone")
-    replies = simulate(
-      only: [],
-      () => tasks.map(
-        [("ann", "preview"), ("bob", "rest")],
-        ((name, line)) => send(name, line) + receive(name),
-      ),
-    )
-    (before, after) = replies[0].cut_text("Ten years pass.")
-    expect before.contains("rest: 1 grown") != (after else "").contains("rest: 0 grown")
-    expect replies[0].count(preview_key) == 1 and not replies[1].contains(preview_key)
-    expect replies[1].contains("Area: ann (A) 4, bob (B) 3\n")
-  })
-}
-
-// ## Talking
-
-// Sends a line from ann or bob, and expects each of them to be told just this.
-fn expect_both_get(speaker: Str, line: Str, told: Str) {
-  expect send(speaker, line) == "{told}\n"
-  expect receive(if speaker == "ann" { "bob" } else { "ann" }) == "{told}\n"
-}
-
-test "what's said reaches those who are in that game, and nobody else" with scenarios {
-  with_server(() => {
-    _ = send("ann", "join tor ann") + send("bob", "join tor bob") + send("cy", "join fell cy")
-    _ = receive("ann") + receive("dee")
-    expect_both_get("ann", "say Shall we wait for a third?", "ann says: Shall we wait for a third?")
-    expect_both_get("bob", "SAY   Take   h8, NOT i8!  ", "bob says: Take h8, NOT i8!")
-    expect_both_get("bob", "say from telnet\r", "bob says: from telnet")
-    expect receive("cy") == "" and receive("dee") == ""
-    joined = send("dee", "join tor dee")
-    expect joined.starts_with("dee joins.") and not joined.contains("says")
-  })
-}
-
-test "a `say` takes 1 to 200 plain characters, and isn't wrapped" with scenarios {
-  with_server(() => {
-    _ = start_game()
-    for words in ["", "    ", " café", " " + "a".repeat(201)] {
-      expect send("ann", "say{words}") == bad_remark
-    }
-
-    expect receive("bob") == ""
-    expect_both_get("ann", "say " + "a".repeat(200), "ann says: " + "a".repeat(200))
-  })
-}
-
-test "nobody can talk before they join, after they leave or after the century" with scenarios {
-  with_server(() => {
-    _ = receive("cy")
-    expect send("cy", "say hello\nsay") == not_seated + bad_remark
-
-    _ = start_game()
-    _ = send("ann", "leave") + receive("bob")
-    expect send("ann", "say hello") == not_seated
-    expect send("bob", "say Bye") == "bob says: Bye\n" and receive("ann") == ""
-    expect send("bob", "rest\n".repeat(10)).contains("The century is over.")
-    expect send("bob", "say hello") == not_seated
-  })
-}
-
-test "saying a move doesn't make it" with scenarios {
-  with_server(() => {
-    _ = start_game()
-    plan = send("ann", "grow 1=6")
-    _ = send("ann", "done") + receive("bob")
-    expect_both_get("bob", "say done", "bob says: done")
-    expect_both_get("ann", "say grow 1=0", "ann says: grow 1=0")
-    expect send("ann", "done") == "You're done already.\n"
-    expect send("ann", "plan").ends_with(plan) and plan.contains(" 6 planned")
-  })
-}
-
-test "players can talk during the pause" with scenarios {
-  with_server(() => {
-    let_decade_1_run_out()
-    expect_both_get("ann", "say That was close", "ann says: That was close")
-    expect send("ann", "grow 1") == too_late
-  })
-}
-
-test "someone who is away misses what's said, and can talk once they're back" with scenarios {
-  with_server(() => {
-    _ = send("ann", "join tor ann")
-    resume = resume_line(send("bob", "join tor bob\nstart"))
-    close("bob")
-    _ = receive("ann")
-    expect send("ann", "say Are you there?") == "ann says: Are you there?\n"
-    back = send("bob", resume)
-    expect back.ends_with("then be `done`.\n") and not back.contains("Are you there?")
-    expect receive("ann") == "bob is back.\n"
-    expect_both_get("bob", "say Sorry, back now", "bob says: Sorry, back now")
-  })
-}
-
-const too_talkative = "Sorry, you're talking too fast. Wait a few seconds, and say it again.\n"
-
-test "a player may say ten lines at once and then one every 5 seconds, whatever others say"
-    with scenarios {
-  with_server(() => {
-    _ = start_game()
-    expect send("bob", "say hi\n".repeat(12))
-      == "bob says: hi\n".repeat(10) + too_talkative.repeat(2)
-    expect receive("ann") == "bob says: hi\n".repeat(10)
-    expect_both_get("ann", "say Hush", "ann says: Hush")
-    expect send("bob", "grow 1").starts_with("Colony at ")
-    wait(4s)
-    expect send("bob", "say hi") == too_talkative
-    wait(1s)
-    expect send("bob", "say one\nsay two") == "bob says: one\n" + too_talkative
-    expect receive("ann") == "bob says: one\n"
-  })
-}
-
-test "steady talk can't disconnect a player who has stopped reading, and they miss none of it"
-    with scenarios {
-  with_server(() => {
-    _ = send("ann", "join tor ann") + send("bob", "join tor bob") + receive("ann")
-    var shown = "", reply = ""
-    for _ in 0..500 {
-      wait(5s)
-      reply = send("bob", "say " + "a".repeat(200))
-      for line in reply.lines() {
-        if not line.starts_with("Sorry, ") { shown.add("{line}\n") }
-      }
-    }
-
-    expect reply == "Sorry, someone in your game is too far behind to hear more. Try again later.\n"
-    expect shown.size > 96 << 10  // The simulated network holds 64 KB.
-    expect shown.count("ann is away.") == 1
-    expect receive("ann") == shown + "ann is back.\n" and receive("bob") == "ann is back.\n"
-    expect_both_get("bob", "say Back?", "bob says: Back?")
-  })
-}
-
-test "players who talk at once are all shown the same lines, in the same order" with scenarios {
-  with_server(() => {
-    for i in 0..4 { _ = send("p{i}", "join tor p{i}") }
-    for i in 0..4 { _ = receive("p{i}") }
-    replies = simulate(only: [], () => tasks.map_index(4, i => send("p{i}", "say I'm {i}")))
-    heard = List.filled_by(4, i => replies[i] + receive("p{i}"))
-    expect heard.all(each => each == heard[0])
-    expect heard[0].lines().size == 4
-    for i in 0..4 { expect heard[0].lines().has("p{i} says: I'm {i}") }
   })
 }
 
