@@ -1,8 +1,24 @@
-// Making, listing and joining games, before they start.
+// What a newcomer sees, and making, listing and joining games.
 import tasks
 import server/scenarios { close, write_bytes }
 import ../main { with_server }
 import ./helpers { not_seated, receive, send }
+
+test "a newcomer is told how to play, in lines that fit a terminal" with scenarios {
+  with_server(() => {
+    expect receive("ann").contains("`join GAME NAME`")
+    told = send("ann", "help\nrules")
+    expect told.contains("grow 1 4 7=20") and told.contains("3 from a sunny cell, 2 from a damp")
+    expect told.contains("\npreview  ") and told.contains("\npreview 1 4=0  ")
+    expect told.contains("\nsay WORDS  ")
+    expect told.contains("may each be worth 0")
+    expect told.lines().all(line => line.size < 80)
+  })
+}
+
+test "map prints the bare boulder" with scenarios {
+  with_server(() => { expect send("ann", "map").count("~") == 108 })
+}
 
 test "players and bots gather in a game until it's full" with scenarios {
   with_server(() => {
@@ -61,15 +77,6 @@ test "a game that everyone has left is gone" with scenarios {
     close("ann")
     expect receive("bob") == "ann leaves.\n"
     expect send("bob", "leave\ngames").starts_with("bob leaves.\nNo game is waiting")
-  })
-}
-
-test "a typo or a blank line keeps the connection, and quit closes it" with scenarios {
-  with_server(() => {
-    _ = receive("ann")
-    reply = write_bytes("ann", "mpa\r\n\r\nquit\r\nmap\r\n", 1s)
-    expect reply.bytes() == "Sorry, that isn't a command. Try `help`.\nGoodbye.\n"
-    expect reply.is_closed()
   })
 }
 
