@@ -1,23 +1,64 @@
-import random
+import random { Rng }
 import sim
 import ./slow_clients { max_backlog }
 
 const home = Address(1)
 
 // As in the server, the lines run on a draft, which a refusal drops.
-fn Hall.say(edit self, client: ClientId, lines: Str) {
+fn Hall.send(edit self, client: ClientId, lines: Str) {
   var draft = self, tx = Tx.for_test()
   for line in lines.lines() { draft.run(edit tx, client, command.parse(line)) }
   self = draft
 }
 
+// Returns why the line was refused, if it was.
+fn Hall.refusal(edit self, client: ClientId, line: Str) -> Refusal? {
+  @send(client, line) catch refusal { return refusal }
+  none
+}
+
+// Returns the `resume` line that the client is given.
+fn Hall.join_tor(edit self, client: ClientId, name: Str) -> Text {
+  @send(client, "join tor {name}")
+  @take_outbox(client).text.lines().last() else panic("no key was given")
+}
+
+fn Hall.start_against_a_bot(edit self, game: Name, address: Address = home) -> ClientId {
+  client = @connect(address)
+  @send(client, "join {game} ann\nbot\nstart")
+  _ = @take_outbox(client)
+  client
+}
+
+// The client hangs up, and a new connection takes their place.
+fn Hall.reconnect(edit self, edit client: ClientId) {
+  var tx = Tx.for_test()
+  @disconnect(edit tx, client)
+  client = @connect(home)
+}
+
+// The client reconnects with this chance, and otherwise sends one of the lines, which may be
+// refused.
+fn Hall.reconnect_or_send(
+  edit self,
+  edit client: ClientId,
+  chance: F64,
+  lines: [Text],
+  edit rng: Rng,
+) {
+  if rng.chance(chance) { return @reconnect(edit client) }
+  _ = @refusal(client, lines[rng.below(lines.size)])
+}
+
+// ## Seats and rooms
+
 test "in a crowded hall, a new game replaces the one that has been deserted longest" {
   var hall = Hall { turn_time: 1h, max_deserted: 2 }, tx = Tx.for_test()
   for number in 0..=1000 {
     client = hall.connect(home)
-    hall.say(client, "join g{number} ann")
+    hall.send(client, "join g{number} ann")
     if number is 5 | 7 {
-      hall.say(client, "bot\nstart")
+      hall.send(client, "bot\nstart")
       hall.disconnect(edit tx, client)
       _ = tasks.sleep(1s)
     }
@@ -31,15 +72,15 @@ test "in a crowded hall, a new game replaces the one that has been deserted long
 test "a game is deserted from when its last player leaves, and not from when another went away" {
   var hall = Hall { turn_time: 1h }, tx = Tx.for_test()
   (ann, bob) = (hall.connect(home), hall.connect(home))
-  hall.say(ann, "join tor ann")
-  hall.say(bob, "join tor bob\nstart")
+  hall.send(ann, "join tor ann")
+  hall.send(bob, "join tor bob\nstart")
   hall.disconnect(edit tx, ann)
   for number in 1..hall.max_deserted {
     _ = tasks.sleep(1s)
     hall.disconnect(edit tx, hall.start_against_a_bot("g{number}"))
   }
 
-  hall.say(bob, "leave\njoin crag bob")
+  hall.send(bob, "leave\njoin crag bob")
   expect hall.rooms.has("tor") and not hall.rooms.has("g1")
 }
 
@@ -74,7 +115,7 @@ test "a deserted game gives way only to a crowd of them, at the cost of whoever 
 test "a client that doesn't read is dismissed before its outbox grows large" {
   var hall = Hall { turn_time: 1h }
   slow = hall.connect(home)
-  hall.say(slow, "map\n".repeat(100))
+  hall.send(slow, "map\n".repeat(100))
   outbox = hall.take_outbox(slow)
   expect outbox.is_dismissed and outbox.text.size < max_backlog + 100
 }
@@ -110,16 +151,12 @@ test "whatever clients do, each has at most one seat, and the hall knows which" 
     edit client = clients[rng.below(clients.size)]
     match rng.below(20) {
       0 => {
-        hall.disconnect(edit tx, client)
-        client = hall.connect(home)
-      }
-      1 => {
         _ = tasks.sleep(40s)
         hall.time_out(edit tx, "tor")
       }
-      2 => hall.check_on(edit tx, client, MonotonicTime.distant_past())
-      3 => hall.hear_from(edit tx, client)
-      else => hall.say(client, lines[rng.below(lines.size)]) catch _ {}
+      1 => hall.check_on(edit tx, client, MonotonicTime.distant_past())
+      2 => hall.hear_from(edit tx, client)
+      else => hall.reconnect_or_send(edit client, 1.0 / 17.0, lines, edit rng)
     }
 
     for line in hall.take_outbox(client).text.lines() {
@@ -135,22 +172,17 @@ test "whatever clients do, each has at most one seat, and the hall knows which" 
 }
 
 test "however a game is deserted, it knows when it last had someone in it" (seed: u32) {
-  var hall = Hall { turn_time: 1h }, tx = Tx.for_test(), rng = random.new(seed)
+  var hall = Hall { turn_time: 1h }, rng = random.new(seed)
   var clients = List.filled_by(2, _ => hall.connect(home)), lines = copy some_lines
   for seat, client in clients { lines.push(hall.join_tor(client, "p{seat}")) }
-  hall.say(clients[0], "start")
+  hall.send(clients[0], "start")
 
   var last_attended = Clock.monotonic()
   for _ in 0..60 {
     _ = tasks.sleep(1s)
     if not hall.rooms.at("tor").is_deserted() { last_attended = Clock.monotonic() }
     edit client = clients[rng.below(clients.size)]
-    if rng.chance(0.1) {
-      hall.disconnect(edit tx, client)
-      client = hall.connect(home)
-    } else {
-      _ = hall.refusal(client, lines[rng.below(lines.size)])
-    }
+    hall.reconnect_or_send(edit client, 0.1, lines, edit rng)
 
     room = hall.rooms.get("tor") else return
     if room.is_deserted() { expect room.last_departure == last_attended }
@@ -158,21 +190,16 @@ test "however a game is deserted, it knows when it last had someone in it" (seed
 }
 
 test "everyone in a game has been told just who is done" (seed: u32) {
-  var hall = Hall { turn_time: 1h }, tx = Tx.for_test(), rng = random.new(seed)
+  var hall = Hall { turn_time: 1h }, rng = random.new(seed)
   var clients = List.filled_by(3, _ => hall.connect(home))
   var lines: List<Text> = ["grow 1", "clear", "done", "rest"]
   for seat, client in clients { lines.push(hall.join_tor(client, "p{seat}")) }
-  hall.say(clients[0], "start")
+  hall.send(clients[0], "start")
 
   var heard = Map<ClientId, Set<Text>>()
   for _ in 0..60 {
     edit actor = clients[rng.below(clients.size)]
-    if rng.chance(0.1) {
-      hall.disconnect(edit tx, actor)
-      actor = hall.connect(home)
-    } else {
-      _ = hall.refusal(actor, lines[rng.below(lines.size)])
-    }
+    hall.reconnect_or_send(edit actor, 0.1, lines, edit rng)
 
     room = copy (hall.rooms.get("tor") else return)
     for client in room.clients() {
@@ -189,20 +216,14 @@ test "everyone in a game has been told just who is done" (seed: u32) {
 
 // ## Floods
 
-// Returns the `resume` line that the client is given.
-fn Hall.join_tor(edit self, client: ClientId, name: Str) -> Text {
-  @say(client, "join tor {name}")
-  @take_outbox(client).text.lines().last() else panic("no key was given")
-}
-
 test "a rival who keeps changing connections can't get a slow reader dismissed" {
   var hall = Hall { turn_time: 1m }
   (ann, rival) = (hall.connect(home), [hall.connect(home), hall.connect(home)])
-  hall.say(ann, "join tor ann")
+  hall.send(ann, "join tor ann")
   resume = hall.join_tor(rival[1], "a".repeat(16))
-  hall.say(ann, "start")
+  hall.send(ann, "start")
   for turn in 0..3000 {
-    hall.say(rival[turn % 2], resume)
+    hall.send(rival[turn % 2], resume)
     _ = hall.take_outbox(rival[turn % 2])
   }
 
@@ -213,23 +234,18 @@ test "whatever others do in a moment, a player who does nothing is told only a l
   seed: u32,
   has_begun: Bool,
 ) {
-  var hall = Hall { turn_time: 1m }, tx = Tx.for_test(), rng = random.new(seed)
+  var hall = Hall { turn_time: 1m }, rng = random.new(seed)
   ann = hall.connect(home)
   _ = hall.join_tor(ann, "ann")
   var others = List.filled_by(3, _ => hall.connect(home))
 
   // Each run repeats a few commands, since some of them put an end to others.
   var lines = rng.sample(some_lines, 4) + ["join tor cy", hall.join_tor(others[0], "bob")]
-  if has_begun { hall.say(ann, "start") }
+  if has_begun { hall.send(ann, "start") }
   for _ in 0..1000 {
     edit other = others[rng.below(others.size)]
-    if rng.chance(0.2) {
-      hall.disconnect(edit tx, other)
-      other = hall.connect(home)
-    } else {
-      _ = hall.refusal(other, lines[rng.below(lines.size)])
-      _ = hall.take_outbox(other)
-    }
+    hall.reconnect_or_send(edit other, 0.2, lines, edit rng)
+    _ = hall.take_outbox(other)
   }
 
   told = hall.take_outbox(ann).text
@@ -242,12 +258,12 @@ test "a flood hides nothing from the one who comes, and notices return when it's
   var hall = Hall { turn_time: 1m }
   (ann, eve) = (hall.connect(home), hall.connect(home))
   _ = hall.join_tor(ann, "ann")
-  for _ in 0..30 { hall.say(eve, "join tor eve\nleave") }
+  for _ in 0..30 { hall.send(eve, "join tor eve\nleave") }
   expect hall.take_outbox(eve).text.count("eve leaves.") == 30
   expect hall.take_outbox(ann).text.lines().size == 19  // Her own arrival was the first of 20.
 
   _ = tasks.sleep(10s)
-  hall.say(eve, "join tor eve\nbot")
+  hall.send(eve, "join tor eve\nbot")
   expect hall.take_outbox(ann).text
     == "eve joins. Players: ann, eve.\nwild-1 joins. Players: ann, eve, wild-1.\n"
 }
@@ -258,7 +274,7 @@ test "a rival can't say more by changing connections" {
   _ = hall.join_tor(ann, "ann")
   resume = hall.join_tor(rival[1], "bob")
   for turn in 0..50 {
-    hall.say(rival[turn % 2], resume)
+    hall.send(rival[turn % 2], resume)
     _ = hall.refusal(rival[turn % 2], "say hello")
   }
 
@@ -270,9 +286,9 @@ test "a stranger who keeps rejoining can say no more than the free seats could" 
   (ann, eve) = (hall.connect(home), hall.connect(home))
   _ = hall.join_tor(ann, "ann")
   for turn in 0..100 {
-    hall.say(eve, "join tor eve{turn}")
+    hall.send(eve, "join tor eve{turn}")
     _ = hall.refusal(eve, "say hello")
-    hall.say(eve, "leave")
+    hall.send(eve, "leave")
   }
 
   expect hall.take_outbox(ann).text.count(" says: ") == 30
@@ -283,7 +299,7 @@ test "a chatterer who leaves silences neither the player who moves up, nor the n
   var hall = Hall { turn_time: 1m }
   (eve, ann, bob) = (hall.connect(home), hall.connect(home), hall.connect(home))
   _ = hall.join_tor(eve, "eve") + hall.join_tor(ann, "ann")
-  hall.say(eve, "say hello\n".repeat(10) + "leave")
+  hall.send(eve, "say hello\n".repeat(10) + "leave")
   _ = hall.join_tor(bob, "bob")
   expect hall.refusal(each(ann, bob), "say hello\n".repeat(10)) is none
 }
@@ -291,7 +307,7 @@ test "a chatterer who leaves silences neither the player who moves up, nor the n
 test "talk that nobody else hears isn't limited, or counted" {
   var hall = Hall { turn_time: 1m }
   (ann, bob) = (hall.connect(home), hall.connect(home))
-  hall.say(ann, "join tor ann\nbot" + "\nsay Anyone?".repeat(20))
+  hall.send(ann, "join tor ann\nbot" + "\nsay Anyone?".repeat(20))
   _ = hall.join_tor(bob, "bob")
   expect hall.refusal(ann, "say hello\n".repeat(10)) is none
 }
@@ -301,7 +317,7 @@ test "talk reaches a player who is nearly too far behind, and takes them no clos
   (ann, bob) = (hall.connect(home), hall.connect(home))
   _ = hall.join_tor(bob, "bob") + hall.join_tor(ann, "ann")
   hall.tell(edit tx, ann, "x".repeat(max_backlog - 5))
-  hall.say(bob, "say hello")
+  hall.send(bob, "say hello")
   hall.tell(edit tx, ann, "fits")
   hall.tell(edit tx, ann, "doesn't")
   expect hall.take_outbox(ann).text.lines()[1..]
@@ -309,12 +325,6 @@ test "talk reaches a player who is nearly too far behind, and takes them no clos
 }
 
 // ## Secrecy
-
-// Returns why the line was refused, if it was.
-fn Hall.refusal(edit self, client: ClientId, line: Str) -> Refusal? {
-  @say(client, line) catch refusal { return refusal }
-  none
-}
 
 const planning: List<Text> = [
   "grow 1", "grow 2=7 5", "grow 1=0 9", "grow 3=99", "auto", "clear", "plan",
@@ -336,8 +346,8 @@ const prying: List<Text> = [
 test "however a player plans, the others are told just the same" (seed: u32) {
   var hall = Hall { turn_time: 1m }, tx = Tx.for_test(), rng = random.new(seed)
   var others = List.filled_by(4, _ => hall.connect(home))  // The last of them gets no seat.
-  for seat, name in ["ann", "bob", "cy"] { hall.say(others[seat], "join tor {name}") }
-  hall.say(others[0], "bot\nstart")
+  for seat, name in ["ann", "bob", "cy"] { hall.send(others[seat], "join tor {name}") }
+  hall.send(others[0], "bot\nstart")
   planner = others.remove(rng.below(3))
 
   var worlds = [copy hall, hall]
@@ -358,7 +368,7 @@ test "however a player plans, the others are told just the same" (seed: u32) {
     }
 
     // The plan that's carried out is no secret, but the drafts before it stay so.
-    for edit world in worlds { world.say(planner, "clear\ngrow 1=6") }
+    for edit world in worlds { world.send(planner, "clear\ngrow 1=6") }
     _ = tasks.sleep(1m)
     for edit world in worlds { world.time_out(edit tx, "tor") }
   }
@@ -367,20 +377,20 @@ test "however a player plans, the others are told just the same" (seed: u32) {
 test "what `auto` plans for one player doesn't show whether another has used it" {
   var hall = Hall { turn_time: 1m }
   (ann, bob) = (hall.connect(home), hall.connect(home))
-  hall.say(ann, "join tor ann")
-  hall.say(bob, "join tor bob\nstart")
+  hall.send(ann, "join tor ann")
+  hall.send(bob, "join tor bob\nstart")
   var undisturbed = copy hall
-  hall.say(ann, "auto")
-  hall.say(bob, "auto")
-  undisturbed.say(bob, "auto")
+  hall.send(ann, "auto")
+  hall.send(bob, "auto")
+  undisturbed.send(bob, "auto")
   expect hall.take_outbox(bob) == undisturbed.take_outbox(bob)
 }
 
 test "a game goes just the same with previews as without them" (seed: u32) {
   var hall = Hall { turn_time: 1h }, rng = random.new(seed)
   clients = [hall.connect(home), hall.connect(home)]
-  for seat, client in clients { hall.say(client, "join tor p{seat}") }
-  hall.say(clients[0], "bot\nstart")
+  for seat, client in clients { hall.send(client, "join tor p{seat}") }
+  hall.send(clients[0], "bot\nstart")
   for client in clients { _ = hall.take_outbox(client) }
 
   var undisturbed = copy hall
@@ -404,8 +414,8 @@ test "talk reaches just the speaker's game, which goes the same as it would with
   var hall = Hall { turn_time: 1m }, tx = Tx.for_test(), rng = random.new(seed)
   var clients = List.filled_by(4, _ => hall.connect(home))
   resumes = List.filled_by(3, player => hall.join_tor(clients[player], "p{player}"))
-  hall.say(clients[0], "bot\nstart")
-  hall.say(clients[3], "join fell p0\nbot\nstart")
+  hall.send(clients[0], "bot\nstart")
+  hall.send(clients[3], "join fell p0\nbot\nstart")
   for client in clients { _ = hall.take_outbox(client) }
 
   var silent = copy hall
@@ -446,18 +456,11 @@ test "talk reaches just the speaker's game, which goes the same as it would with
 
 // ## The clock
 
-fn Hall.start_against_a_bot(edit self, game: Name, address: Address = home) -> ClientId {
-  client = @connect(address)
-  @say(client, "join {game} ann\nbot\nstart")
-  _ = @take_outbox(client)
-  client
-}
-
 test "a decade passes just when its time is up, or nobody is left to wait for" (seed: u32) {
   var hall = Hall { turn_time: 1m }, tx = Tx.for_test(), rng = random.new(seed)
   var clients = List.filled_by(3, _ => hall.connect(home))
   resumes = List.filled_by(3, player => hall.join_tor(clients[player], "p{player}"))
-  hall.say(clients[0], "start")
+  hall.send(clients[0], "start")
 
   var waited_until = Map<Int, MonotonicTime>()  // This has the players who are away.
   for _ in 0..9 {
@@ -473,7 +476,7 @@ test "a decade passes just when its time is up, or nobody is left to wait for" (
             hall.hear_from(edit tx, clients[player])
           } else {
             clients[player] = hall.connect(home)
-            hall.say(clients[player], resumes[player])
+            hall.send(clients[player], resumes[player])
           }
 
           _ = waited_until.swap_remove(player)
@@ -482,7 +485,7 @@ test "a decade passes just when its time is up, or nobody is left to wait for" (
         }
       } else {
         if rng.chance(0.6) {
-          hall.say(clients[player], "rest")
+          hall.send(clients[player], "rest")
           done.add(player)
         }
 
@@ -531,7 +534,7 @@ test "a move that beats a late clock counts for the old decade, and the pause st
   var hall = Hall { turn_time: 1m }
   ann = hall.start_against_a_bot("tor")
   _ = tasks.sleep(60.5s)
-  hall.say(ann, "grow 1")
+  hall.send(ann, "grow 1")
   expect hall.take_outbox(ann).text.contains("ann: 1 grown")
   expect hall.refusal(ann, "rest") == :too_late
 }
@@ -540,9 +543,9 @@ test "neither a preview nor talk ends a decade that the clock is late for" {
   var hall = Hall { turn_time: 1m }
   ann = hall.start_against_a_bot("tor")
   _ = tasks.sleep(60.5s)
-  hall.say(ann, each("preview", "preview 2", "say One more minute!"))
+  hall.send(ann, each("preview", "preview 2", "say One more minute!"))
   expect not hall.take_outbox(ann).text.contains("Ten years pass.")
-  hall.say(ann, "grow 1")
+  hall.send(ann, "grow 1")
   expect hall.take_outbox(ann).text.contains("ann: 1 grown")
 }
 
@@ -551,8 +554,8 @@ test "a panic in the clock ends that game, and the others go on" {
   var hall = Hall { turn_time: 1m }
   earlier = hall.start_against_a_bot("crag")
   (ann, bob) = (hall.connect(home), hall.connect(home))
-  hall.say(ann, "join tor ann")
-  hall.say(bob, "join tor bob\nstart")
+  hall.send(ann, "join tor ann")
+  hall.send(bob, "join tor bob\nstart")
   later = hall.start_against_a_bot("wall")
 
   // This stands in for a bug. The clock panics once it has put the decade's results in ann's
@@ -582,7 +585,7 @@ fn Hall.finish_a_game(edit self, name: Str, address: Address) -> Text {
   var tx = Tx.for_test()
   client = @connect(address)
   resume = @join_tor(client, name)
-  @say(client, "bot\nstart" + "\nrest".repeat(10))
+  @send(client, "bot\nstart" + "\nrest".repeat(10))
   @disconnect(edit tx, client)
   resume
 }
@@ -590,7 +593,7 @@ fn Hall.finish_a_game(edit self, name: Str, address: Address) -> Text {
 // What a newcomer is shown for this `resume` line, or none if it's refused.
 fn Hall.result(take self, resume: Str) -> Text? {
   client = @connect(home)
-  @say(client, resume) catch :no_such_seat { return none }
+  @send(client, resume) catch :no_such_seat { return none }
   @take_outbox(client).text
 }
 
@@ -622,9 +625,9 @@ test "a game whose last player leaves as the century runs out takes no result's 
   var hall = Hall { turn_time: 1m, results: Results(1) }
   resume = hall.finish_a_game("bob", home)
   ann = hall.start_against_a_bot("crag")
-  hall.say(ann, "rest\n".repeat(9))
+  hall.send(ann, "rest\n".repeat(9))
   _ = tasks.sleep(1m)
-  hall.say(ann, "leave")
+  hall.send(ann, "leave")
   expect not hall.rooms.has("crag") and hall.result(resume) is not none
 }
 
@@ -634,7 +637,7 @@ test "a game that a fault ends in its last decade has no result, and takes no ot
   earlier = hall.finish_a_game("bob", home)
   ann = hall.connect(home)
   resume = hall.join_tor(ann, "ann")
-  hall.say(ann, "bot\nstart" + "\nrest".repeat(9))
+  hall.send(ann, "bot\nstart" + "\nrest".repeat(9))
 
   hall.clients.remove(ann)  // The clock panics once it has added the result.
   with Shared = shared_state.new(hall, Hall.visit_tables) {

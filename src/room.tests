@@ -18,7 +18,7 @@ fn room_with(colonies: [Colony]) -> Room {
 }
 
 // Returns what the client is told.
-fn Room.say(edit self, client: ClientId, line: Str) -> Text {
+fn Room.send(edit self, client: ClientId, line: Str) -> Text {
   {
     match command.parse(line) {
       :preview(trial) => return @preview(client, trial)
@@ -59,13 +59,13 @@ fn spores_with_a_plan() -> Room {
     "i6 i13 v10".words().map(name => patch(name))
       + "c8 s8 n12".words().map(name => patch(name, owner: 1))
   )
-  _ = room.say(ann, "grow 1 4 5")
+  _ = room.send(ann, "grow 1 4 5")
   room
 }
 
 test "a preview shows new cells, and the colonies that they'd make" {
   var room = spores_with_a_plan()
-  shown = room.say(ann, "preview")
+  shown = room.send(ann, "preview")
   expect marked("+", shown) == "i5 i7 i12"
   expect (marked("A", shown), marked("B", shown)) == ("i6 v10 i13", "c8 n12 s8")
   expect marked(".~", shown).words().count() == 216 - 9
@@ -81,8 +81,8 @@ test "a preview shows new cells, and the colonies that they'd make" {
 
 test "a trial shows what `grow` would lead to, and leaves the plan alone" {
   var room = spores_with_a_plan()
-  plan = room.say(ann, "plan")
-  shown = room.say(ann, "preview 2 4=0")
+  plan = room.send(ann, "plan")
+  shown = room.send(ann, "preview 2 4=0")
   expect marked("+", shown) == "i5 h6 i12" and marked(".", shown).words().has("i7")
   expect under_map(shown) == """
     Area: ann (A) 6, bob (B) 3
@@ -94,13 +94,13 @@ test "a trial shows what `grow` would lead to, and leaves the plan alone" {
     That was only a trial. Your plan is unchanged.
     """
 
-  expect room.say(ann, "preview 2") == "Sorry, stretch 2's colony has only 0 for it."
+  expect room.send(ann, "preview 2") == "Sorry, stretch 2's colony has only 0 for it."
   for orders in ["1 1", "99", "1=5", "auto"] {
-    refused = room.say(ann, "preview {orders}")
-    expect refused.starts_with("Sorry, ") and refused == room.say(ann, "grow {orders}")
+    refused = room.send(ann, "preview {orders}")
+    expect refused.starts_with("Sorry, ") and refused == room.send(ann, "grow {orders}")
   }
 
-  expect room.say(ann, "plan") == plan
+  expect room.send(ann, "plan") == plan
 }
 
 // A patch in which i6 and i8, if it has them, are old.
@@ -115,7 +115,7 @@ fn ring(names: Str, owner: Player = 0) -> Colony {
 
 test "a preview shows what a player's own growth would close in" {
   var room = room_with([ring("i5 h6 i6 j6 g7 h7 j7 k7 h8 i8 j8 i9"), patch("v10", owner: 1)])
-  idle = room.say(ann, "preview")
+  idle = room.send(ann, "preview")
   expect marked("a", idle) == "i6 i8"
   expect under_map(idle) == """
     Area: ann (A) 12, bob (B) 1
@@ -124,8 +124,8 @@ test "a preview shows what a player's own growth would close in" {
     """
 
   stretch = room.stretches_at(ann, "i7")[0]
-  _ = room.say(ann, "grow {stretch}=6")
-  shown = room.say(ann, "preview")
+  _ = room.send(ann, "grow {stretch}=6")
+  shown = room.send(ann, "preview")
   expect (marked("+", shown), marked("*", shown)) == ("i7", "i6 i8")
   expect under_map(shown) == """
     Area: ann (A) 11, bob (B) 1
@@ -136,8 +136,8 @@ test "a preview shows what a player's own growth would close in" {
     Worth: {stretch}:-1
     """
 
-  _ = room.say(bob, "rest")
-  expect colony_lines(room.say(ann, "done")) == colony_lines(shown)
+  _ = room.send(bob, "rest")
+  expect colony_lines(room.send(ann, "done")) == colony_lines(shown)
 }
 
 // Each colony's line, up to what it has planned.
@@ -151,7 +151,7 @@ fn shared_ring() -> Room {
 
 test "a preview shows what a rival could contest or close in, and what they'd lose" {
   var room = shared_ring()
-  idle = room.say(ann, "preview")
+  idle = room.send(ann, "preview")
   expect (marked("?", idle), marked("b", idle)) == ("i8", "i6")
   expect under_map(idle).starts_with("""
     Area: ann (A) 10, bob (B) 2
@@ -159,8 +159,8 @@ test "a preview shows what a rival could contest or close in, and what they'd lo
     """)
 
   stretch = room.stretches_at(ann, "i7")[0]
-  _ = room.say(ann, "grow {stretch}=6")
-  shown = room.say(ann, "preview")
+  _ = room.send(ann, "grow {stretch}=6")
+  shown = room.send(ann, "preview")
   expect (marked("!", shown), marked("*", shown), marked("-", shown)) == ("i7", "i8", "i6")
   expect under_map(shown) == """
     Area: ann (A) 10, bob (B) 1
@@ -174,16 +174,16 @@ test "a preview shows what a rival could contest or close in, and what they'd lo
 test "a rival's plan doesn't show in a preview, and takes no cell that was sure" {
   (force, kept) = each((7, "h6 j6 g7 h7 j7 k7 h8 j8 i9"), (6, "h6 j6 g7 h7 j7 k7 h8 i8 j8 i9"))
   var room = shared_ring()
-  _ = room.say(ann, "grow {room.stretches_at(ann, "i7")[0]}=6")
-  shown = room.say(ann, "preview")
+  _ = room.send(ann, "grow {room.stretches_at(ann, "i7")[0]}=6")
+  shown = room.send(ann, "preview")
   expect marked("+Aa", shown) == "h6 j6 g7 h7 j7 k7 h8 j8 i9"
 
-  expect room.say(bob, "grow {room.stretches_at(bob, "i7")[0]}={force}")
+  expect room.send(bob, "grow {room.stretches_at(bob, "i7")[0]}={force}")
     .contains(" {force} planned")
-  expect room.say(ann, "preview") == shown
-  expect room.say(bob, "done") == "bob is done."
-  expect room.say(ann, "preview") == shown
-  _ = room.say(ann, "done")
+  expect room.send(ann, "preview") == shown
+  expect room.send(bob, "done") == "bob is done."
+  expect room.send(ann, "preview") == shown
+  _ = room.send(ann, "done")
   expect marked("Aa", room.map() else panic("the game has begun")) == kept
 }
 
@@ -193,8 +193,8 @@ test "a preview fuses colonies across an edge, and spares a lone cell that's clo
       + "i2 h3 j3 i4".words().map(name => patch(name, owner: 1))
   )
   stretches = room.stretches_at(ann, "a9")
-  _ = room.say(ann, "grow {stretches[0]}=6 {stretches[1]}=6")
-  shown = room.say(ann, "preview")
+  _ = room.send(ann, "grow {stretches[0]}=6 {stretches[1]}=6")
+  shown = room.send(ann, "preview")
   expect (marked("+", shown), marked("a", shown)) == ("a9", "i3")
   expect under_map(shown) == """
     Area: ann (A) 4, bob (B) 4
@@ -207,19 +207,19 @@ test "a preview fuses colonies across an edge, and spares a lone cell that's clo
 
 test "a preview ages lichen as the decade would" {
   var room = room_with([patch("i9", age: 2), patch("u9", owner: 1, age: 4)])
-  shown = room.say(ann, "preview")
+  shown = room.send(ann, "preview")
   expect marked("ab", shown) == "i9 u9" and shown.contains("You're sure of 1 cell.\n")
 }
 
 test "the last decade's preview lists no colonies, and worths go eight to a line" {
   var room = spores_with_a_plan()
   for _ in 1..10 {
-    expect colony_lines(room.say(ann, "preview")).size == 3
-    _ = room.say(ann, "rest") + room.say(bob, "rest")
+    expect colony_lines(room.send(ann, "preview")).size == 3
+    _ = room.send(ann, "rest") + room.send(bob, "rest")
   }
 
-  _ = room.say(ann, "grow 1 2 3 4 5 6 7 9 10")  // The first four close i6 in.
-  expect under_map(room.say(ann, "preview")) == """
+  _ = room.send(ann, "grow 1 2 3 4 5 6 7 9 10")  // The first four close i6 in.
+  expect under_map(room.send(ann, "preview")) == """
     Area: ann (A) 11, bob (B) 3
     If the others rest: 9 grown, 1 crumbled. You're sure of 11 cells.
     Worth: 1:0 2:0 3:0 4:0 5:+1 6:+1 7:+1 9:+1
@@ -232,8 +232,8 @@ test "a preview of hundreds of stretches keeps its lines under 80 columns" {
     .filter(cell => (cell.row + cell.column) % 2 == 0)
     .map(cell => Colony { ..Colony.of_one_cell(0, cell, 5), saved: 100 })
   var room = room_with(fusion.fuse(specks))
-  _ = room.say(ann, "auto")
-  lines = room.say(ann, "preview").lines()
+  _ = room.send(ann, "auto")
+  lines = room.send(ann, "preview").lines()
   expect lines.filter(line => line.starts_with("Worth: ")).sum(line => line.count(":") - 1) > 300
   expect lines.all(line => line.size < 80)
 }

@@ -1,6 +1,6 @@
 // What a newcomer sees, and making, listing and joining games.
 import tasks
-import server/scenarios { close, write_bytes }
+import server/scenarios { close }
 import ../main { with_server }
 import ./helpers { not_seated, receive, send }
 
