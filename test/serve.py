@@ -1,35 +1,10 @@
 #!/usr/bin/env python3
 """Tries the built server over real sockets. PROGRAM is its path, and PORT a free port."""
 import contextlib
-import os
 import re
-import socket
-import subprocess
 import time
 
-PORT = int(os.environ["PORT"])
-
-
-class Client:
-    def __init__(self, address="127.0.0.1"):
-        self.socket = socket.create_connection(("127.0.0.1", PORT), 30, (address, 0))
-        self.lines = self.socket.makefile("r")
-
-    def send(self, line):
-        self.socket.sendall(line.encode() + b"\n")
-
-    def close(self):
-        self.lines.close()
-        self.socket.close()
-
-    def read_until(self, text):
-        """Returns what arrives, up to the end of the first line that holds the text."""
-        seen = ""
-        for line in self.lines:
-            seen += line
-            if text in line:
-                return seen
-        raise AssertionError(f"the connection closed before {text!r}, after:\n{seen}")
+from harness import Client, resume_line, server, start_a_game
 
 
 def draws_the_boulder():
@@ -99,7 +74,7 @@ def takes_no_commands_from_a_web_page():
     for size in [1, 2000, 100_000]:
         client = Client()
         client.send(f"POST /{'a' * size} HTTP/1.1\r\n\r\njoin web eve")
-        assert len(client.lines.readlines()) == 2, "there was more than the welcome"
+        assert len(client.read_until_closed().splitlines()) == 2, "there was more than the welcome"
 
 
 def answers_a_burst_as_fast_as_it_is_read():
@@ -110,7 +85,7 @@ def answers_a_burst_as_fast_as_it_is_read():
 
 def dismisses_a_flooder_who_never_reads():
     ann, bob = Client(), Client()
-    start_a_game("deluge", ann, bob)
+    start_a_game("deluge", [ann, bob])
     with contextlib.suppress(ConnectionError):
         for _ in range(100):
             ann.send("rules\n" * 5000)
@@ -135,21 +110,11 @@ def keeps_a_flood_of_talk_from_a_player():
     assert ann.read_until("ann says") == "".join(shown) + "ann says: Still here\n"
 
 
-def start_a_game(game, ann, bob):
-    """Returns the line that resumes ann's seat."""
-    ann.send(f"join {game} ann")
-    resume = re.search(r"resume .*", ann.read_until("  resume "))[0]
-    bob.send(f"join {game} bob\nstart")
-    for client in [ann, bob]:
-        client.read_until("Decade 1 of 10.")
-    return resume
-
-
 def carries_out_the_moves_of_a_player_who_hangs_up():
     bob = Client()
     for number in range(1000):
         ann = Client()
-        start_a_game(f"bye{number}", ann, bob)
+        start_a_game(f"bye{number}", [ann, bob])
         bob.send("say hi")
         bob.read_until("bob says: hi")
         bob.send("say bye")
@@ -165,7 +130,7 @@ def desert_a_game(name, address):
     """Returns the line that resumes it."""
     client = Client(address)
     client.send(f"join {name} ann\nbot\nstart\nquit")
-    return re.search(r"resume .*", client.read_until("Goodbye."))[0]
+    return resume_line(client.read_until("Goodbye."))
 
 
 def answer_to(line):
@@ -188,7 +153,7 @@ def keeps_a_players_game_through_a_flood_of_deserted_ones():
 def finish_a_game(client):
     """Returns the line that shows its result."""
     client.send("join tor ann\nbot\nstart" + "\nrest" * 10)
-    return re.search(r"resume .*", client.read_until("The century is over."))[0]
+    return resume_line(client.read_until("The century is over."))
 
 
 def has_result(line):
@@ -206,22 +171,16 @@ def keeps_a_players_result_through_a_flood_of_finished_games():
     assert can_resume(deserted), "results pushed out a deserted game"
 
 
-command = [os.environ["PROGRAM"], "--listen", f"127.0.0.1:{PORT}"]
-with subprocess.Popen(command, stdout=subprocess.PIPE) as server:
-    try:
-        assert server.stdout.readline().startswith(b"listening on")
-        draws_the_boulder()
-        takes_the_longest_line()
-        refuses_a_line_of_any_length()
-        takes_no_commands_from_a_web_page()
-        answers_a_burst_as_fast_as_it_is_read()
-        dismisses_a_flooder_who_never_reads()
-        keeps_a_flood_of_talk_from_a_player()
-        keeps_a_players_result_through_a_flood_of_finished_games()
-        keeps_a_connection_through_many_games()
-        keeps_a_players_game_through_a_flood_of_deserted_ones()
-        plays_many_full_games_at_once()
-        carries_out_the_moves_of_a_player_who_hangs_up()
-    finally:
-        server.terminate()
-assert server.returncode == 0
+with server():
+    draws_the_boulder()
+    takes_the_longest_line()
+    refuses_a_line_of_any_length()
+    takes_no_commands_from_a_web_page()
+    answers_a_burst_as_fast_as_it_is_read()
+    dismisses_a_flooder_who_never_reads()
+    keeps_a_flood_of_talk_from_a_player()
+    keeps_a_players_result_through_a_flood_of_finished_games()
+    keeps_a_connection_through_many_games()
+    keeps_a_players_game_through_a_flood_of_deserted_ones()
+    plays_many_full_games_at_once()
+    carries_out_the_moves_of_a_player_who_hangs_up()
