@@ -2,10 +2,11 @@
 // neither see nor change anyone else's.
 part proofs/orders
 
+import ./numbering { Numbering, number_of, stretch_count }
 import ./plan { BadAmount, Plan, Stretch, cell_cost }
 
-// A player's stretches are numbered from 1, in the order of their plans. An order without an amount
-// of growth asks for just enough to cover its stretch.
+// An order names a stretch by its number. Without an amount of growth, it asks for just enough to
+// cover the stretch.
 pub data Order { stretch: Int, growth: Size? = none }
 
 pub type BadOrder =
@@ -36,6 +37,8 @@ pub fn revised(take plans: List<Plan>, orders: [Order]) -> List<Plan> {
 
   if first_repeat(orders) is some(number) { fail BadOrder.named_twice(number) }
 
+  numbering = Numbering(plans)
+
   // The stretches are emptied first, so that one command can move growth from any to any other.
   for done, order in orders {
     invariant every i, plan in old plans {
@@ -46,7 +49,7 @@ pub fn revised(take plans: List<Plan>, orders: [Order]) -> List<Plan> {
     }
 
     proof numbers_stay(plans, old plans)
-    assign_one(edit plans, Order { ..order, growth: 0 })
+    assign_one(edit plans, numbering, Order { ..order, growth: 0 })
   }
 
   for done, order in orders {
@@ -74,7 +77,7 @@ pub fn revised(take plans: List<Plan>, orders: [Order]) -> List<Plan> {
       is_affordable_on_the_way(order, orders, plans, old plans)
     }
 
-    assign_one(edit plans, order)
+    assign_one(edit plans, numbering, order)
   }
 
   plans
@@ -90,15 +93,6 @@ fn first_repeat(orders: [Order]) -> Int? {
   }
 
   none
-}
-
-spec fn stretch_count(plans: [Plan]) -> Int { plans.sum(plan => plan.stretches.size) }
-
-// The number of a plan's stretch, given the index of each.
-spec fn number_of(plan: Int, stretch: Int, plans: [Plan]) -> Int {
-  require 0 <= plan < plans.size
-
-  stretch_count(plans[..plan]) + stretch + 1
 }
 
 spec fn Order.amount(self, stretch: Stretch) -> Int {
@@ -164,33 +158,15 @@ spec fn is_affordable(order: Order, plans: [Plan]) -> Bool {
   }
 }
 
-fn assign_one(edit plans: List<Plan>, order: Order) {
+fn assign_one(edit plans: List<Plan>, numbering: Numbering, order: Order) {
+  proved require numbering.is_of(plans)
   claim succeeds == (is_valid(order, old plans) and is_affordable(order, old plans))
   claim if succeeds { obeys(plans, old plans, [order]) }
 
-  (plan, stretch) = locate(plans, order.stretch) else fail BadOrder.no_such_stretch(order.stretch)
+  (plan, stretch) =
+    numbering.locate(plans, order.stretch) else fail BadOrder.no_such_stretch(order.stretch)
   growth = order.growth else plans[plan].stretches[stretch].full_cost()
   plans[plan].assign(stretch, growth) catch reason {
     fail BadOrder.bad_amount(order.stretch, reason)
   }
-}
-
-// Finds the plan that has the stretch with this number, and the stretch's index in it.
-fn locate(plans: [Plan], number: Int) -> (Size, Size)? {
-  claim (result is not none) == (1 <= number <= stretch_count(plans))
-  claim if result is some((i, j)) { i < plans.size and j < plans[i].stretches.size }
-  claim every i, plan in plans {
-    every j in 0..plan.stretches.size {
-      (number_of(i, j, plans) == number)
-        == (result is some(found) and found.0 == i and found.1 == j)
-    }
-  }
-
-  var first = 1
-  for index, plan in plans {
-    if first <= number < first + plan.stretches.size { return (index, number - first) }
-    first += plan.stretches.size
-  }
-
-  none
 }

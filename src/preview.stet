@@ -6,6 +6,7 @@ import ./colony { Player, covered_by, is_within_reach, rival_cover }
 import ./decade { Forces }
 import ./decay { is_old }
 import ./game { Game, View, rest_leaves_no_secrets }
+import ./numbering { numbered_stretches }
 import ./plan { Stretch }
 
 // What would become of a cell. All but the last are the player's own, or would be.
@@ -94,10 +95,10 @@ fn could_be_closed_in(cell: Cell, covered: Set<Cell>, rivals: Set<Cell>) -> Bool
 
 fn worths(today: View, pushed: Map<Cell, Forces>, fates: Map<Cell, Fate>) -> List<Worth> {
   var found = List<Worth>()
-  for index, stretch in today.plans.flat_map(plan => plan.stretches) {
-    if stretch.growth == 0 { continue }
-    area = net_gain(reached_only_by(stretch, today.player, pushed), fates)
-    found.push(Worth { stretch: index + 1, area })
+  for each in numbered_stretches(today.plans) {
+    if each.stretch.growth == 0 { continue }
+    area = net_gain(reached_only_by(each.stretch, today.player, pushed), fates)
+    found.push(Worth { stretch: each.number, area })
   }
 
   found

@@ -5,6 +5,7 @@ import ./colony { Colony, Player, area, is_within_reach, rival_cover }
 import ./decade { Forces }
 import ./decay
 import ./game { View }
+import ./numbering { Numbering, numbered_stretches }
 import ./plan { Plan, Stretch }
 import ./preview { Fate, Preview, Worth }
 import ./unfolded
@@ -94,11 +95,11 @@ pub fn briefing(view: View, names: [Text]) -> Text { rim_map(view, names) + "\n"
 
 // The map, with the player's stretches on it. A cell that's in several shows the lowest number.
 fn rim_map(view: View, names: [Text]) -> Text {
-  stretches = view.plans.flat_map(plan => plan.stretches)
+  stretches = numbered_stretches(view.plans)
   picture = unfolded.draw(cell => {
-    index =
-      stretches.find_where(stretch => stretch.cells.has(cell)) else return mark(view.colonies, cell)
-    "{index + 1}"
+    lowest = stretches.first_where(each => each.stretch.cells.has(cell))
+      else return mark(view.colonies, cell)
+    "{lowest.number}"
   })
 
   picture + "\n" + areas(view.colonies, names)
@@ -106,14 +107,14 @@ fn rim_map(view: View, names: [Text]) -> Text {
 
 pub fn plans(view: View) -> Text {
   rivals = rival_cover(view.colonies, view.player)
-  var lines = List<Text>(), first = 1
-  for plan in view.plans {
+  numbering = Numbering(view.plans)
+  var lines = List<Text>()
+  for plan_index, plan in view.plans {
     entries = List.filled_by(
       plan.stretches.size,
-      index => entry(first + index, plan.stretches[index], rivals),
+      index => entry(numbering.number(plan_index, index), plan.stretches[index], rivals),
     )
     lines.append([heading(plan)] + in_columns(entries))
-    first += entries.size
   }
 
   lines.join("\n")

@@ -1,8 +1,9 @@
 // How lichen grows when nobody tends it. This plays the bots, and the `auto` command.
 import random { Rng }
 import ./boulder { Cell }
-import ./colony { Colony, Player, covered_by, is_within_reach, open_edges, pay, rival_cover }
+import ./colony { Player, covered_by, is_within_reach, open_edges, pay, rival_cover }
 import ./game { Game, View }
+import ./numbering { Numbering }
 import ./orders { Order, revised }
 import ./plan { Plan, Stretch, cell_cost }
 
@@ -23,14 +24,13 @@ pub fn tend(edit game: Game, player: Player, edit rng: Rng) {
 // Returns the orders, and the generator as they left it.
 fn choose(view: View, take rng: Rng) -> (List<Order>, Rng) {
   covered = covered_by(view.colonies)
-  var chosen = List<Order>(), first = 1
-  for plan in view.plans {
+  numbering = Numbering(view.plans)
+  var chosen = List<Order>()
+  for plan_index, plan in view.plans {
     rivals = rival_cover(view.colonies, plan.colony.owner)
     for (index, growth) in spend(plan, covered, rivals, edit rng) {
-      chosen.push(Order { stretch: first + index, growth })
+      chosen.push(Order { stretch: numbering.number(plan_index, index), growth })
     }
-
-    first += plan.stretches.size
   }
 
   (chosen, rng)
