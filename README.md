@@ -88,17 +88,17 @@ The proofs are about one game at a time. Reading a command, getting it to the ri
 7. **Secrecy.**
    - A client moves only for a seat that they hold, no move changes another player's plan, and a person's plan is carried out as they left it.
    - A game takes a `resume` exactly when one of its seats has that key, and changes no seat with another key. No key opens a bot's seat.
-   - While a decade is being planned, nothing that a game tells a client depends on another player's plan, and that includes refusals, the map, previews and what `auto` chooses. They do learn who is done. Nor does it depend on anyone's key, except that trying a key shows whether it's right. src/secrecy.stet has these proofs.
+   - While a decade is being planned, nothing that a game tells a client depends on another player's plan, and that includes refusals, the map, previews and what `auto` chooses. They do learn who is done. Nor does it depend on anyone's key, except that trying a key shows whether it's right. src/proofs/secrecy.stet has these proofs.
    - The announcement of a decade's end depends only on its outcome, which includes how hard everyone pushed into each cell. That it shows only the contested cells' pushes is only tested.
    - Each move, question and announcement is proved to keep these secrets. That the game lets nothing slip between those steps is only tested, and so are making each key and telling it to its owner. The proofs say nothing of how long a reply takes.
 
 Rules 8 and 9 are only tested, and so are counting the areas and naming the winner.
 
-10. **Being away.** If you're done when you go, the next decade has a whole turn, and can't pass early unless your key is used, or your old connection responds. src/absence.stet has this proof. When the wait ends, and the wait for someone who wasn't done, are only tested.
+10. **Being away.** If you're done when you go, the next decade has a whole turn, and can't pass early unless your key is used, or your old connection responds. src/proofs/absence.stet has this proof. When the wait ends, and the wait for someone who wasn't done, are only tested.
 11. **Refusals.** A move that a game refuses changes nothing in it. A pause of the right length follows a decade whose time ran out, and none follows one that passed early. It refuses just `grow`, `auto`, `done` and `rest`. That a game starts without one, and that no command cuts one short, are only tested.
 12. **Results.** A result answers to exactly the keys that were good at the end, and its text is what the players were told. A `resume` that finds one changes no game and no seat. Keeping and finding results, and which one gives way, are only tested. Keys are 16 random bytes, and nothing else stops two games from sharing one.
 13. **Previews.** If you keep the previewed plan and every rival's is empty, the decade leaves just the boulder that the preview worked out, and just its colonies, in the same order and with the same savings and earnings.
-14. **Sure cells.** If you keep the previewed plan, each cell that the preview counts as sure is yours when the decade ends, whatever your rivals plan. src/promises.stet has this proof and the last. That each cell gets the right mark, so that no sure cell is left out, is only tested. So are each stretch's worth, and that a trial shows what `grow` would lead to.
+14. **Sure cells.** If you keep the previewed plan, each cell that the preview counts as sure is yours when the decade ends, whatever your rivals plan. src/proofs/promises.stet has this proof and the last. That each cell gets the right mark, so that no sure cell is left out, is only tested. So are each stretch's worth, and that a trial shows what `grow` would lead to.
 15. **A preview's secrecy.** Neither a preview nor a trial's refusal depends on a rival's plan. A preview can only read the game, so it changes no plan, no seat and nothing that `auto` or a bot draws on.
 16. **Talk.**
     - A game that takes a line addresses it to exactly its connected players, and one that refuses it tells it to nobody.

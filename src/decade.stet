@@ -1,5 +1,5 @@
 // Resolves a decade: everyone grows at once, then colonies fuse, and then old centers crumble.
-part decade_terms, proofs/decade
+part decade_terms, proofs/decade_lemmas
 
 import ./boulder { Cell, adjoin }
 import ./colony {

@@ -1,6 +1,6 @@
 // What `grow` and `clear` do to a player's plans. This is given only that player's, so it can
 // neither see nor change anyone else's.
-part proofs/orders
+part proofs/orders_lemmas
 
 import ./numbering { Numbering, number_of, stretch_count }
 import ./plan { BadAmount, Plan, Stretch, cell_cost }

@@ -1,5 +1,5 @@
 // How a decade would end for one player if their plan were carried out, and every rival rested.
-part promises, proofs/preview
+part proofs/promises, proofs/promises_lemmas
 
 import ./boulder { Cell, adjoin, neighbors }
 import ./colony { Player, covered_by, is_within_reach, rival_cover }

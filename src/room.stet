@@ -2,7 +2,7 @@
 // in its mail.
 part room/seat, room/joining, room/away, room/talk, room/moves, room/decades, room/ending
 part room/mail, room/wording
-part absence, secrecy, proofs/room
+part proofs/absence, proofs/secrecy, proofs/secrecy_moves, proofs/secrecy_lemmas, proofs/refusal
 
 import random { Rng }
 import rate_limit { Bucket, BucketLimit }

@@ -2,7 +2,7 @@
 // Each proof takes two rooms that differ only in those, and does the same thing in both. They still
 // look alike afterward, so it carries over to a series of events. Nothing calls this code.
 //
-// Add a proof here for each new way to change or read a room.
+// Add a proof here for each new way to change or read a room. Moves are in secrecy_moves.stet.
 part of room
 
 // The `spy` is a client who wants to learn the plan of the `hidden` player.
@@ -41,51 +41,6 @@ spec fn told(client: ClientId, mail: [Letter]) -> [Letter] {
 
 spec fn Worlds.keep_the_secret(self) -> Bool {
   @look_alike() and not (@one.seats.get(@hidden) is some(seat) and seat.tender.client() == @spy)
-}
-
-inline fn refusal(action: fn() fails Refusal) -> Refusal? {
-  action() catch reason { return reason }
-  none
-}
-
-// Planning leaves no trace that anyone else could see, whether or not it's refused.
-pub fn Worlds.plan_in_one(edit self, move: Move, now: MonotonicTime) -> ProofOnly<Bool>
-    fails nothing {
-  proved require @keep_the_secret() and move is :plan | :grow(_) | :auto | :clear
-  claim result
-
-  _ = refusal(() => @one.make_move(@hidden, move, now))
-  proof_only(@look_alike())
-}
-
-// Any move has the same answer in both. Only the hidden player's own may be refused in just one.
-pub fn Worlds.move(edit self, player: Player, move: Move, now: MonotonicTime) -> ProofOnly<Bool>
-    fails nothing {
-  proved require @keep_the_secret()
-  claim result
-
-  match move {
-    :bot => @bot(player, now)
-    :start => @start(player, now)
-    :leave => @leave(player, now)
-    :plan => @plan(player, now)
-    :done => @done(player, now)
-    :clear => @clear(player, now)
-    :rest => @rest(player, now)
-    :auto => @auto(player, now)
-    :grow(orders) => @grow(player, orders, now)
-  }
-}
-
-inline fn Worlds.move_in_both(
-  edit self,
-  player: Player,
-  move: Move,
-  now: MonotonicTime,
-) -> ProofOnly<Bool> {
-  is_answered_alike = refusal(() => @one.make_move(player, move, now))
-    == refusal(() => @other.make_move(player, move, now))
-  proof_only(if is_answered_alike { @look_alike() } else { player == @hidden })
 }
 
 pub fn Worlds.join(

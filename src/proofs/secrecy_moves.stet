@@ -1,47 +1,44 @@
-// Lemmas for secrecy.stet.
+// The part of secrecy.stet's proof that's about moves.
 part of room
 
-spec fn names_of(seats: [Seat]) -> [Text] {
-  opaque
-  seats.map(seat => seat.name)
+// Planning leaves no trace that anyone else could see, whether or not it's refused.
+pub fn Worlds.plan_in_one(edit self, move: Move, now: MonotonicTime) -> ProofOnly<Bool>
+    fails nothing {
+  proved require @keep_the_secret() and move is :plan | :grow(_) | :auto | :clear
+  claim result
+
+  _ = refusal(() => @one.make_move(@hidden, move, now))
+  proof_only(@look_alike())
 }
 
-spec fn done_names_of(seats: [Seat]) -> [Text] {
-  opaque
-  seats.filter(seat => seat.is_done).map(seat => seat.name)
-}
+// Any move has the same answer in both. Only the hidden player's own may be refused in just one.
+pub fn Worlds.move(edit self, player: Player, move: Move, now: MonotonicTime) -> ProofOnly<Bool>
+    fails nothing {
+  proved require @keep_the_secret()
+  claim result
 
-spec fn tenders_of(seats: [Seat]) -> [Tender] {
-  opaque
-  seats.map(seat => seat.tender)
-}
-
-proof fn names_ignore_keys(seats: [Seat], others: [Seat]) {
-  about names_of(seats), names_of(others)
-  claim if seats_look_alike(seats, others) { names_of(seats) == names_of(others) }
-}
-
-proof fn done_names_ignore_keys(seats: [Seat], others: [Seat]) {
-  about done_names_of(seats), done_names_of(others)
-  claim if seats_look_alike(seats, others) { done_names_of(seats) == done_names_of(others) }
-
-  if seats_look_alike(seats, others) and not seats.is_empty() {
-    done_names_ignore_keys(seats[..seats.size - 1], others[..others.size - 1])
+  match move {
+    :bot => @bot(player, now)
+    :start => @start(player, now)
+    :leave => @leave(player, now)
+    :plan => @plan(player, now)
+    :done => @done(player, now)
+    :clear => @clear(player, now)
+    :rest => @rest(player, now)
+    :auto => @auto(player, now)
+    :grow(orders) => @grow(player, orders, now)
   }
 }
 
-proof fn tenders_ignore_keys(seats: [Seat], others: [Seat]) {
-  about tenders_of(seats), tenders_of(others)
-  claim if seats_look_alike(seats, others) { tenders_of(seats) == tenders_of(others) }
-}
-
-proof fn Worlds.views_agree(self) {
-  require games_look_alike(@one.game, @other.game, @hidden)
-  claim if @one.game is some(game) and @other.game is some(other) {
-    every player: Player {
-      player == @hidden or identical(game.view(player), other.view(player))
-    }
-  }
+inline fn Worlds.move_in_both(
+  edit self,
+  player: Player,
+  move: Move,
+  now: MonotonicTime,
+) -> ProofOnly<Bool> {
+  is_answered_alike = refusal(() => @one.make_move(player, move, now))
+    == refusal(() => @other.make_move(player, move, now))
+  proof_only(if is_answered_alike { @look_alike() } else { player == @hidden })
 }
 
 // ## Each move by itself, which keeps the searches short
