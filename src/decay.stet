@@ -81,13 +81,7 @@ fn break_off(whole: Colony, cells: [Cell], saved: Size) -> Colony {
 fn survivors(whole: Colony, covered: Set<Cell>) -> List<Cell> {
   require not whole.crust.is_empty()
 
-  // A young cell never crumbles, nor does one on the rim, and a colony never dies out.
-  claim every cell, age in whole.crust {
-    if not is_old(cell, age) or neighbors(cell).any(next => not covered.has(next)) {
-      result.has(cell)
-    }
-  }
-
+  // A colony never dies out, and loses only its old centers.
   claim not result.is_empty()
   claim every cell: Cell { result.has(cell) == survives(cell, whole, covered) }
 

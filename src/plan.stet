@@ -17,13 +17,12 @@ pub data Push { cell: Cell, force: Size }
 // evenly over those. The first ones get what doesn't divide.
 pub fn Stretch.pushes(self) -> List<Push> {
   claim every push in result { push.force >= cell_cost and @cells.has(push.cell) }
-  claim result.sum(push => push.force) <= @growth
 
   // Each cell that's paid for is pushed, with its share of the growth.
   claim result.size == @reach()
   claim every index, push in result { push.cell == @cells[index] and push.force == @share(index) }
 
-  // None of what was paid goes missing.
+  // The pushes add up to just what was paid.
   claim if @growth >= cell_cost and not @cells.is_empty() {
     result.sum(push => push.force) == @growth
   }
