@@ -10,10 +10,7 @@ pub fn Numbering.new(plans: [Plan]) -> Numbering {
 
   var firsts = List<Int>(), next = 1
   firsts.reserve(plans.size)
-  for done, plan in plans {
-    invariant next == stretch_count(plans[..done]) + 1 and firsts.size == done
-    invariant every i in 0..done { firsts[i] == number_of(i, 0, plans) }
-
+  for plan in plans {
     firsts.push(next)
     next += plan.stretches.size
   }

@@ -32,6 +32,7 @@ pub fn Stretch.pushes(self) -> List<Push> {
   reached = min(@cells.size, @growth / cell_cost)
   var pushes = List<Push>(), left = @growth
   for index in 0..reached {
+    // There's always enough left for the cells that remain.
     invariant left >= (reached - index) * cell_cost
     invariant if reached > 0 {
       left == (reached - index) * (@growth / reached) + max(@growth % reached - index, 0)

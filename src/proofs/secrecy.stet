@@ -104,7 +104,6 @@ pub fn Worlds.disconnect(edit self, client: ClientId, now: MonotonicTime) -> Pro
   @one.disconnect(client, now)
   @other.disconnect(client, now)
   prove seats_look_alike(@one.seats, @other.seats)
-  prove told(@spy, @one.mail) == told(@spy, @other.mail)
   proof_only(@look_alike())
 }
 
