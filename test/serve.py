@@ -2,9 +2,24 @@
 """Tries the built server over real sockets. PROGRAM is its path, and PORT a free port."""
 import contextlib
 import re
+import textwrap
 import time
+from pathlib import Path
 
 from harness import Client, resume_line, server, start_a_game
+
+
+def plays_the_readmes_example_as_shown():
+    readme = (Path(__file__).resolve().parent.parent / "README.md").read_text()
+    typed, shown = (
+        textwrap.dedent(re.search(rf"^    {first}\n(    .*\n|\n)*", readme, re.M)[0]).strip()
+        for first in ["join tor ann", "ann is done."]
+    )
+    client = Client()
+    for _ in range(100):  # Each game has its spores in other places.
+        told = client.ask(typed, "Decade 2 of 10.")
+        assert "Sorry" not in told and shown in told, told
+        client.ask("leave", "ann leaves.")
 
 
 def draws_the_boulder():
@@ -172,6 +187,7 @@ def keeps_a_players_result_through_a_flood_of_finished_games():
 
 
 with server():
+    plays_the_readmes_example_as_shown()
     draws_the_boulder()
     takes_the_longest_line()
     refuses_a_line_of_any_length()
