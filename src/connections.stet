@@ -48,15 +48,15 @@ pub fn handle(edit connection: listener.Connection) {
     tasks.race(() => read_to_the_end(edit connection, client), () => delivery.run(socket, client))
   :left_over(unsent) = delivered else fail listener.EndReason.aborted
 
-  outbox = shared_state.change(Shared, (hall, _) => hall.take_outbox(client))
+  last_output = concat([unsent, take_output(client)])
   drop(visit)  // This disconnects them now, so that the others needn't wait for them to read.
-  send_last_output(edit connection, concat([unsent, outbox.text]))
+  if not last_output.is_empty() { connection.send(last_output) }
+  connection.mark_idle()
   if failure is some(reason) { fail reason }
 }
 
-fn send_last_output(edit connection: listener.Connection, output: [u8]) {
-  if not output.is_empty() { connection.send(output) }
-  connection.mark_idle()
+fn take_output(client: ClientId) -> Text {
+  shared_state.change(Shared, (hall, _) => hall.take_outbox(client)).text
 }
 
 // A task in a race can't fail, so this returns the failure that ended the reading, if one did.
